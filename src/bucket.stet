@@ -1,0 +1,66 @@
+// A bucket is a file of the events that expire in one hour, one after another: buckets/END, where
+// END is the end of that hour in seconds since 1970.
+import bytes
+import crc
+import io
+import ./event { Event }
+
+// The part of a bucket that has been committed. Anything after it was left by an add that didn't
+// finish, and so an unfinished add can always be told from damage.
+pub data Extent { size: Size = 0, checksum: u32 = 0 }
+
+// A file of the store is missing, or isn't what was saved.
+pub data Damaged { file: Text }
+
+fn file_name(end: Moment) -> Text { "{end.seconds()}" }
+
+fn path(folder: Path, end: Moment) -> Path { "{folder}/buckets/{file_name(end)}" }
+
+fn damaged(end: Moment) -> Damaged { Damaged { file: "buckets/{file_name(end)}" } }
+
+pub fn make_folder(folder: Path) { io.make_folders("{folder}/buckets") }
+
+fn read_committed(folder: Path, end: Moment, extent: Extent) -> List<u8> {
+  claim if succeeds {
+    result.size == extent.size and crc.crc32c(0, result) == extent.checksum
+  }
+
+  file = io.open(path(folder, end)) catch io.Error { reason: :missing, .. } { fail damaged(end) }
+  records = file.read_exact(0, extent.size) else fail damaged(end)
+  if crc.crc32c(0, records) != extent.checksum { fail damaged(end) }
+  records
+}
+
+// Returns a bay's events in this bucket, expired or not.
+pub fn events_of(folder: Path, end: Moment, extent: Extent, bay: Str) -> List<Event> {
+  claim if succeeds {
+    every found in result { found.bay == bay }
+  }
+
+  records = read_committed(folder, end, extent)
+  var events = List<Event>(), at = 0
+  while at < records.size {
+    found = bytes.try_decode_at<Event>(records, edit at) else fail damaged(end)
+    if found.bay == bay { events.push(found) }
+  }
+
+  events
+}
+
+// Writes encoded events durably after `extent`, and returns the extent that would commit them.
+pub fn append(folder: Path, end: Moment, extent: Extent, records: [u8]) -> Extent {
+  claim if succeeds {
+    io.Appender.sync returned _ and result.size == extent.size + records.size
+  }
+
+  claim before io.Appender.cut_to(_, size) { size == extent.size }
+
+  // One checksum covers the bucket, so what's added to a damaged one could never be read.
+  if extent.size > 0 { _ = read_committed(folder, end, extent) }
+
+  var log = io.open_appender(path(folder, end))
+  log.cut_to(extent.size)
+  log.add(records)
+  log.sync()
+  Extent { size: log.size, checksum: crc.crc32c(extent.checksum, records) }
+}
