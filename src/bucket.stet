@@ -14,11 +14,22 @@ pub data Damaged { file: Text }
 
 fn file_name(end: Moment) -> Text { "{end.seconds()}" }
 
+fn parse_file_name(name: Str) -> Moment? {
+  end = try Moment.checked_from_seconds(try name.to_int())
+  if file_name(end) == name { end } else { none }
+}
+
 fn path(folder: Path, end: Moment) -> Path { "{folder}/buckets/{file_name(end)}" }
 
 fn damaged(end: Moment) -> Damaged { Damaged { file: "buckets/{file_name(end)}" } }
 
 pub fn make_folder(folder: Path) { io.make_folders("{folder}/buckets") }
+
+// Returns the ends of the buckets that have files, committed or not.
+pub fn on_disk(folder: Path) -> List<Moment> {
+  names = io.list_names("{folder}/buckets") catch io.Error { reason: :missing, .. } { return [] }
+  names.filter_map(parse_file_name)
+}
 
 fn read_committed(folder: Path, end: Moment, extent: Extent) -> List<u8> {
   claim if succeeds {

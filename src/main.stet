@@ -1,8 +1,10 @@
 // The operator's command. README.md describes it.
 import cli
 import io
+import ./bucket { Damaged }
+import ./event { Bay, Report, Retention, State }
 import ./expiry { ClockLeap, MaxLeap }
-import ./store { NoStore, Store }
+import ./store { NoStore, Refused, Store }
 
 // Keeps parking bay events in the folder STORE, each until its retention period is over.
 data Options {
@@ -16,8 +18,17 @@ Options is cli.Cli {
 }
 
 type Command =
-  | init   // make an empty store
-  | purge  // move the horizon up to the clock
+  | init  // make an empty store
+  // store an event, as in: add A1 filled 30d
+  | add(bay: Bay, state: State, retention: Retention, Add)
+  | history(bay: Bay)  // print a bay's events that haven't expired, oldest first
+  | purge              // move the horizon up to the clock
+
+data Add {
+  at: Moment?,  // when it happened, if not now, as in 2027-01-06T08:00:00Z
+}
+
+data PartialHistory {}
 
 fn open_store(folder: Path, max_leap: MaxLeap) -> Store {
   opened = store.open(folder, max_leap)
@@ -30,6 +41,23 @@ fn open_store(folder: Path, max_leap: MaxLeap) -> Store {
   opened
 }
 
+// Each command ends its turn before it prints, so that a slow reader holds nobody up.
+fn add(folder: Path, max_leap: MaxLeap, report: Report) {
+  stored = open_store(folder, max_leap).add([report])
+  if stored is [added] {
+    Console.print("added {added.line()}")
+  } else {
+    Console.print("not added: it has already expired")
+  }
+}
+
+fn history(folder: Path, max_leap: MaxLeap, bay: Bay) {
+  found = open_store(folder, max_leap).history(bay)
+  for each in found.events { Console.print(each.line()) }
+  for damage in found.damaged { _ = report_damage(damage) }
+  if not found.damaged.is_empty() { fail PartialHistory {} }
+}
+
 fn purge(folder: Path, max_leap: MaxLeap) {
   horizon = open_store(folder, max_leap).horizon
   Console.print("the horizon is {horizon}")
@@ -37,10 +65,18 @@ fn purge(folder: Path, max_leap: MaxLeap) {
 
 fn run(options: Options) {
   folder = options.store.path()
+  max_leap = options.max_leap
   match options.command {
     :init => store.create(folder)
-    :purge => purge(folder, options.max_leap)
+    :add(bay, state, retention, Add { at }) =>
+      add(folder, max_leap, Report { bay, state, retention, at })
+    :history(bay) => history(folder, max_leap, bay)
+    :purge => purge(folder, max_leap)
   }
+}
+
+fn report_damage(damage: Damaged) -> u8 {
+  io.report(4, "baystore: the store's file {damage.file} is missing or damaged")
 }
 
 fn report_leap(leap: ClockLeap) -> u8 {
@@ -58,7 +94,10 @@ fn main() -> u8 {
       io.Error(failure) => io.report(1, "baystore: {failure}")
       NoStore(_) =>
         io.report(1, "baystore: there's no store in {options.store}. Make one with init")
+      Refused(refused) => io.report(2, "baystore: {refused.reason.message}")
       ClockLeap(leap) => report_leap(leap)
+      Damaged(damage) => report_damage(damage)
+      PartialHistory(_) => io.report(4, "baystore: events may be missing from this history")
     }
   }
 

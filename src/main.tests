@@ -1,5 +1,8 @@
 // These tests run the real main on a simulated machine, whose clock starts at 2027-03-01T09:00:00Z.
-import server/scenarios { CommandResult, move_clock, power_loss, run_command, write_file }
+import server/scenarios {
+  CommandResult, main_host, move_clock, power_loss, read_file_bytes, remove_file, run_command,
+  write_file,
+}
 
 fn with_store(scene: fn()) {
   scenarios.run(main, autostart: false, () => {
@@ -73,5 +76,117 @@ test "a folder that isn't a store is refused" with scenarios {
       exit_code: 1,
       stderr: "baystore: there's no store in {folder}. Make one with init\n",
     }
+  })
+}
+
+test "a history has one bay's events, by time and then in the order they were added"
+    with scenarios {
+  with_store(() => {
+    expect output("add A1 filled 30d --at 2027-03-01T08:30:00Z")
+      == "added 2027-03-01T08:30:00.000Z A1 filled expires 2027-03-31T08:30:00.000Z\n"
+    _ = output("add A1 emptied 2h --at 2027-03-01T08:30:00Z")
+    _ = output("add A1 filled 30d --at 2027-03-01T08:30:00Z")
+    _ = output("add A1 emptied 1d --at 2027-03-01T08:00:00+01:00")
+    _ = output("add B2 filled 1h")
+    expect output("history A1").lines() == [
+      "2027-03-01T07:00:00.000Z A1 emptied expires 2027-03-02T07:00:00.000Z",
+      "2027-03-01T08:30:00.000Z A1 filled expires 2027-03-31T08:30:00.000Z",
+      "2027-03-01T08:30:00.000Z A1 emptied expires 2027-03-01T10:30:00.000Z",
+      "2027-03-01T08:30:00.000Z A1 filled expires 2027-03-31T08:30:00.000Z",
+    ]
+    expect output("history C3") == ""
+  })
+}
+
+test "an expired event stays gone when the clock is set back, even if it's sent again"
+    with scenarios {
+  with_store(() => {
+    add = "add A1 filled 10m --at 2027-03-01T09:00:00Z"
+    _ = output(add)
+    move_clock(9m)
+    expect output("history A1").lines().size == 1
+    move_clock(2m)
+    expect output("history A1") == ""
+    power_loss()
+    move_clock(-each(11m, 24h, 100 * 365 * 24h))
+    expect output("history A1") == ""
+    expect output(add) == "not added: it has already expired\n"
+    expect output("history A1") == ""
+  })
+}
+
+test "an event that's added while the clock is behind gets the horizon's time" with scenarios {
+  with_store(() => {
+    move_clock(-24h)
+    _ = output("add A1 filled 10m")
+    expect in_seconds(output("history A1"))
+      == "2027-03-01T09:00:00Z A1 filled expires 2027-03-01T09:10:00Z\n"
+  })
+}
+
+test "a leap that was refused loses nothing" with scenarios {
+  with_store(() => {
+    added = output("add A1 filled 1h")
+    move_clock(8 * 24h)
+    expect run_command("db {each("history A1", "add A1 emptied 1h", "purge")}").exit_code == 3
+    move_clock(-8 * 24h)
+    expect "added {output("history A1")}" == added
+  })
+}
+
+test "an event that makes no sense is refused" with scenarios {
+  with_store(() => {
+    arguments = each(
+      "A1 parked 1h",
+      "A1 filled 0s",
+      "A1 filled 5",
+      "A1 filled 9000y",
+      "A1 filled 1h --at 2099-01-01T00:00:00Z",
+    )
+    expect run_command("db add {arguments}").exit_code == 2
+    expect output("history A1") == ""
+  })
+}
+
+test "a damaged bucket is reported, and the others are still read" with scenarios {
+  with_store(() => {
+    _ = output("add A1 filled 1h --at 2027-03-01T09:00:00Z")
+    _ = output("add A1 emptied 2h --at 2027-03-01T09:00:00Z")
+    remove_file("db/buckets/1803895200")
+    expect run_command("db history A1") == CommandResult {
+      exit_code: 4,
+      stdout: "2027-03-01T09:00:00.000Z A1 emptied expires 2027-03-01T11:00:00.000Z\n",
+      stderr: "baystore: the store's file buckets/1803895200 is missing or damaged\nbaystore: events may be missing from this history\n",
+    }
+  })
+}
+
+test "a damaged catalog is reported" with scenarios {
+  with_store(() => {
+    _ = output("add A1 filled 1h")
+    var contents = read_file_bytes("db/catalog") else panic("init saves a catalog")
+    at = each(0..contents.size)
+    if each(true, false) { contents[at] ^= 1 } else { contents.truncate(at) }
+    write_file("db/catalog", contents)
+    expect run_command("db history A1") == CommandResult {
+      exit_code: 4,
+      stderr: "baystore: the store's file catalog is missing or damaged\n",
+    }
+  })
+}
+
+test "a store that has lost its horizon or its catalog isn't taken for a new one" with scenarios {
+  with_store(() => {
+    _ = output("add A1 filled 1h")
+    lost = each("horizon", "catalog")
+    for name in main_host().run_function(() => io.list_names("db")) {
+      if name.starts_with(lost) { remove_file("db/{name}") }
+    }
+
+    expect run_command("db {each("init", "history A1", "add A1 filled 1h", "purge")}")
+      == CommandResult {
+        exit_code: 4,
+        stderr: "baystore: the store's file {lost} is missing or damaged\n",
+      }
   })
 }

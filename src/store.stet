@@ -1,33 +1,105 @@
 // The storage engine. A store is a folder, and every command takes its turn at it through `open`.
+import bytes
 import io
+import ./bucket { Damaged, Extent }
+import ./catalog { Catalog }
+import ./event { Event, Refusal, Report }
 import ./expiry { MaxLeap }
 import ./horizon
 
 pub data NoStore {}
 
+// The report at `index` can't be stored, so none were.
+pub data Refused { index: Size, reason: Refusal }
+
+// If any buckets are damaged, the events are just those in the others.
+pub data History { events: List<Event>, damaged: List<Damaged> }
+
 // One command's turn at a store. Its horizon is already durable, so it's safe to act on.
 pub type Store {
   folder: Path,
   lock: io.Lock,
+  max_leap: MaxLeap,
   pub readonly horizon: Moment,
   pub readonly clock: Moment,
+}
+
+// Returns the saved horizon, or none if no store has been finished here. A store that has lost a
+// file mustn't pass for a new one, which would bring back its expired events or erase the others.
+fn saved_horizon(folder: Path) -> Moment? {
+  if not catalog.exists(folder) {
+    if not bucket.on_disk(folder).is_empty() { fail catalog.damaged() }
+    return none
+  }
+
+  saved = horizon.load(folder) else fail Damaged { file: "horizon" }
+  saved
 }
 
 // Makes an empty store. One that's there already is left as it is.
 pub fn create(folder: Path) {
   io.make_folders(folder)
   _lock = io.lock("{folder}/")
+  if saved_horizon(folder) is not none {
+    io.sync(folder)  // The run that made it may have been killed before it synced.
+    return
+  }
+
+  bucket.make_folder(folder)
   if horizon.load(folder) is none { horizon.create(folder, Clock.now()) }
-  io.sync(folder)
+  catalog.save(folder, Catalog {})
 }
 
 // Waits for other commands, and then moves the horizon up to the clock.
 pub fn open(folder: Path, max_leap: MaxLeap) -> Store {
   if not io.exists(folder) { fail NoStore {} }
   lock = io.lock("{folder}/")
-  saved = horizon.load(folder) else fail NoStore {}
+  saved = saved_horizon(folder) else fail NoStore {}
   clock = Clock.now()
   next = expiry.next_horizon(saved, clock, max_leap)
   horizon.advance(folder, saved, next)
-  Store { folder, lock, horizon: next, clock }
+  Store { folder, lock, max_leap, horizon: next, clock }
+}
+
+// Stores all of the reports or none, and returns their events once they're durable. Those that
+// have already expired are left out.
+pub fn Store.add(edit self, reports: [Report]) -> List<Event> {
+  var listed = catalog.load(@folder), events = List<Event>(), records = Map<Moment, List<u8>>()
+  for index, report in reports {
+    added = report.to_event(listed.next_id, @horizon, @max_leap) catch reason {
+      fail Refused { index, reason }
+    }
+
+    if not expiry.is_visible(added.expires, @horizon) { continue }
+    bytes.encode_to(added, edit records.get_or_insert(expiry.bucket_end(added.expires), []))
+    listed.next_id += 1
+    events.push(added)
+  }
+
+  if events.is_empty() { return events }
+  for end, encoded in records {
+    committed = listed.buckets.get(end) else Extent {}
+    listed.buckets[end] = bucket.append(@folder, end, committed, encoded)
+  }
+
+  listed.drop_spent(@horizon)
+  catalog.save(@folder, listed)
+  events
+}
+
+// Returns a bay's visible events, oldest first.
+pub fn Store.history(self, bay: Str) -> History {
+  var events = List<Event>(), damaged = List<Damaged>()
+  for end, extent in catalog.load(@folder).buckets {
+    if expiry.is_spent(end, @horizon) { continue }
+    found = bucket.events_of(@folder, end, extent, bay) catch Damaged(damage) {
+      damaged.push(damage)
+      continue
+    }
+
+    events.append(found.filter(each => expiry.is_visible(each.expires, @horizon)))
+  }
+
+  events.sort_by(each => (each.at, each.id))
+  History { events, damaged }
 }
