@@ -75,3 +75,8 @@ pub fn append(folder: Path, end: Moment, extent: Extent, records: [u8]) -> Exten
   log.sync()
   Extent { size: log.size, checksum: crc.crc32c(extent.checksum, records) }
 }
+
+// A removal isn't durable until `sync_removals`.
+pub fn remove(folder: Path, end: Moment) { io.remove(path(folder, end), durable: false) }
+
+pub fn sync_removals(folder: Path) { io.sync("{folder}/buckets") }

@@ -22,7 +22,7 @@ type Command =
   // store an event, as in: add A1 filled 30d
   | add(bay: Bay, state: State, retention: Retention, Add)
   | history(bay: Bay)  // print a bay's events that haven't expired, oldest first
-  | purge              // move the horizon up to the clock
+  | purge              // delete the buckets whose events have all expired
 
 data Add {
   at: Moment?,  // when it happened, if not now, as in 2027-01-06T08:00:00Z
@@ -59,8 +59,11 @@ fn history(folder: Path, max_leap: MaxLeap, bay: Bay) {
 }
 
 fn purge(folder: Path, max_leap: MaxLeap) {
-  horizon = open_store(folder, max_leap).horizon
-  Console.print("the horizon is {horizon}")
+  var opened = open_store(folder, max_leap)
+  count = opened.purge()
+  horizon = opened.horizon
+  _ = take opened
+  Console.print("purged {count.with_noun("bucket", "buckets")} up to {horizon}")
 }
 
 fn run(options: Options) {

@@ -1,7 +1,7 @@
 // These tests run the real main on a simulated machine, whose clock starts at 2027-03-01T09:00:00Z.
 import server/scenarios {
-  CommandResult, main_host, move_clock, power_loss, read_file_bytes, remove_file, run_command,
-  write_file,
+  CommandResult, count_files_containing, main_host, move_clock, power_loss, read_file_bytes,
+  remove_file, run_command, write_file,
 }
 
 fn with_store(scene: fn()) {
@@ -38,7 +38,7 @@ test "the horizon stays put through a rollback, a power cut and a second init" w
   with_store(() => {
     move_clock(2h)
     purged = output("purge")
-    expect in_seconds(purged) == "the horizon is 2027-03-01T11:00:00Z\n"
+    expect in_seconds(purged) == "purged 0 buckets up to 2027-03-01T11:00:00Z\n"
     power_loss()
     move_clock(-5h)
     expect output("init") == ""
@@ -56,7 +56,8 @@ test "a leap is refused until the operator allows it" with scenarios {
     expect refused.exit_code == 3
     expect in_seconds(refused.stderr)
       == "baystore: the clock (2027-03-31T09:00:00Z) is too far ahead of the horizon (2027-03-01T09:00:00Z). If it's right, pass --max-leap 31d\n"
-    expect in_seconds(output("purge --max-leap 31d")) == "the horizon is 2027-03-31T09:00:00Z\n"
+    expect in_seconds(output("purge --max-leap 31d"))
+      == "purged 0 buckets up to 2027-03-31T09:00:00Z\n"
   })
 }
 
@@ -64,7 +65,7 @@ test "an older mark from a backup doesn't move the horizon back" with scenarios 
   with_store(() => {
     write_file("db/horizon.99", "")
     move_clock(-1h)
-    expect in_seconds(output("purge")) == "the horizon is 2027-03-01T09:00:00Z\n"
+    expect in_seconds(output("purge")) == "purged 0 buckets up to 2027-03-01T09:00:00Z\n"
   })
 }
 
@@ -188,5 +189,34 @@ test "a store that has lost its horizon or its catalog isn't taken for a new one
         exit_code: 4,
         stderr: "baystore: the store's file {lost} is missing or damaged\n",
       }
+  })
+}
+
+test "a purge deletes spent buckets, and no others" with scenarios {
+  with_store(() => {
+    _ = output("add SPENT filled 1h --at 2027-03-01T09:00:00Z")
+    _ = output("add HIDDEN filled 61m --at 2027-03-01T09:00:00Z")
+    live = output("add LIVE filled 2h --at 2027-03-01T09:00:00Z")
+    write_file("db/buckets/notes.txt", "FOREIGN")
+    move_clock(90m)
+    expect in_seconds(output("purge")) == "purged 1 bucket up to 2027-03-01T10:30:00Z\n"
+    power_loss()
+    move_clock(-90m)
+    expect ["SPENT", "HIDDEN", "LIVE", "FOREIGN"].map(text => count_files_containing(text))
+      == [0, 1, 1, 1]
+    expect output("history SPENT") == "" and output("history HIDDEN") == ""
+    expect "added {output("history LIVE")}" == live
+  })
+}
+
+test "lookups and purges work on a full disk" with scenarios {
+  with_store(() => {
+    _ = output("add A1 filled 10m")
+    live = output("add A1 emptied 1d")
+    move_clock(2h)
+    main_host().edit_disk((edit disk) => disk.free_bytes = 0)
+    expect run_command("db add A1 filled 1h").exit_code == 1
+    expect "added {output("history A1")}" == live
+    expect output("purge").starts_with("purged 1 bucket ")
   })
 }

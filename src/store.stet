@@ -103,3 +103,12 @@ pub fn Store.history(self, bay: Str) -> History {
   events.sort_by(each => (each.at, each.id))
   History { events, damaged }
 }
+
+// Deletes the spent buckets, and returns how many there were. It writes nothing, so that it can
+// free a full disk. The next add drops them from the catalog.
+pub fn Store.purge(edit self) -> Size {
+  spent = bucket.on_disk(@folder).filter(end => expiry.is_spent(end, @horizon))
+  for end in spent { bucket.remove(@folder, end) }
+  bucket.sync_removals(@folder)
+  spent.size
+}

@@ -3,4 +3,4 @@
 set -eu
 
 "$PROGRAM" db init
-"$PROGRAM" db purge | grep -q 'the horizon is'
+"$PROGRAM" db purge | grep -q 'purged 0 buckets'
