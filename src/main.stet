@@ -1,6 +1,7 @@
 // The operator's command. README.md describes it.
 import cli
 import io
+import ./batch { BadLine, Batch }
 import ./bucket { Damaged }
 import ./event { Bay, Report, Retention, State }
 import ./expiry { ClockLeap, MaxLeap }
@@ -21,6 +22,8 @@ type Command =
   | init  // make an empty store
   // store an event, as in: add A1 filled 30d
   | add(bay: Bay, state: State, retention: Retention, Add)
+  // store all or none of the events on standard input, one a line: BAY STATE RETENTION [TIME]
+  | load
   | history(bay: Bay)  // print a bay's events that haven't expired, oldest first
   | purge              // delete the buckets whose events have all expired
 
@@ -51,6 +54,23 @@ fn add(folder: Path, max_leap: MaxLeap, report: Report) {
   }
 }
 
+// The input is read first, so that a slow writer holds nobody up.
+fn load(folder: Path, max_leap: MaxLeap) {
+  var input = Batch()
+  io.each_stdin_line(line => input.add_line(line))
+  stored = open_store(folder, max_leap).add(input.reports) catch Refused(refused) {
+    fail BadLine {
+      line_number: input.line_number_of(refused.index),
+      message: refused.reason.message,
+    }
+  }
+
+  expired = input.reports.size - stored.size
+  Console.print(
+    "added {stored.size.with_noun("event", "events")}, and left out {expired} that had already expired"
+  )
+}
+
 fn history(folder: Path, max_leap: MaxLeap, bay: Bay) {
   found = open_store(folder, max_leap).history(bay)
   for each in found.events { Console.print(each.line()) }
@@ -73,6 +93,7 @@ fn run(options: Options) {
     :init => store.create(folder)
     :add(bay, state, retention, Add { at }) =>
       add(folder, max_leap, Report { bay, state, retention, at })
+    :load => load(folder, max_leap)
     :history(bay) => history(folder, max_leap, bay)
     :purge => purge(folder, max_leap)
   }
@@ -98,6 +119,7 @@ fn main() -> u8 {
       NoStore(_) =>
         io.report(1, "baystore: there's no store in {options.store}. Make one with init")
       Refused(refused) => io.report(2, "baystore: {refused.reason.message}")
+      BadLine(bad) => io.report(2, "baystore: line {bad.line_number}: {bad.message}")
       ClockLeap(leap) => report_leap(leap)
       Damaged(damage) => report_damage(damage)
       PartialHistory(_) => io.report(4, "baystore: events may be missing from this history")

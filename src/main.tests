@@ -220,3 +220,25 @@ test "lookups and purges work on a full disk" with scenarios {
     expect output("purge").starts_with("purged 1 bucket ")
   })
 }
+
+test "a load stores each line, but for those that have already expired" with scenarios {
+  with_store(() => {
+    input = "A1 filled 1d\r\n\nA1 emptied 2d\nA1 filled 1h 2027-01-01T00:00:00Z\nA1 filled 1h"
+    expect output("load", input) == "added 3 events, and left out 1 that had already expired\n"
+    expect in_seconds(output("history A1")).lines() == [
+      "2027-03-01T09:00:00Z A1 filled expires 2027-03-02T09:00:00Z",
+      "2027-03-01T09:00:00Z A1 emptied expires 2027-03-03T09:00:00Z",
+      "2027-03-01T09:00:00Z A1 filled expires 2027-03-01T10:00:00Z",
+    ]
+    expect output("load", "") == "added 0 events, and left out 0 that had already expired\n"
+  })
+}
+
+test "one bad line stops a whole load" with scenarios {
+  with_store(() => {
+    bad_line = each("A1 parked 1h", "A1 filled 1h 2099-01-01T00:00:00Z")
+    refused = run_command("db load", input: "A1 filled 1h\n\n{bad_line}\n")
+    expect refused.exit_code == 2 and refused.stderr.starts_with("baystore: line 3: ")
+    expect output("history A1") == ""
+  })
+}

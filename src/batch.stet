@@ -1,0 +1,49 @@
+// Reads the input of `load`, which has a line for each report: BAY STATE RETENTION [TIME].
+import time
+import ./event { Bay, Report, Retention, State }
+
+table Problem   | message: LogLine {
+  not_utf8      | "the line isn't UTF-8"
+  wrong_shape   | "expected BAY STATE RETENTION [TIME]"
+  bad_bay       | "the bay has a control character"
+  bad_state     | "the state has to be filled or emptied"
+  bad_retention | "the retention has to be longer than 0s, such as 90m or 30d"
+  bad_time      | "the time has to look like 2027-01-06T08:00:00Z"
+}
+
+pub data BadLine { line_number: Size, message: LogLine }
+
+pub type Batch {
+  pub readonly reports: List<Report> = [],
+  report_lines: List<Size> = [],
+  line_count: Size = 0,
+}
+
+pub fn Batch.new() -> Batch { Batch {} }
+
+// A blank line is skipped.
+pub fn Batch.add_line(edit self, line: [u8]) {
+  @line_count += 1
+  if line.trim().is_empty() { return }
+  report = parse_report(line) catch problem {
+    fail BadLine { line_number: @line_count, message: problem.message }
+  }
+
+  @reports.push(report)
+  @report_lines.push(@line_count)
+}
+
+pub fn Batch.line_number_of(self, index: Size) -> Size { @report_lines[index] }
+
+fn parse_report(line: [u8]) -> Report {
+  text = line.utf8() else fail Problem.not_utf8
+  words = text.words().list()
+  if words.size is not 3 | 4 { fail Problem.wrong_shape }
+  bay = Bay.of(words[0]) else fail Problem.bad_bay
+  state = State.from_name(words[1]) else fail Problem.bad_state
+  duration = time.parse_duration(words[2]) else fail Problem.bad_retention
+  retention = Retention.of(duration) else fail Problem.bad_retention
+  if words.size == 3 { return Report { bay, state, retention } }
+  at = time.parse(words[3]) else fail Problem.bad_time
+  Report { bay, state, retention, at }
+}
