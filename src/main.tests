@@ -1,7 +1,8 @@
 // These tests run the real main on a simulated machine, whose clock starts at 2027-03-01T09:00:00Z.
+import tasks
 import server/scenarios {
-  CommandResult, count_files_containing, main_host, move_clock, power_loss, read_file_bytes,
-  remove_file, run_command, write_file,
+  CommandResult, check_all_or_nothing, check_concurrent, count_files_containing, main_host,
+  move_clock, power_loss, read_file_bytes, remove_file, run_command, write_file,
 }
 
 fn with_store(scene: fn()) {
@@ -240,5 +241,102 @@ test "one bad line stops a whole load" with scenarios {
     refused = run_command("db load", input: "A1 filled 1h\n\n{bad_line}\n")
     expect refused.exit_code == 2 and refused.stderr.starts_with("baystore: line 3: ")
     expect output("history A1") == ""
+  })
+}
+
+// Adds events that will be purged, hidden and live at 10:30, and then moves the clock there.
+fn with_aging_events(scene: fn()) {
+  with_store(() => {
+    _ = output(
+      "load",
+      """
+        A1 filled 1h 2027-03-01T09:00:00Z
+        A1 emptied 61m 2027-03-01T09:00:00Z
+        A1 filled 2h 2027-03-01T09:00:00Z
+        """,
+    )
+    move_clock(90m)
+    scene()
+  })
+}
+
+const live_line = "2027-03-01T09:00:00.000Z A1 filled expires 2027-03-01T11:00:00.000Z\n"
+
+// One event goes in a bucket that's there, and one in a new bucket.
+const two_buckets = "A1 emptied 1h 2027-03-01T10:00:00Z\nA1 filled 1d 2027-03-01T10:10:00Z\n"
+
+test "whatever fails, a load stores all of its events or none" with scenarios {
+  with_aging_events(() => check_all_or_nothing("db load", input: two_buckets, reads: [
+    "db history A1",
+  ]))
+}
+
+test "whatever fails during init, running it again makes a store" with scenarios {
+  scenarios.run(main, autostart: false, () => check_all_or_nothing("db init", reads: [
+    "db history A1",
+  ]))
+}
+
+test "whatever fails, what was seen to expire stays gone and the live event stays" with scenarios {
+  command = each("history A1", "purge", "add B2 filled 1h")
+  with_aging_events(() => {
+    first = simulate(except: [:clock_jump], () => run_command("db {command}"))
+    if first.exit_code == 0 { power_loss() }
+
+    // If that run was cut short, this one may find a horizon that hasn't been synced yet.
+    move_clock(-90m)
+    seen = output("history A1")
+    expect seen.ends_with(live_line)
+    if first.exit_code == 0 { expect seen == live_line }
+    power_loss()
+    expect output("history A1") == seen
+  })
+}
+
+test "whatever fails, each event that was acknowledged survives later adds and a power cut"
+    with scenarios {
+  with_aging_events(() => {
+    add = "db add A1 emptied 1h --at 2027-03-01T10:00:00Z"
+    adds = simulate(except: [:clock_jump], () => [run_command(add), run_command(add)])
+    _ = output("add A1 filled 59m --at 2027-03-01T10:01:00Z")
+    power_loss()
+
+    lines = output("history A1").lines().map(line => "{line}\n")
+    survivors = lines.count(line => line.starts_with("2027-03-01T10:00:00.000Z A1 emptied"))
+    expect adds.count(done => done.exit_code == 0) <= survivors <= 2
+    expect lines.size == survivors + 2 and lines[0] == live_line
+  })
+}
+
+table Concurrent | arguments: Str {
+  init           | "db init"
+  add            | "db add A1 filled 30m --at 2027-03-01T10:29:00Z"
+  load           | "db load"
+  history        | "db history A1"
+}
+
+test "two commands at once act as if one ran after the other" with scenarios {
+  set_time_limit(120s)
+  first = each(Concurrent.all).arguments
+  second = each(Concurrent.all).arguments
+  with_aging_events(
+    () => check_concurrent(
+      first,
+      second,
+      reads: ["db history A1"],
+      first_input: two_buckets,
+      second_input: two_buckets,
+    )
+  )
+}
+
+test "adds, purges and a lookup at once lose nothing and bring nothing back" with scenarios {
+  with_aging_events(() => {
+    commands = ["add B2 filled 20m", "purge", "history A1", "add B2 emptied 20m", "purge"]
+    printed = simulate(only: [], () => tasks.map_index(commands.size, i => output(commands[i])))
+    expect printed[2] == live_line
+    expect printed.count(text => text.starts_with("purged 1 bucket ")) == 1
+    expect output("history B2").lines().map(line => "added {line}\n").sorted()
+      == [printed[0], printed[3]].sorted()
   })
 }
