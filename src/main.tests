@@ -340,3 +340,66 @@ test "adds, purges and a lookup at once lose nothing and bring nothing back" wit
       == [printed[0], printed[3]].sorted()
   })
 }
+
+type Quarters = Int where -12 <= it <= 12  // quarters of an hour
+type PositiveQuarters = Quarters where it > 0
+type ModelBay = a | b
+
+type Step =
+  | add(ModelBay, State, retention: PositiveQuarters, offset: Quarters?)
+  | history(ModelBay)
+  | purge
+  | set_clock(Quarters)
+  | power_cut
+
+data ModelEvent { bay: ModelBay, state: State, at: Moment, expires: Moment }
+
+fn ModelEvent.line(self) -> Text { "{@at} {@bay.name} {@state.name} expires {@expires}\n" }
+
+// The model is one list, which is never purged, and the latest time that a command accepted.
+fn model_history(events: [ModelEvent], bay: ModelBay, latest: Moment) -> Text {
+  visible = events.filter(each => each.bay == bay and each.expires > latest)
+  visible.sorted_by(each => each.at).map(each => each.line()).join("")
+}
+
+test "the store matches a plain list" (steps: List<Step>) with scenarios {
+  set_time_limit(120s)
+  scenarios.run(main, autostart: false, () => {
+    // Commands take no time, so expiries often tie with the horizon.
+    main_host().set_clock_speed(0)
+    _ = output("init")
+    start = main_host().run_function(() => horizon.load("db")) else panic("init saves a horizon")
+    var events = List<ModelEvent>(), clock = start, latest = start
+    for step in steps + [:history(:a), :history(:b)] {
+      arguments = match step {
+        :set_clock(quarters) => {
+          move_clock(15m * quarters)
+          clock += 15m * quarters
+          continue
+        }
+        :power_cut => {
+          power_loss()
+          continue
+        }
+        :add(bay, state, retention, offset) => {
+          at = offset.map(quarters => "--at {latest + 15m * quarters}") else ""
+          "add {bay.name} {state.name} {15 * retention}m {at}"
+        }
+        :history(bay) => "history {bay.name}"
+        :purge => "purge"
+      }
+
+      done = run_command("db --max-leap 180m {arguments}")
+      expect done.exit_code == if clock - latest > 180m { 3 } else { 0 }
+      if done.exit_code == 3 { continue }
+      before = latest
+      latest = max(latest, clock)
+      if step is :add(bay, state, retention, offset) {
+        at = offset.map(quarters => before + 15m * quarters) else latest
+        events.push(ModelEvent { bay, state, at, expires: at + 15m * retention })
+      }
+
+      if step is :history(bay) { expect done.stdout == model_history(events, bay, latest) }
+    }
+  })
+}
