@@ -22,6 +22,9 @@ pub fn create(folder: Path, horizon: Moment) { io.save_new("{folder}/{file_name(
 // When this returns, `to` survives a power cut.
 pub fn advance(folder: Path, from: Moment, to: Moment) {
   proved require from <= to
+  claim if succeeds {
+    io.rename(_, _, true) returned _ or (to == from and io.sync returned _)
+  }
 
   if to > from {
     io.rename("{folder}/{file_name(from)}", "{folder}/{file_name(to)}")

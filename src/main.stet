@@ -3,9 +3,25 @@ import cli
 import io
 import ./batch { BadLine, Batch }
 import ./bucket { Damaged }
+import ./catalog
 import ./event { Bay, Report, Retention, State }
 import ./expiry { ClockLeap, MaxLeap }
+import ./horizon
 import ./store { NoStore, Refused, Store }
+
+// Only these functions change files, and only a purge deletes a bucket.
+claim never uses files except [
+  files.read,
+  io.lock,
+  store.create,
+  horizon.advance,
+  bucket.append,
+  catalog.save,
+  bucket.remove,
+  bucket.sync_removals,
+]
+
+claim never uses bucket.remove except [Store.purge]
 
 // Keeps parking bay events in the folder STORE, each until its retention period is over.
 data Options {
@@ -81,9 +97,9 @@ fn history(folder: Path, max_leap: MaxLeap, bay: Bay) {
 fn purge(folder: Path, max_leap: MaxLeap) {
   var opened = open_store(folder, max_leap)
   count = opened.purge()
-  horizon = opened.horizon
+  up_to = opened.horizon
   _ = take opened
-  Console.print("purged {count.with_noun("bucket", "buckets")} up to {horizon}")
+  Console.print("purged {count.with_noun("bucket", "buckets")} up to {up_to}")
 }
 
 fn run(options: Options) {

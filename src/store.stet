@@ -45,6 +45,7 @@ pub fn create(folder: Path) {
     return
   }
 
+  // The catalog comes last, since it's what marks the store as finished.
   bucket.make_folder(folder)
   if horizon.load(folder) is none { horizon.create(folder, Clock.now()) }
   catalog.save(folder, Catalog {})
@@ -52,6 +53,17 @@ pub fn create(folder: Path) {
 
 // Waits for other commands, and then moves the horizon up to the clock.
 pub fn open(folder: Path, max_leap: MaxLeap) -> Store {
+  claim before saved_horizon(_) { io.lock returned _ }
+  claim if succeeds {
+    any saved_horizon(_) returned some(saved) {
+      result.horizon == max(saved, result.clock)
+        and result.clock - saved <= max_leap
+        and horizon.advance(_, saved, result.horizon) returned _
+    }
+  }
+
+  claim if fails expiry.ClockLeap(_) { horizon.advance never called }
+
   if not io.exists(folder) { fail NoStore {} }
   lock = io.lock("{folder}/")
   saved = saved_horizon(folder) else fail NoStore {}
@@ -64,6 +76,10 @@ pub fn open(folder: Path, max_leap: MaxLeap) -> Store {
 // Stores all of the reports or none, and returns their events once they're durable. Those that
 // have already expired are left out.
 pub fn Store.add(edit self, reports: [Report]) -> List<Event> {
+  claim before catalog.save(_, _) { bucket.append never failed }
+  claim before bucket.append(_, _, _, _) { catalog.save never called }
+  claim if succeeds and not result.is_empty() { catalog.save returned _ }
+
   var listed = catalog.load(@folder), events = List<Event>(), records = Map<Moment, List<u8>>()
   for index, report in reports {
     added = report.to_event(listed.next_id, @horizon, @max_leap) catch reason {
@@ -89,6 +105,12 @@ pub fn Store.add(edit self, reports: [Report]) -> List<Event> {
 
 // Returns a bay's visible events, oldest first.
 pub fn Store.history(self, bay: Str) -> History {
+  claim if succeeds {
+    every each in result.events { each.bay == bay and each.expires > @horizon }
+  }
+
+  claim never uses files except [files.read]
+
   var events = List<Event>(), damaged = List<Damaged>()
   for end, extent in catalog.load(@folder).buckets {
     if expiry.is_spent(end, @horizon) { continue }
@@ -107,6 +129,12 @@ pub fn Store.history(self, bay: Str) -> History {
 // Deletes the spent buckets, and returns how many there were. It writes nothing, so that it can
 // free a full disk. The next add drops them from the catalog.
 pub fn Store.purge(edit self) -> Size {
+  claim before bucket.remove(_, end) {
+    every expires: Moment {
+      if expiry.bucket_end(expires) == end { expires <= old @horizon }
+    }
+  }
+
   spent = bucket.on_disk(@folder).filter(end => expiry.is_spent(end, @horizon))
   for end in spent { bucket.remove(@folder, end) }
   bucket.sync_removals(@folder)
