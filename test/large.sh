@@ -1,0 +1,11 @@
+#!/bin/sh
+# Loads a million events for 2,000 bays, which expire over a month, and looks one bay up.
+set -eu
+
+"$PROGRAM" db init
+awk 'BEGIN { for (i = 0; i < 1000000; i++) print "L" i % 2000 " filled " 60 + i % 43201 "m" }' |
+  "$PROGRAM" db load > out
+grep -q '^added 1,000,000 events' out
+"$PROGRAM" db history L7 > out
+[ "$(wc -l < out)" -eq 500 ]
+"$PROGRAM" db purge | grep -q '^purged 0 buckets'
