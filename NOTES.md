@@ -12,3 +12,15 @@
 5. A purge never deletes an event that I could still look up.
 6. A clock that leaps far ahead doesn't wipe out my events unless I say that it's right.
 7. If the files are damaged I'm told so, and never given a wrong history as if it were whole.
+
+## Other rules
+- A bay's name is one word with no ASCII control characters, and is matched exactly, so `a1` isn't `A1`.
+- A retention is longer than 0s, and an event's time and expiry are in the years 0 to 9999.
+- An event that has already expired when it arrives isn't stored. The command says so, and exits with 0.
+- An event whose own time is more than `--max-leap` ahead of the horizon is refused, with exit code 2.
+- Events are kept as they're reported. Repeats aren't merged, and those at the same time are listed in the order they were added.
+- An add that was killed, or failed on a disk error, may still have been stored whole. Sending it again then stores it twice.
+- While the clock is behind the horizon, commands warn on standard error, and nothing more expires.
+- `init` believes the clock, since there's no horizon to compare it with. It leaves an existing store as it is.
+- If a bucket is damaged, `history` prints the events in the others, names it and exits with 4, and adds to that bucket are refused. That ends when its hour has passed.
+- A store that has lost its horizon, or whose catalog is lost or damaged, has to be restored from a backup. If a backup is copied over a store, the later horizon wins.
