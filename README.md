@@ -14,7 +14,7 @@ Build it with `stet build -o tmp/baystore`, and put that on your PATH.
 
 - `add` stores one event, and `load` stores all of its lines (`BAY STATE RETENTION [TIME]`) or none. An event is acknowledged when the command prints `added`. It expires at its time plus its retention.
 - `history` prints a bay's visible events, oldest first.
-- `purge` deletes the buckets whose events have all expired. Run it regularly, such as every hour. It works on a full disk, and so does `history`.
+- `purge` deletes the buckets whose events have all expired, and frees what failed adds left behind. Run it regularly, such as every hour. It works on a full disk, and so does `history`.
 
 Each of those first moves the **horizon** up to the clock, and makes that durable. An event is visible only if it expires after the horizon. A clock that's more than 7 days ahead of the horizon is refused, since acting on it couldn't be undone. If the store has just been idle, allow the gap once, as in `baystore garage purge --max-leap 30d`.
 
@@ -33,7 +33,7 @@ Commands take turns, by a lock on the folder. A lookup reads every live bucket, 
 Proved, for all inputs:
 - A command's horizon is the later of the one that it read and the clock. The store doesn't open until the rename or sync that saves it has succeeded, and a refused leap doesn't move it.
 - The events that a lookup returns are all for that bay, and all expire after the horizon. An event that's hidden by one horizon is hidden by the next.
-- A purge removes a bucket only if every expiry that belongs in it is at or before the horizon.
+- A purge removes a bucket only if every expiry that belongs in it is at or before the horizon. It trims one that's in the catalog only to the size that's listed there.
 - The event that's made from a report expires exactly its retention after its time, and its encoding reads back unchanged.
 - An add that stores anything succeeds only after it has saved the catalog. That comes after its appends to buckets, each of which was synced.
 

@@ -76,6 +76,17 @@ pub fn append(folder: Path, end: Moment, extent: Extent, records: [u8]) -> Exten
   Extent { size: log.size, checksum: crc.crc32c(extent.checksum, records) }
 }
 
+// Frees what an unfinished add left after `extent`.
+pub fn trim(folder: Path, end: Moment, extent: Extent) {
+  claim before io.File.resize(_, size) { size == extent.size }
+
+  if io.stat(path(folder, end)) is some(found) and found.size > extent.size {
+    file = io.open_to_write(path(folder, end), create: false)
+    file.resize(extent.size)
+    file.sync()
+  }
+}
+
 // A removal isn't durable until `sync_removals`.
 pub fn remove(folder: Path, end: Moment) { io.remove(path(folder, end), durable: false) }
 

@@ -10,6 +10,8 @@ pub data Catalog { next_id: Size = 0, buckets: Map<Moment, Extent> = Map() }
 
 pub Catalog is Bytes { is_saved = true }
 
+pub fn Catalog.committed(self, end: Moment) -> Extent { @buckets.get(end) else Extent {} }
+
 pub fn Catalog.drop_spent(edit self, horizon: Moment) {
   claim every end: Moment {
     @buckets.get(end) == if end > horizon { (old @buckets).get(end) } else { none }

@@ -9,7 +9,7 @@ import ./expiry { ClockLeap, MaxLeap }
 import ./horizon
 import ./store { NoStore, Refused, Store }
 
-// Only these functions change files, and only a purge deletes a bucket.
+// Only these functions change files, and only a purge deletes or trims a bucket.
 claim never uses files except [
   files.read,
   io.lock,
@@ -17,11 +17,13 @@ claim never uses files except [
   horizon.advance,
   bucket.append,
   catalog.save,
+  bucket.trim,
   bucket.remove,
   bucket.sync_removals,
 ]
 
 claim never uses bucket.remove except [Store.purge]
+claim never uses bucket.trim except [Store.purge]
 
 // Keeps parking bay events in the folder STORE, each until its retention period is over.
 data Options {

@@ -222,6 +222,20 @@ test "lookups and purges work on a full disk" with scenarios {
   })
 }
 
+test "a purge frees what a load left when it filled the disk" with scenarios {
+  with_store(() => {
+    live = output("add A1 filled 1d")
+    main_host().edit_disk((edit disk) => disk.free_bytes = 150)
+    input = "LOST filled 1d\nLOST filled 2d\n" + "LOST filled 3d\n".repeat(10)
+    expect run_command("db load", input: input).exit_code == 1
+    expect count_files_containing("LOST") == 2
+    expect output("purge").starts_with("purged 0 buckets ")
+    expect count_files_containing("LOST") == 0
+    power_loss()
+    expect "added {output("history A1")}" == live
+  })
+}
+
 test "a load stores each line, but for those that have already expired" with scenarios {
   with_store(() => {
     input = "A1 filled 1d\r\n\nA1 emptied 2d\nA1 filled 1h 2027-01-01T00:00:00Z\nA1 filled 1h"
@@ -290,6 +304,18 @@ test "whatever fails, what was seen to expire stays gone and the live event stay
     if first.exit_code == 0 { expect seen == live_line }
     power_loss()
     expect output("history A1") == seen
+  })
+}
+
+test "whatever fails while a purge trims a bucket, its events stay" with scenarios {
+  with_aging_events(() => {
+    live_bucket = "db/buckets/1803898800"
+    committed = read_file_bytes(live_bucket) else panic("two events expire in this hour")
+    write_file(live_bucket, concat([committed, "torn"]))
+    _ = simulate(except: [:clock_jump], () => run_command("db purge"))
+    added = output("add A1 emptied 1h --at 2027-03-01T10:00:00Z")
+    power_loss()
+    expect output("history A1") == live_line + added.trim_prefix("added ")
   })
 }
 

@@ -1,7 +1,7 @@
 // The storage engine. A store is a folder, and every command takes its turn at it through `open`.
 import bytes
 import io
-import ./bucket { Damaged, Extent }
+import ./bucket { Damaged }
 import ./catalog { Catalog }
 import ./event { Event, Refusal, Report }
 import ./expiry { MaxLeap }
@@ -94,8 +94,7 @@ pub fn Store.add(edit self, reports: [Report]) -> List<Event> {
 
   if events.is_empty() { return events }
   for end, encoded in records {
-    committed = listed.buckets.get(end) else Extent {}
-    listed.buckets[end] = bucket.append(@folder, end, committed, encoded)
+    listed.buckets[end] = bucket.append(@folder, end, listed.committed(end), encoded)
   }
 
   listed.drop_spent(@horizon)
@@ -126,8 +125,9 @@ pub fn Store.history(self, bay: Str) -> History {
   History { events, damaged }
 }
 
-// Deletes the spent buckets, and returns how many there were. It writes nothing, so that it can
-// free a full disk. The next add drops them from the catalog.
+// Deletes the spent buckets, and returns how many there were. It also frees what unfinished adds
+// left in the others. It needs no room, so that it can free a full disk, and so it leaves the next
+// add to drop spent buckets from the catalog.
 pub fn Store.purge(edit self) -> Size {
   claim before bucket.remove(_, end) {
     every expires: Moment {
@@ -135,8 +135,17 @@ pub fn Store.purge(edit self) -> Size {
     }
   }
 
+  claim before bucket.trim(_, end, extent) {
+    any catalog.load(_) returned listed {
+      if listed.buckets.get(end) is some(committed) { extent == committed }
+    }
+  }
+
   spent = bucket.on_disk(@folder).filter(end => expiry.is_spent(end, @horizon))
   for end in spent { bucket.remove(@folder, end) }
   bucket.sync_removals(@folder)
+
+  listed = catalog.load(@folder)
+  for end in bucket.on_disk(@folder) { bucket.trim(@folder, end, listed.committed(end)) }
   spent.size
 }

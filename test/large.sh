@@ -9,3 +9,8 @@ grep -q '^added 1,000,000 events' out
 "$PROGRAM" db history L7 > out
 [ "$(wc -l < out)" -eq 500 ]
 "$PROGRAM" db purge | grep -q '^purged 0 buckets'
+
+# A lookup whose reader has stalled doesn't keep other commands out.
+yes 'BUSY filled 1d' | head -n 20000 | "$PROGRAM" db load > /dev/null
+"$PROGRAM" db history BUSY | { read -r _; timeout 30 "$PROGRAM" db add L7 emptied 1d > out; }
+grep -q '^added' out
