@@ -14,7 +14,7 @@ Build it with `stet build -o tmp/baystore`, and put that on your PATH.
 
 - `add` stores one event, and `load` stores all of its lines (`BAY STATE RETENTION [TIME]`) or none. An event is acknowledged when the command prints `added`. It expires at its time plus its retention.
 - `history` prints a bay's visible events, oldest first.
-- `purge` deletes the buckets whose events have all expired, and frees what failed adds left behind. Run it regularly, such as every hour. It works on a full disk, and so does `history`.
+- `purge` deletes the buckets whose events have all expired, and frees the space that failed adds took, in buckets and in temporary files. Run it regularly, such as every hour. It works on a full disk, and so does `history`.
 
 Each of those first moves the **horizon** up to the clock, and makes that durable. An event is visible only if it expires after the horizon. A clock that's more than 7 days ahead of the horizon is refused, since acting on it couldn't be undone. If the store has just been idle, allow the gap once, as in `baystore garage purge --max-leap 30d`.
 

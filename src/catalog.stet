@@ -1,6 +1,7 @@
 // The catalog says how much of each bucket is committed. Saving it is what makes an add happen.
 import bytes { Bytes }
 import crc
+import file_changes
 import io
 import ./bucket { Damaged, Extent }
 import ./expiry
@@ -28,6 +29,11 @@ pub fn exists(folder: Path) -> Bool { io.exists("{folder}/catalog") }
 pub fn save(folder: Path, catalog: Catalog) {
   body = bytes.encode(catalog)
   io.save("{folder}/catalog", concat([crc.crc32c(0, body).le_bytes(), body]))
+}
+
+// A save that's killed leaves its temporary file behind.
+pub fn remove_unfinished_saves(folder: Path) {
+  if file_changes.remove_temps(folder) > 0 { io.sync(folder) }
 }
 
 pub fn load(folder: Path) -> Catalog {

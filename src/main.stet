@@ -17,6 +17,7 @@ claim never uses files except [
   horizon.advance,
   bucket.append,
   catalog.save,
+  catalog.remove_unfinished_saves,
   bucket.trim,
   bucket.remove,
   bucket.sync_removals,

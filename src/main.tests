@@ -181,7 +181,7 @@ test "a store that has lost its horizon or its catalog isn't taken for a new one
   with_store(() => {
     _ = output("add A1 filled 1h")
     lost = each("horizon", "catalog")
-    for name in main_host().run_function(() => io.list_names("db")) {
+    for name in names_in("db") {
       if name.starts_with(lost) { remove_file("db/{name}") }
     }
 
@@ -283,6 +283,36 @@ test "whatever fails, a load stores all of its events or none" with scenarios {
   with_aging_events(() => check_all_or_nothing("db load", input: two_buckets, reads: [
     "db history A1",
   ]))
+}
+
+fn names_in(folder: Path) -> List<Text> { main_host().run_function(() => io.list_names(folder)) }
+
+// Returns the names in the store's folder, apart from those that every store has.
+fn stray_names() -> List<Text> {
+  names_in("db")
+    .filter(name => name is not "buckets" | "catalog" and not name.starts_with("horizon."))
+}
+
+test "whatever fails during a load, a purge frees what it left behind" with scenarios {
+  with_aging_events(() => {
+    input = "NEW emptied 1h 2027-03-01T10:00:00Z\nNEW filled 1d 2027-03-01T10:10:00Z\n"
+    _ = simulate(except: [:clock_jump], () => run_command("db load", input: input))
+    main_host().edit_disk((edit disk) => disk.free_bytes = 0)
+    _ = output("purge")
+    power_loss()
+    expect stray_names() == []
+    expect count_files_containing("NEW") == output("history NEW").lines().size
+    expect output("history A1") == live_line
+  })
+}
+
+test "whatever fails during init, a purge frees what it left behind" with scenarios {
+  scenarios.run(main, autostart: false, () => {
+    _ = simulate(except: [:clock_jump], () => run_command("db init"))
+    _ = output("init")
+    _ = output("purge")
+    expect stray_names() == []
+  })
 }
 
 test "whatever fails during init, running it again makes a store" with scenarios {

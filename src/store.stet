@@ -126,8 +126,8 @@ pub fn Store.history(self, bay: Str) -> History {
 }
 
 // Deletes the spent buckets, and returns how many there were. It also frees what unfinished adds
-// left in the others. It needs no room, so that it can free a full disk, and so it leaves the next
-// add to drop spent buckets from the catalog.
+// left behind. It needs no room, so that it can free a full disk, and so it leaves the next add to
+// drop spent buckets from the catalog.
 pub fn Store.purge(edit self) -> Size {
   claim before bucket.remove(_, end) {
     every expires: Moment {
@@ -144,6 +144,7 @@ pub fn Store.purge(edit self) -> Size {
   spent = bucket.on_disk(@folder).filter(end => expiry.is_spent(end, @horizon))
   for end in spent { bucket.remove(@folder, end) }
   bucket.sync_removals(@folder)
+  catalog.remove_unfinished_saves(@folder)
 
   listed = catalog.load(@folder)
   for end in bucket.on_disk(@folder) { bucket.trim(@folder, end, listed.committed(end)) }

@@ -36,6 +36,11 @@ for delay in 0.001 0.003 0.005 0.01 0.02 0.04 0.08 1; do
   before=$after
 done
 
+# A purge frees the temporary file of an add that was killed while it saved the catalog.
+cp db/catalog db/.catalog.0123456789abcdef.saving~
+"$PROGRAM" db purge > /dev/null
+expect_equal "$(ls -A db | grep -c saving || true)" 0
+
 # A horizon that's five days ahead is what a clock rollback of five days leaves.
 mv db/horizon.* "db/horizon.$(($(date +%s) + 5 * 86400))000000"
 expect_equal "$(count C3-killed)" 0
