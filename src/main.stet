@@ -26,6 +26,11 @@ claim never uses files except [
 claim never uses bucket.remove except [Store.purge]
 claim never uses bucket.trim except [Store.purge]
 
+// Every command allows the leap that the operator asked for, and no other.
+claim before store.open(_, max_leap) {
+  any cli.read<Options>(_, _, _, _, _) returned options { max_leap == options.max_leap }
+}
+
 // Keeps parking bay events in the folder STORE, each until its retention period is over.
 data Options {
   store: cli.File,

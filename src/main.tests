@@ -62,6 +62,35 @@ test "a leap is refused until the operator allows it" with scenarios {
   })
 }
 
+// Commands take no time here, so the clock can stand exactly on a limit. The scene is given the
+// store's first horizon.
+fn with_stopped_clock(scene: fn(Moment)) {
+  scenarios.run(main, autostart: false, () => {
+    main_host().set_clock_speed(0)
+    _ = output("init")
+    scene(main_host().run_function(() => horizon.load("db")) else panic("init saves a horizon"))
+  })
+}
+
+test "every command allows a leap of 7 days by default, and not a moment more" with scenarios {
+  with_stopped_clock(start => {
+    command = each("history A1", "add A1 filled 1h", "load", "purge")
+    move_clock(7 * 24h + 1ms)
+    expect run_command("db {command}").exit_code == 3
+    expect names_in("db").has("horizon.{start.micros()}")
+    move_clock(-1ms)
+    _ = output(command)
+    expect names_in("db") == ["buckets", "catalog", "horizon.{(start + 7 * 24h).micros()}"]
+  })
+}
+
+test "a sensor's time may be 7 days ahead by default, and not a moment more" with scenarios {
+  with_stopped_clock(start => {
+    expect run_command("db add A1 filled 1h --at {start + 7 * 24h + 1us}").exit_code == 2
+    expect output("add A1 filled 1h --at {start + 7 * 24h}").starts_with("added ")
+  })
+}
+
 test "an older mark from a backup doesn't move the horizon back" with scenarios {
   with_store(() => {
     write_file("db/horizon.99", "")
@@ -420,11 +449,9 @@ fn model_history(events: [ModelEvent], bay: ModelBay, latest: Moment) -> Text {
 
 test "the store matches a plain list" (steps: List<Step>) with scenarios {
   set_time_limit(120s)
-  scenarios.run(main, autostart: false, () => {
-    // Commands take no time, so expiries often tie with the horizon.
-    main_host().set_clock_speed(0)
-    _ = output("init")
-    start = main_host().run_function(() => horizon.load("db")) else panic("init saves a horizon")
+
+  // With the clock stopped, expiries often tie with the horizon.
+  with_stopped_clock(start => {
     var events = List<ModelEvent>(), clock = start, latest = start
     for step in steps + [:history(:a), :history(:b)] {
       arguments = match step {
