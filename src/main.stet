@@ -9,20 +9,25 @@ import ./expiry { ClockLeap, MaxLeap }
 import ./horizon
 import ./store { NoStore, Refused, Store }
 
-// Only these functions change files, and only a purge deletes or trims a bucket.
+// Only these functions change files, and each is only called where there's a claim about when.
 claim never uses files except [
   files.read,
   io.lock,
-  store.create,
+  io.make_folders,
+  io.sync,
+  horizon.create,
   horizon.advance,
   bucket.append,
   catalog.save,
   catalog.remove_unfinished_saves,
   bucket.trim,
   bucket.remove,
-  bucket.sync_removals,
 ]
 
+claim never uses horizon.create except [store.create]
+claim never uses horizon.advance except [store.open]
+claim never uses bucket.append except [Store.add]
+claim never uses catalog.save except [store.create, Store.add]
 claim never uses bucket.remove except [Store.purge]
 claim never uses bucket.trim except [Store.purge]
 

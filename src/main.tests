@@ -335,6 +335,17 @@ test "whatever fails during a load, a purge frees what it left behind" with scen
   })
 }
 
+test "an init that was cut short keeps its horizon, wherever the clock has gone" with scenarios {
+  with_stopped_clock(start => {
+    remove_file("db/catalog")
+    shift = each(-30 * 24h, 1h, 30 * 24h)
+    move_clock(shift)
+    expect output("init") == ""
+    expect names_in("db") == ["buckets", "catalog", "horizon.{start.micros()}"]
+    expect run_command("db purge").exit_code == if shift > 7 * 24h { 3 } else { 0 }
+  })
+}
+
 test "whatever fails during init, a purge frees what it left behind" with scenarios {
   scenarios.run(main, autostart: false, () => {
     _ = simulate(except: [:clock_jump], () => run_command("db init"))

@@ -27,6 +27,15 @@ pub type Store {
 // Returns the saved horizon, or none if no store has been finished here. A store that has lost a
 // file mustn't pass for a new one, which would bring back its expired events or erase the others.
 fn saved_horizon(folder: Path) -> Moment? {
+  claim if succeeds {
+    if result is some(saved) {
+      catalog.exists(folder) returned true and horizon.load(folder) returned saved
+    } else {
+      catalog.exists(folder) returned false
+        and any bucket.on_disk(_) returned ends { ends.is_empty() }
+    }
+  }
+
   if not catalog.exists(folder) {
     if not bucket.on_disk(folder).is_empty() { fail catalog.damaged() }
     return none
@@ -38,6 +47,21 @@ fn saved_horizon(folder: Path) -> Moment? {
 
 // Makes an empty store. One that's there already is left as it is.
 pub fn create(folder: Path) {
+  claim before saved_horizon(_) { io.lock returned _ }
+
+  // A horizon that's there, as after an init that was cut short, is never replaced by the clock.
+  claim before horizon.create(_, _) { last horizon.load(folder) returned none }
+
+  // A store is never emptied, and is never finished without a horizon.
+  claim before catalog.save(_, _) {
+    last saved_horizon(folder) returned none
+      and (horizon.load(folder) returned some(_) or horizon.create(folder, _) returned _)
+  }
+
+  claim if succeeds {
+    saved_horizon(folder) returned some(_) or catalog.save(folder, _) returned _
+  }
+
   io.make_folders(folder)
   _lock = io.lock("{folder}/")
   if saved_horizon(folder) is not none {
