@@ -8,26 +8,52 @@ const prefix = "horizon."
 
 fn file_name(horizon: Moment) -> Text { "{prefix}{horizon.micros()}" }
 
+fn path(folder: Path, horizon: Moment) -> Path { "{folder}/{file_name(horizon)}" }
+
 fn parse_file_name(name: Str) -> Moment? {
+  claim every horizon: Moment { (result == horizon) == (name == file_name(horizon)) }
+
   micros = try (try name.strip_prefix(prefix)).to_int()
   horizon = try Moment.checked_from_micros(micros)
   if file_name(horizon) == name { horizon } else { none }
 }
 
-// Copying a backup over the store can leave an older mark beside the current one. The latest wins.
-pub fn load(folder: Path) -> Moment? { io.list_names(folder).filter_map(parse_file_name).max() }
+spec fn is_latest_mark(found: Moment?, names: [Text]) -> Bool {
+  if found is some(latest) {
+    names.has(file_name(latest))
+      and every other: Moment { other <= latest or not names.has(file_name(other)) }
+  } else {
+    every other: Moment { not names.has(file_name(other)) }
+  }
+}
 
-pub fn create(folder: Path, horizon: Moment) { io.save_new("{folder}/{file_name(horizon)}", []) }
+// Copying a backup over the store can leave an older mark beside the current one. The latest wins.
+pub fn load(folder: Path) -> Moment? {
+  claim if succeeds {
+    any io.list_names(listed) returned names {
+      identical(listed, folder) and is_latest_mark(result, names)
+    }
+  }
+
+  io.list_names(folder).filter_map(parse_file_name).max()
+}
+
+pub fn create(folder: Path, horizon: Moment) {
+  claim if succeeds { io.save_new(path(folder, horizon), _, _) returned _ }
+
+  io.save_new(path(folder, horizon), [])
+}
 
 // When this returns, `to` survives a power cut.
 pub fn advance(folder: Path, from: Moment, to: Moment) {
   proved require from <= to
   claim if succeeds {
-    io.rename(_, _, true) returned _ or (to == from and io.sync returned _)
+    io.rename(path(folder, from), path(folder, to), true) returned _
+      or (to == from and io.sync(folder) returned _)
   }
 
   if to > from {
-    io.rename("{folder}/{file_name(from)}", "{folder}/{file_name(to)}")
+    io.rename(path(folder, from), path(folder, to))
   } else {
     // The run that moved it here may have been killed before it synced.
     io.sync(folder)

@@ -23,6 +23,8 @@ pub type Store {
   pub readonly horizon: Moment,
   pub readonly clock: Moment,
 }
+  // Only `open` picks a horizon, so nothing acts on one that wasn't saved.
+  claim every method { @horizon == old @horizon and identical(@folder, old @folder) }
 
 // Returns the saved horizon, or none if no store has been finished here. A store that has lost a
 // file mustn't pass for a new one, which would bring back its expired events or erase the others.
@@ -79,10 +81,17 @@ pub fn create(folder: Path) {
 pub fn open(folder: Path, max_leap: MaxLeap) -> Store {
   claim before saved_horizon(_) { io.lock returned _ }
   claim if succeeds {
-    any saved_horizon(_) returned some(saved) {
-      result.horizon == max(saved, result.clock)
+    identical(result.folder, folder)
+      and result.max_leap == max_leap
+      and Clock.now returned result.clock
+  }
+
+  claim if succeeds {
+    any saved_horizon(read_from) returned some(saved) {
+      identical(read_from, folder)
+        and result.horizon == max(saved, result.clock)
         and result.clock - saved <= max_leap
-        and horizon.advance(_, saved, result.horizon) returned _
+        and horizon.advance(folder, saved, result.horizon) returned _
     }
   }
 
