@@ -9,6 +9,14 @@ import ./event { Event }
 // finish, and so an unfinished add can always be told from damage.
 pub data Extent { size: Size = 0, checksum: u32 = 0 }
 
+// Whether the extent is the one that commits exactly these bytes.
+spec fn Extent.describes(self, records: [u8]) -> Bool {
+  records.size == @size and crc.crc32c_of(0, records) == @checksum
+}
+
+// The bytes that these events are kept as.
+pub spec fn encoded(events: [Event]) -> [u8] { events.flat_map(each => bytes.written(each)) }
+
 // A file of the store is missing, or isn't what was saved.
 pub data Damaged { file: Text }
 
@@ -36,10 +44,73 @@ fn read_committed(folder: Path, end: Moment, extent: Extent) -> List<u8> {
     result.size == extent.size and crc.crc32c(0, result) == extent.checksum
   }
 
+  // It returns the start of that bucket's file, and never calls a sound one damaged.
+  claim never uses files except [files.read]
+  claim every contents: List<u8> {
+    if io.holds(path(folder, end).display(), contents) {
+      if succeeds {
+        result.is_prefix_of(contents)
+      } else {
+        io.open failed _
+          or io.File.read_exact failed _
+          or not extent.describes(contents.first_items(extent.size))
+      }
+    }
+  }
+
   file = io.open(path(folder, end)) catch io.Error { reason: :missing, .. } { fail damaged(end) }
   records = file.read_exact(0, extent.size) else fail damaged(end)
   if crc.crc32c(0, records) != extent.checksum { fail damaged(end) }
   records
+}
+
+// Returns a bay's events, or none if the records can't be decoded.
+fn decode_events(records: [u8], bay: Str) -> List<Event>? {
+  claim if result is some(events) {
+    every found in events { found.bay == bay }
+  }
+
+  claim every stored: List<Event> {
+    if records == encoded(stored) { result == stored.filter(each => each.bay == bay) }
+  }
+
+  var events = List<Event>(), at = 0
+  spec var count = 0
+  while at < records.size {
+    invariant count >= 0
+    invariant every stored: List<Event> {
+      if records == encoded(stored) {
+        count <= stored.size
+          and at == encoded(stored[..count]).size
+          and events == stored[..count].filter(each => each.bay == bay)
+      }
+    }
+
+    prove every stored: List<Event> {
+      if records == encoded(stored) {
+        count < stored.size
+          and encoded(stored[..count + 1]).size == at + bytes.written(stored[count]).size
+          and appears_at(records, bytes.written(stored[count]), at)
+      }
+    } by {
+      an_event_follows_those_before_it(stored, count)
+    }
+
+    found = try bytes.try_decode_at<Event>(records, edit at)
+    if found.bay == bay { events.push(found) }
+    spec count += 1
+  }
+
+  events
+}
+
+proof fn an_event_follows_those_before_it(events: [Event], index: Int) {
+  require 0 <= index <= events.size
+  claim if index < events.size {
+    encoded(events[..index + 1]) == encoded(events[..index]) + bytes.written(events[index])
+      and encoded(events) == encoded(events[..index + 1]) + encoded(events[index + 1..])
+      and bytes.written(events[index]).size > 0
+  }
 }
 
 // Returns a bay's events in this bucket, expired or not.
@@ -48,14 +119,17 @@ pub fn events_of(folder: Path, end: Moment, extent: Extent, bay: Str) -> List<Ev
     every found in result { found.bay == bay }
   }
 
-  records = read_committed(folder, end, extent)
-  var events = List<Event>(), at = 0
-  while at < records.size {
-    found = bytes.try_decode_at<Event>(records, edit at) else fail damaged(end)
-    if found.bay == bay { events.push(found) }
+  // If the bucket holds some events, these are all of the bay's, in the order they were added.
+  claim if succeeds { read_committed(folder, end, extent) returned _ }
+  claim every read_committed(_, _, _) returned records {
+    every stored: List<Event> {
+      if records == encoded(stored) {
+        succeeds and result == stored.filter(each => each.bay == bay)
+      }
+    }
   }
 
-  events
+  decode_events(read_committed(folder, end, extent), bay) else fail damaged(end)
 }
 
 // Writes encoded events durably after `extent`, and returns the extent that would commit them.

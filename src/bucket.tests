@@ -48,3 +48,8 @@ test "a bucket that's changed, cut or lost is neither read nor added to" {
   expect ids(extent, "A1") fails Damaged { .. }
   expect add(extent, 1, "A1") fails Damaged { .. }
 }
+
+test "records that match their checksum but aren't events are reported" {
+  extent = append("db", end, add(Extent {}, 0, "A1"), [0xff])
+  expect ids(extent, "A1") fails Damaged { .. }
+}
