@@ -4,6 +4,7 @@ import bytes
 import crc
 import io
 import ./event { Event }
+import ./expiry
 
 // The part of a bucket that has been committed. Anything after it was left by an add that didn't
 // finish, and so an unfinished add can always be told from damage.
@@ -12,6 +13,13 @@ pub data Extent { size: Size = 0, checksum: u32 = 0 }
 // Whether the extent is the one that commits exactly these bytes.
 spec fn Extent.describes(self, records: [u8]) -> Bool {
   records.size == @size and crc.crc32c_of(0, records) == @checksum
+}
+
+pub proof fn a_changed_byte_is_noticed(extent: Extent, records: [u8], at: Int, byte: u8) {
+  require extent.describes(records), 0 <= at < records.size, byte != records[at]
+  claim not extent.describes(records.with_item_at(at, byte))
+
+  crc.crc32c_shows_change(0, records, at, byte)
 }
 
 // The bytes that these events are kept as.
@@ -25,6 +33,12 @@ fn file_name(end: Moment) -> Text { "{end.seconds()}" }
 fn parse_file_name(name: Str) -> Moment? {
   end = try Moment.checked_from_seconds(try name.to_int())
   if file_name(end) == name { end } else { none }
+}
+
+// So two buckets never share a file, and a purge never takes one for another.
+pub proof fn a_bucket_is_known_by_its_name(expires: Moment) {
+  require expires <= event.last_time  // A later expiry is refused.
+  claim parse_file_name(file_name(expiry.bucket_end(expires))) == expiry.bucket_end(expires)
 }
 
 fn path(folder: Path, end: Moment) -> Path { "{folder}/buckets/{file_name(end)}" }
@@ -140,6 +154,38 @@ pub fn append(folder: Path, end: Moment, extent: Extent, records: [u8]) -> Exten
 
   claim before io.Appender.cut_to(_, size) { size == extent.size }
 
+  // What it syncs is that bucket's file, which holds the committed part and then the records.
+  claim if succeeds {
+    any io.Appender.sync(log) returned _ {
+      log.file.name == path(folder, end).display()
+        and log.added == records
+        and log.size == extent.size + records.size
+    }
+  }
+
+  claim after io.Appender.sync(_) returned _ {
+    io.Appender.add never called and io.Appender.cut_to never called
+  }
+
+  claim never uses files except [
+    files.read,
+    io.open_appender,
+    io.Appender.cut_to,
+    io.Appender.add,
+    io.Appender.sync,
+  ]
+
+  // The longer bucket will pass its check, and a damaged one isn't added to.
+  claim every committed: List<u8> {
+    if succeeds and extent.describes(committed) { result.describes(committed + records) }
+  } by {
+    a_checksum_can_be_continued(committed, records)
+  }
+
+  claim before io.open_appender(_, _, _, _) {
+    extent.size == 0 or read_committed(folder, end, extent) returned _
+  }
+
   // One checksum covers the bucket, so what's added to a damaged one could never be read.
   if extent.size > 0 { _ = read_committed(folder, end, extent) }
 
@@ -150,9 +196,18 @@ pub fn append(folder: Path, end: Moment, extent: Extent, records: [u8]) -> Exten
   Extent { size: log.size, checksum: crc.crc32c(extent.checksum, records) }
 }
 
+proof fn a_checksum_can_be_continued(first: [u8], second: [u8]) {
+  claim crc.crc32c_of(crc.crc32c_of(0, first), second) == crc.crc32c_of(0, first + second)
+
+  crc.register_after_prefix(0xffff_ffff, 0x82f6_3b78, first + second, first.size, first.size)
+  crc.register_after_split(0xffff_ffff, 0x82f6_3b78, first + second, first.size, second.size)
+}
+
 // Frees what an unfinished add left after `extent`.
 pub fn trim(folder: Path, end: Moment, extent: Extent) {
+  claim before io.open_to_write(opened, _, _) { identical(opened, path(folder, end)) }
   claim before io.File.resize(_, size) { size == extent.size }
+  claim never uses files except [files.read, io.open_to_write, io.File.resize, io.File.sync]
 
   if io.stat(path(folder, end)) is some(found) and found.size > extent.size {
     file = io.open_to_write(path(folder, end), create: false)
@@ -162,6 +217,11 @@ pub fn trim(folder: Path, end: Moment, extent: Extent) {
 }
 
 // A removal isn't durable until `sync_removals`.
-pub fn remove(folder: Path, end: Moment) { io.remove(path(folder, end), durable: false) }
+pub fn remove(folder: Path, end: Moment) {
+  claim before io.remove(removed, _) { identical(removed, path(folder, end)) }
+  claim never uses files except [io.remove]
+
+  io.remove(path(folder, end), durable: false)
+}
 
 pub fn sync_removals(folder: Path) { io.sync("{folder}/buckets") }

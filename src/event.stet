@@ -22,7 +22,7 @@ pub table Refusal | message: LogLine {
 
 // These are the ends of what RFC 3339 can write.
 const first_time = Moment.from_seconds(-62_167_219_200)
-const last_time = Moment.from_seconds(253_402_300_800) - 1us
+pub const last_time = Moment.from_seconds(253_402_300_800) - 1us
 
 fn is_word(text: Str) -> Bool {
   not text.is_empty() and text.bytes.all(byte => byte > ' ' and byte != 0x7f)
