@@ -146,6 +146,34 @@ test "an expired event stays gone when the clock is set back, even if it's sent 
   })
 }
 
+test "however long its retention, an event is there until the moment that it expires"
+    with scenarios {
+  with_stopped_clock(start => {
+    retention = each(1ms, 1h, 31 * 24h, 2 * 365 * 24h, 200 * 365 * 24h)
+    line = "{start} A1 filled expires {start + retention}\n"
+    expect output("add A1 filled {retention.ms()}ms") == "added {line}"
+
+    for (step, shown) in [(0s, line), (retention - 1ms, line), (1ms, "")] {
+      move_clock(step)
+      _ = output("add B2 filled 1h --max-leap 200y")
+      _ = output("purge")
+      expect output("history A1") == shown
+    }
+  })
+}
+
+// The simulated disk's dates end in 2262, so this moves the horizon by its file and not the clock.
+test "the same goes for the latest expiry that's allowed" with scenarios {
+  with_stopped_clock(start => {
+    added = output("add A1 filled {(event.last_time - start).micros()}us")
+    for (before, shown) in [(7000 * 365 * 24h, added), (1us, added), (0s, "added ")] {
+      write_file("db/horizon.{(event.last_time - before).micros()}", "")
+      _ = output("purge")
+      expect "added {output("history A1")}" == shown
+    }
+  })
+}
+
 test "an event that's added while the clock is behind gets the horizon's time" with scenarios {
   with_store(() => {
     move_clock(-24h)

@@ -135,16 +135,59 @@ pub fn Store.add(edit self, reports: [Report]) -> List<Event> {
   events
 }
 
+// The events that have been read from buckets so far, and that expire after the horizon.
+spec fn found_after(horizon: Moment) -> [Event] {
+  bucket.events_of.calls.flat_map(
+    call => (call.result else []).filter(each => each.expires > horizon)
+  )
+}
+
 // Returns a bay's visible events, oldest first.
 pub fn Store.history(self, bay: Str) -> History {
   claim if succeeds {
     every each in result.events { each.bay == bay and each.expires > @horizon }
   }
 
+  // It reads every bucket in the catalog that could hold a visible event, and each just once.
+  claim if succeeds {
+    any catalog.load(folder) returned listed {
+      identical(folder, @folder) and every end, extent in listed.buckets {
+        end <= @horizon or bucket.events_of(@folder, end, extent, bay) called
+      }
+    }
+  }
+
+  claim before bucket.events_of(_, end, extent, _) {
+    bucket.events_of(_, end, _, _) never called
+      and any catalog.load(_) returned listed { listed.buckets.get(end) == extent }
+  }
+
+  // The history is exactly the visible events that were found there, in order.
+  claim if succeeds { is_permutation(result.events, found_after(@horizon)) }
+  claim if succeeds {
+    every i in 1..result.events.size {
+      (result.events[i - 1].at, result.events[i - 1].id)
+        <= (result.events[i].at, result.events[i].id)
+    }
+  }
+
+  // A history that lacks a bucket never passes for a whole one.
+  claim if succeeds { result.damaged.is_empty() == bucket.events_of never failed }
   claim never uses files except [files.read]
 
   var events = List<Event>(), damaged = List<Damaged>()
-  for end, extent in catalog.load(@folder).buckets {
+  listed = catalog.load(@folder)
+  for end, extent in listed.buckets {
+    invariant events == found_after(@horizon)
+    invariant damaged.is_empty() == bucket.events_of never failed
+    invariant every other, committed in listed.buckets {
+      if _rest.has(other) {
+        bucket.events_of(_, other, _, _) never called
+      } else {
+        other <= @horizon or bucket.events_of(@folder, other, committed, bay) called
+      }
+    }
+
     if expiry.is_spent(end, @horizon) { continue }
     found = bucket.events_of(@folder, end, extent, bay) catch Damaged(damage) {
       damaged.push(damage)
