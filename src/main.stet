@@ -75,6 +75,10 @@ fn open_store(folder: Path, max_leap: MaxLeap) -> Store {
 
 // Each command ends its turn before it prints, so that a slow reader holds nobody up.
 fn add(folder: Path, max_leap: MaxLeap, report: Report) {
+  claim before Console.print(_) {
+    any Store.add(_, reports) returned _ { reports == [report] }
+  }
+
   stored = open_store(folder, max_leap).add([report])
   if stored is [added] {
     Console.print("added {added.line()}")
@@ -85,6 +89,9 @@ fn add(folder: Path, max_leap: MaxLeap, report: Report) {
 
 // The input is read first, so that a slow writer holds nobody up.
 fn load(folder: Path, max_leap: MaxLeap) {
+  claim before Console.print(_) { Store.add returned _ }
+  claim Store.add.calls.size <= 1
+
   var input = Batch()
   io.each_stdin_line(line => input.add_line(line))
   stored = open_store(folder, max_leap).add(input.reports) catch Refused(refused) {
@@ -101,8 +108,24 @@ fn load(folder: Path, max_leap: MaxLeap) {
 }
 
 fn history(folder: Path, max_leap: MaxLeap, bay: Bay) {
+  // It prints the whole of that bay's history and nothing else, and fails if any of it is damaged.
+  claim every Store.history(_, asked) returned found {
+    asked == bay
+      and succeeds == found.damaged.is_empty()
+      and Console.print.calls.size == found.events.size
+      and every i, call in Console.print.calls { call.args.t == found.events[i].line() }
+  }
+
+  claim if succeeds { Store.history returned _ }
+
   found = open_store(folder, max_leap).history(bay)
-  for each in found.events { Console.print(each.line()) }
+  for count, each in found.events {
+    invariant Console.print.calls.size == count
+    invariant every i, call in Console.print.calls { call.args.t == found.events[i].line() }
+
+    Console.print(each.line())
+  }
+
   for damage in found.damaged { _ = report_damage(damage) }
   if not found.damaged.is_empty() { fail PartialHistory {} }
 }
