@@ -6,8 +6,9 @@ import ./bucket { Damaged }
 import ./catalog
 import ./event { Bay, Report, Retention, State }
 import ./expiry { ClockLeap, MaxLeap }
+import ./filing { Refused }
 import ./horizon
-import ./store { NoStore, Refused, Store }
+import ./store { NoStore, Store }
 
 // Only these functions change files, and each is only called where there's a claim about when.
 claim never uses files except [

@@ -1,16 +1,13 @@
 // The storage engine. A store is a folder, and every command takes its turn at it through `open`.
-import bytes
 import io
 import ./bucket { Damaged }
 import ./catalog { Catalog }
-import ./event { Event, Refusal, Report }
+import ./event { Event, Report }
 import ./expiry { MaxLeap }
+import ./filing { Filed }
 import ./horizon
 
 pub data NoStore {}
-
-// The report at `index` can't be stored, so none were.
-pub data Refused { index: Size, reason: Refusal }
 
 // If any buckets are damaged, the events are just those in the others.
 pub data History { events: List<Event>, damaged: List<Damaged> }
@@ -113,23 +110,14 @@ pub fn Store.add(edit self, reports: [Report]) -> List<Event> {
   claim before bucket.append(_, _, _, _) { catalog.save never called }
   claim if succeeds and not result.is_empty() { catalog.save returned _ }
 
-  var listed = catalog.load(@folder), events = List<Event>(), records = Map<Moment, List<u8>>()
-  for index, report in reports {
-    added = report.to_event(listed.next_id, @horizon, @max_leap) catch reason {
-      fail Refused { index, reason }
-    }
-
-    if not expiry.is_visible(added.expires, @horizon) { continue }
-    bytes.encode_to(added, edit records.get_or_insert(expiry.bucket_end(added.expires), []))
-    listed.next_id += 1
-    events.push(added)
-  }
-
+  var listed = catalog.load(@folder)
+  Filed { events, records } = filing.file_reports(reports, listed.next_id, @horizon, @max_leap)
   if events.is_empty() { return events }
   for end, encoded in records {
     listed.buckets[end] = bucket.append(@folder, end, listed.committed(end), encoded)
   }
 
+  listed.next_id += events.size
   listed.drop_spent(@horizon)
   catalog.save(@folder, listed)
   events

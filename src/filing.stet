@@ -1,0 +1,86 @@
+// Turns reports into events, and sorts those into the buckets that they belong in.
+import bytes
+import ./bucket
+import ./event { Event, Refusal, Report }
+import ./expiry { MaxLeap }
+
+// The report at `index` can't be stored, so none were.
+pub data Refused { index: Size, reason: Refusal }
+
+// `records` has the bytes to add to each bucket, by its end.
+pub data Filed { events: List<Event>, records: Map<Moment, List<u8>> }
+
+spec fn happened(report: Report, horizon: Moment) -> Int { (report.at else horizon).micros() }
+
+spec fn unexpired(reports: [Report], horizon: Moment) -> [Report] {
+  reports.filter(report => happened(report, horizon) + report.retention.micros() > horizon.micros())
+}
+
+// Whether there's one event for each report, in order, that says what it said.
+spec fn are_made_from(events: [Event], reports: [Report], first_id: Size, horizon: Moment) -> Bool {
+  events.size == reports.size and every i, made in events {
+    made.id == first_id + i
+      and made.bay == reports[i].bay
+      and made.state == reports[i].state
+      and made.at.micros() == happened(reports[i], horizon)
+      and made.expires.micros() == made.at.micros() + reports[i].retention.micros()
+  }
+}
+
+pub spec fn belonging_in(end: Moment, events: [Event]) -> [Event] {
+  events.filter(each => expiry.bucket_end(each.expires) == end)
+}
+
+// Whether each bucket's records are exactly the events that belong in it.
+spec fn are_filed(events: [Event], records: Map<Moment, List<u8>>) -> Bool {
+  every end: Moment {
+    if records.get(end) is some(encoded) {
+      encoded == bucket.encoded(belonging_in(end, events))
+        and not belonging_in(end, events).is_empty()
+    } else {
+      belonging_in(end, events).is_empty()
+    }
+  }
+}
+
+// Reports that have already expired are left out.
+pub fn file_reports(
+  reports: [Report],
+  first_id: Size,
+  horizon: Moment,
+  max_leap: MaxLeap,
+) -> Filed {
+  claim if succeeds {
+    are_made_from(result.events, unexpired(reports, horizon), first_id, horizon)
+  }
+
+  claim if succeeds { are_filed(result.events, result.records) }
+
+  // No event goes where a purge could delete it before it expires.
+  claim if succeeds {
+    every each in result.events {
+      any end, _ in result.records {
+        belonging_in(end, result.events).has(each) and horizon < each.expires <= end
+      }
+    }
+  }
+
+  claim fails == Report.to_event failed _
+
+  var events = List<Event>(), records = Map<Moment, List<u8>>()
+  for index, report in reports {
+    invariant are_made_from(events, unexpired(reports[..index], horizon), first_id, horizon)
+    invariant are_filed(events, records)
+    invariant every each in events { each.expires > horizon }
+
+    added = report.to_event(first_id + events.size, horizon, max_leap) catch reason {
+      fail Refused { index, reason }
+    }
+
+    if not expiry.is_visible(added.expires, horizon) { continue }
+    bytes.encode_to(added, edit records.get_or_insert(expiry.bucket_end(added.expires), []))
+    events.push(added)
+  }
+
+  Filed { events, records }
+}
