@@ -11,7 +11,15 @@ pub data Catalog { next_id: Size = 0, buckets: Map<Moment, Extent> = Map() }
 
 pub Catalog is Bytes { is_saved = true }
 
-pub fn Catalog.committed(self, end: Moment) -> Extent { @buckets.get(end) else Extent {} }
+pub fn Catalog.committed(self, end: Moment) -> Extent {
+  claim if @buckets.get(end) is some(listed) {
+    result == listed
+  } else {
+    result.size == 0 and result.checksum == 0
+  }
+
+  @buckets.get(end) else Extent {}
+}
 
 pub fn Catalog.drop_spent(edit self, horizon: Moment) {
   claim every end: Moment {

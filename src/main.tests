@@ -267,6 +267,19 @@ test "a purge deletes spent buckets, and no others" with scenarios {
   })
 }
 
+test "the catalog lists just the live buckets, however long the store has run" with scenarios {
+  with_stopped_clock(start => {
+    _ = output("add A1 filled 2y")
+    for hours in 1..=5 {
+      move_clock(1h)
+      _ = output("add A1 emptied 10m")
+      listed = main_host().run_function(() => catalog.load("db"))
+      expect listed.buckets.keys()
+        == [start + 2 * 365 * 24h, start + 1h * hours + 10m].map(expiry.bucket_end)
+    }
+  })
+}
+
 test "lookups and purges work on a full disk" with scenarios {
   with_store(() => {
     _ = output("add A1 filled 10m")

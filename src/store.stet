@@ -103,17 +103,81 @@ pub fn open(folder: Path, max_leap: MaxLeap) -> Store {
   Store { folder, lock, max_leap, horizon: next, clock }
 }
 
+// Whether a new catalog commits what was filed for a bucket, or else lists it just as it was.
+spec fn is_carried_over(
+  folder: Path,
+  end: Moment,
+  was: Catalog,
+  filed: Filed,
+  now: Catalog,
+) -> Bool {
+  if filed.records.get(end) is some(records) {
+    now.buckets.get(end) is some(extent)
+      and bucket.append(folder, end, was.committed(end), records) returned extent
+  } else {
+    now.buckets.get(end) == was.buckets.get(end)
+  }
+}
+
 // Stores all of the reports or none, and returns their events once they're durable. Those that
 // have already expired are left out.
 pub fn Store.add(edit self, reports: [Report]) -> List<Event> {
   claim before catalog.save(_, _) { bucket.append never failed }
   claim before bucket.append(_, _, _, _) { catalog.save never called }
-  claim if succeeds and not result.is_empty() { catalog.save returned _ }
+  claim if succeeds and not result.is_empty() { catalog.save(@folder, _) returned _ }
+
+  // What it returns is what was filed, from these reports and with ids that haven't been used.
+  claim if succeeds {
+    any catalog.load(folder) returned was {
+      identical(folder, @folder)
+        and any filing.file_reports(given, first_id, at, max_leap) returned filed {
+          given == reports
+            and first_id == was.next_id
+            and at == @horizon
+            and max_leap == @max_leap
+            and result == filed.events
+        }
+    }
+  }
+
+  claim catalog.load.calls.size <= 1 and filing.file_reports.calls.size <= 1
+
+  // Each bucket is added to just once, after its committed part, so none of that is cut off.
+  claim before bucket.append(_, end, extent, _) {
+    bucket.append(_, end, _, _) never called
+      and any catalog.load(_) returned was { extent == was.committed(end) }
+  }
+
+  claim before catalog.save(_, saved) {
+    any catalog.load(_) returned was {
+      any filing.file_reports(_, _, _, _) returned filed {
+        saved.next_id == was.next_id + filed.events.size and every end: Moment {
+          if end <= old @horizon {
+            not saved.buckets.has(end)
+          } else {
+            is_carried_over(old @folder, end, was, filed, saved)
+          }
+        }
+      }
+    }
+  }
 
   var listed = catalog.load(@folder)
   Filed { events, records } = filing.file_reports(reports, listed.next_id, @horizon, @max_leap)
   if events.is_empty() { return events }
+  spec was = listed
+  spec filed = Filed { events, records }
   for end, encoded in records {
+    invariant listed.next_id == was.next_id
+    invariant every other: Moment {
+      if _rest.has(other) {
+        listed.buckets.get(other) == was.buckets.get(other)
+          and bucket.append(_, other, _, _) never called
+      } else {
+        is_carried_over(@folder, other, was, filed, listed)
+      }
+    }
+
     listed.buckets[end] = bucket.append(@folder, end, listed.committed(end), encoded)
   }
 
