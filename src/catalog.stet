@@ -31,12 +31,29 @@ pub fn Catalog.drop_spent(edit self, horizon: Moment) {
 
 pub fn damaged() -> Damaged { Damaged { file: "catalog" } }
 
-pub fn exists(folder: Path) -> Bool { io.exists("{folder}/catalog") }
+fn path(folder: Path) -> Path { "{folder}/catalog" }
+
+pub fn exists(folder: Path) -> Bool { io.exists(path(folder)) }
 
 // The file is a checksum, and then the catalog.
+spec fn passes_check(contents: [u8]) -> Bool {
+  contents.size >= 4 and little_endian(contents[..4]) == crc.crc32c_of(0, contents[4..])
+}
+
+spec fn is_file_for(contents: [u8], catalog: Catalog) -> Bool {
+  passes_check(contents) and bytes.spells(contents[4..], catalog)
+}
+
 pub fn save(folder: Path, catalog: Catalog) {
+  claim if succeeds { io.save returned _ }
+  claim before io.save(to, contents, durable) {
+    to == path(folder) and is_file_for(contents, catalog) and durable
+  }
+
+  claim never uses files except [io.save]
+
   body = bytes.encode(catalog)
-  io.save("{folder}/catalog", concat([crc.crc32c(0, body).le_bytes(), body]))
+  io.save(path(folder), concat([crc.crc32c(0, body).le_bytes(), body]))
 }
 
 // A save that's killed leaves its temporary file behind.
@@ -45,7 +62,14 @@ pub fn remove_unfinished_saves(folder: Path) {
 }
 
 pub fn load(folder: Path) -> Catalog {
-  contents = io.read("{folder}/catalog")
+  claim if succeeds { io.read returned _ }
+  claim every io.read(from, _) returned contents {
+    from == path(folder) and (passes_check(contents) or fails Damaged(_)) and every saved: Catalog {
+      if is_file_for(contents, saved) { succeeds and result == saved }
+    }
+  }
+
+  contents = io.read(path(folder))
   checksum = contents.le32(0) else fail damaged()
   body = contents[4..]
   if crc.crc32c(0, body) != checksum { fail damaged() }

@@ -263,14 +263,31 @@ pub fn Store.purge(edit self) -> Size {
     }
   }
 
-  claim before bucket.trim(_, end, extent) {
-    any catalog.load(_) returned listed {
-      if listed.buckets.get(end) is some(committed) { extent == committed }
+  claim before bucket.trim(folder, end, extent) {
+    any catalog.load(read_from) returned listed {
+      read_from == folder and extent == listed.committed(end)
     }
   }
 
+  // Every spent bucket that it finds is removed, durably.
+  claim if succeeds {
+    any bucket.on_disk(folder) returned ends {
+      folder == @folder
+        and every end in ends { end > @horizon or bucket.remove(@folder, end) returned _ }
+    }
+  }
+
+  claim if succeeds {
+    after bucket.remove(_, _) returned _ { bucket.sync_removals(@folder) returned _ }
+  }
+
   spent = bucket.on_disk(@folder).filter(end => expiry.is_spent(end, @horizon))
-  for end in spent { bucket.remove(@folder, end) }
+  for count, end in spent {
+    invariant every done in spent[..count] { bucket.remove(@folder, done) returned _ }
+
+    bucket.remove(@folder, end)
+  }
+
   bucket.sync_removals(@folder)
   catalog.remove_unfinished_saves(@folder)
 
