@@ -234,6 +234,39 @@ test "a damaged catalog is reported" with scenarios {
   })
 }
 
+test "nothing is cut or written over while the catalog is damaged" with scenarios {
+  with_store(() => {
+    added = output("add A1 filled 1h")
+    backup = read_file_bytes("db/catalog") else panic("init saves a catalog")
+
+    // Zeros are what a bad disk often leaves, and four of them are the checksum of nothing.
+    write_file("db/catalog", List.filled(each(4, backup.size), u8(0)))
+    expect run_command("db {each("purge", "add A1 emptied 1h", "history A1")}").exit_code == 4
+    expect output("init") == ""
+    write_file("db/catalog", backup)
+    expect "added {output("history A1")}" == added
+  })
+}
+
+test "a sound file of another bucket, or from an earlier time, is reported" with scenarios {
+  with_store(() => {
+    _ = output("add A1 filled 1h --at 2027-03-01T09:00:00Z")
+    earlier = read_file_bytes("db/buckets/1803895200") else panic("it expires at 10:00")
+    _ = output("add A1 filled 1h --at 2027-03-01T09:00:00Z")
+    _ = output("load", "A1 filled 2h 2027-03-01T09:00:00Z\n".repeat(3))
+    other = read_file_bytes("db/buckets/1803898800") else panic("they expire at 11:00")
+    write_file("db/buckets/1803895200", if each(true, false) { earlier } else { other })
+    _ = output("purge")
+    damaged = run_command("db history A1")
+    expect damaged.exit_code == 4 and damaged.stdout.lines().size == 3
+    expect run_command("db add B2 filled 30m").exit_code == 4
+
+    // Once its events would all have expired, nothing is missing.
+    move_clock(1h)
+    expect output("history A1") == damaged.stdout
+  })
+}
+
 test "a store that has lost its horizon or its catalog isn't taken for a new one" with scenarios {
   with_store(() => {
     _ = output("add A1 filled 1h")
@@ -415,6 +448,16 @@ test "whatever fails, what was seen to expire stays gone and the live event stay
     if first.exit_code == 0 { expect seen == live_line }
     power_loss()
     expect output("history A1") == seen
+  })
+}
+
+test "whatever fails, a lookup that exits with 0 has printed the whole history" with scenarios {
+  with_aging_events(() => {
+    _ = output("load", two_buckets)
+    whole = output("history A1")
+    looked_up = simulate(except: [:clock_jump], () => run_command("db history A1"))
+    expect whole.lines().size == 3
+    if looked_up.exit_code == 0 { expect looked_up.stdout == whole }
   })
 }
 
