@@ -525,12 +525,33 @@ type Quarters = Int where -12 <= it <= 12  // quarters of an hour
 type PositiveQuarters = Quarters where it > 0
 type ModelBay = a | b
 
+// The retention is a number of years more than its quarters.
+data ModelReport {
+  bay: ModelBay,
+  state: State,
+  quarters: PositiveQuarters,
+  years: Years?,
+  offset: Quarters?,
+}
+
+type Years = Int where 1 <= it <= 5000
+type ModelReports = List<ModelReport> where it.size <= 4
+
 type Step =
-  | add(ModelBay, State, retention: PositiveQuarters, offset: Quarters?)
+  | add(ModelReport)
+  | load(ModelReports)
   | history(ModelBay)
   | purge
   | set_clock(Quarters)
   | power_cut
+
+fn ModelReport.retention(self) -> Duration { 15m * @quarters + 365 * 24h * (@years else 0) }
+
+// Returns the words that `add` and `load` take. An offset counts from `latest`.
+fn ModelReport.words(self, latest: Moment, before_time: Str) -> Text {
+  at = @offset.map(quarters => "{before_time}{latest + 15m * quarters}") else ""
+  "{@bay.name} {@state.name} {@retention().seconds()}s {at}"
+}
 
 data ModelEvent { bay: ModelBay, state: State, at: Moment, expires: Moment }
 
@@ -542,13 +563,20 @@ fn model_history(events: [ModelEvent], bay: ModelBay, latest: Moment) -> Text {
   visible.sorted_by(each => each.at).map(each => each.line()).join("")
 }
 
+// After a purge, there's a file for each hour that isn't over and in which a stored event expires.
+fn model_bucket_names(stored: [ModelEvent], latest: Moment) -> Set<Text> {
+  ends = stored.map(each => each.expires.micros().ceil_div(3_600_000_000) * 3600)
+  Set.of(ends.filter(end => end > latest.seconds()).map(end => "{end}"))
+}
+
 test "the store matches a plain list" (steps: List<Step>) with scenarios {
   set_time_limit(120s)
 
   // With the clock stopped, expiries often tie with the horizon.
   with_stopped_clock(start => {
-    var events = List<ModelEvent>(), clock = start, latest = start
-    for step in steps + [:history(:a), :history(:b)] {
+    var events = List<ModelEvent>(), stored = List<ModelEvent>(), clock = start, latest = start
+    for step in steps + [:history(:a), :history(:b), :purge, :history(:a), :history(:b)] {
+      var reports = List<ModelReport>(), input = ""
       arguments = match step {
         :set_clock(quarters) => {
           move_clock(15m * quarters)
@@ -559,25 +587,41 @@ test "the store matches a plain list" (steps: List<Step>) with scenarios {
           power_loss()
           continue
         }
-        :add(bay, state, retention, offset) => {
-          at = offset.map(quarters => "--at {latest + 15m * quarters}") else ""
-          "add {bay.name} {state.name} {15 * retention}m {at}"
+        :add(report) => {
+          reports = [report]
+          "add {report.words(latest, "--at ")}"
+        }
+        :load(lines) => {
+          reports = lines
+          input = lines.map(report => report.words(latest, "")).join("\n")
+          "load"
         }
         :history(bay) => "history {bay.name}"
         :purge => "purge"
       }
 
-      done = run_command("db --max-leap 180m {arguments}")
+      done = run_command("db --max-leap 180m {arguments}", input: input)
       expect done.exit_code == if clock - latest > 180m { 3 } else { 0 }
       if done.exit_code == 3 { continue }
       before = latest
       latest = max(latest, clock)
-      if step is :add(bay, state, retention, offset) {
-        at = offset.map(quarters => before + 15m * quarters) else latest
-        events.push(ModelEvent { bay, state, at, expires: at + 15m * retention })
+      for report in reports {
+        at = report.offset.map(quarters => before + 15m * quarters) else latest
+        added = ModelEvent {
+          bay: report.bay,
+          state: report.state,
+          at,
+          expires: at + report.retention(),
+        }
+
+        events.push(added)
+        if added.expires > latest { stored.push(added) }
       }
 
       if step is :history(bay) { expect done.stdout == model_history(events, bay, latest) }
+      if step is :purge {
+        expect Set.of(names_in("db/buckets")) == model_bucket_names(stored, latest)
+      }
     }
   })
 }
