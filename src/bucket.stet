@@ -18,8 +18,6 @@ spec fn Extent.describes(self, records: [u8]) -> Bool {
 pub proof fn a_changed_byte_is_noticed(extent: Extent, records: [u8], at: Int, byte: u8) {
   require extent.describes(records), 0 <= at < records.size, byte != records[at]
   claim not extent.describes(records.with_item_at(at, byte))
-
-  crc.crc32c_shows_change(0, records, at, byte)
 }
 
 // The bytes that these events are kept as.
@@ -91,7 +89,6 @@ fn decode_events(records: [u8], bay: Str) -> List<Event>? {
   var events = List<Event>(), at = 0
   spec var count = 0
   while at < records.size {
-    invariant count >= 0
     invariant every stored: List<Event> {
       if records == encoded(stored) {
         count <= stored.size
@@ -100,14 +97,13 @@ fn decode_events(records: [u8], bay: Str) -> List<Event>? {
       }
     }
 
+    // `count` events have been read, so the next one's bytes start at `at`.
     prove every stored: List<Event> {
       if records == encoded(stored) {
         count < stored.size
           and encoded(stored[..count + 1]).size == at + bytes.written(stored[count]).size
           and appears_at(records, bytes.written(stored[count]), at)
       }
-    } by {
-      an_event_follows_those_before_it(stored, count)
     }
 
     found = try bytes.try_decode_at<Event>(records, edit at)
@@ -116,15 +112,6 @@ fn decode_events(records: [u8], bay: Str) -> List<Event>? {
   }
 
   events
-}
-
-proof fn an_event_follows_those_before_it(events: [Event], index: Int) {
-  require 0 <= index <= events.size
-  claim if index < events.size {
-    encoded(events[..index + 1]) == encoded(events[..index]) + bytes.written(events[index])
-      and encoded(events) == encoded(events[..index + 1]) + encoded(events[index + 1..])
-      and bytes.written(events[index]).size > 0
-  }
 }
 
 // Returns a bay's events in this bucket, expired or not.
@@ -178,8 +165,6 @@ pub fn append(folder: Path, end: Moment, extent: Extent, records: [u8]) -> Exten
   // The longer bucket will pass its check, and a damaged one isn't added to.
   claim every committed: List<u8> {
     if succeeds and extent.describes(committed) { result.describes(committed + records) }
-  } by {
-    a_checksum_can_be_continued(committed, records)
   }
 
   claim before io.open_appender(_, _, _, _) {
@@ -194,13 +179,6 @@ pub fn append(folder: Path, end: Moment, extent: Extent, records: [u8]) -> Exten
   log.add(records)
   log.sync()
   Extent { size: log.size, checksum: crc.crc32c(extent.checksum, records) }
-}
-
-proof fn a_checksum_can_be_continued(first: [u8], second: [u8]) {
-  claim crc.crc32c_of(crc.crc32c_of(0, first), second) == crc.crc32c_of(0, first + second)
-
-  crc.register_after_prefix(0xffff_ffff, 0x82f6_3b78, first + second, first.size, first.size)
-  crc.register_after_split(0xffff_ffff, 0x82f6_3b78, first + second, first.size, second.size)
 }
 
 // Frees what an unfinished add left after `extent`.

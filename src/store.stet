@@ -168,7 +168,6 @@ pub fn Store.add(edit self, reports: [Report]) -> List<Event> {
   spec was = listed
   spec filed = Filed { events, records }
   for end, encoded in records {
-    invariant listed.next_id == was.next_id
     invariant every other: Moment {
       if _rest.has(other) {
         listed.buckets.get(other) == was.buckets.get(other)
@@ -231,7 +230,6 @@ pub fn Store.history(self, bay: Str) -> History {
   listed = catalog.load(@folder)
   for end, extent in listed.buckets {
     invariant events == found_after(@horizon)
-    invariant damaged.is_empty() == bucket.events_of never failed
     invariant every other, committed in listed.buckets {
       if _rest.has(other) {
         bucket.events_of(_, other, _, _) never called
