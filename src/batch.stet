@@ -1,4 +1,5 @@
 // Reads the input of `load`, which has a line for each report: BAY STATE RETENTION [TIME].
+import io
 import time
 import ./event { Bay, Report, Retention, State }
 
@@ -19,10 +20,20 @@ pub type Batch {
   line_count: Size = 0,
 }
 
-pub fn Batch.new() -> Batch { Batch {} }
+pub fn read_stdin() -> Batch {
+  var input = Batch {}
+  io.each_stdin_line(line => input.add_line(line))
+  input
+}
 
 // A blank line is skipped.
-pub fn Batch.add_line(edit self, line: [u8]) {
+fn Batch.add_line(edit self, line: [u8]) {
+  claim if succeeds and not line.trim().is_empty() {
+    @reports == old @reports + [parse_report(line)]
+  } else {
+    @reports == old @reports
+  }
+
   @line_count += 1
   if line.trim().is_empty() { return }
   report = parse_report(line) catch problem {

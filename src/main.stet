@@ -1,7 +1,7 @@
 // The operator's command. README.md describes it.
 import cli
 import io
-import ./batch { BadLine, Batch }
+import ./batch { BadLine }
 import ./bucket { Damaged }
 import ./catalog
 import ./event { Bay, Report, Retention, State }
@@ -92,9 +92,11 @@ fn add(folder: Path, max_leap: MaxLeap, report: Report) {
 fn load(folder: Path, max_leap: MaxLeap) {
   claim before Console.print(_) { Store.add returned _ }
   claim Store.add.calls.size <= 1
+  claim before Store.add(_, reports) {
+    any batch.read_stdin() returned input { reports == input.reports }
+  }
 
-  var input = Batch()
-  io.each_stdin_line(line => input.add_line(line))
+  input = batch.read_stdin()
   stored = open_store(folder, max_leap).add(input.reports) catch Refused(refused) {
     fail BadLine {
       line_number: input.line_number_of(refused.index),
