@@ -32,6 +32,9 @@ claim never uses catalog.save except [store.create, Store.add]
 claim never uses bucket.remove except [Store.purge]
 claim never uses bucket.trim except [Store.purge]
 
+// No command shares its turn, since even a lookup moves the horizon.
+claim before io.lock(_, _, is_shared) { not is_shared }
+
 // Every command allows the leap that the operator asked for, and no other.
 claim before store.open(_, max_leap) {
   any cli.read<Options>(_, _, _, _, _) returned options { max_leap == options.max_leap }

@@ -77,6 +77,7 @@ pub fn create(folder: Path) {
 // Waits for other commands, and then moves the horizon up to the clock.
 pub fn open(folder: Path, max_leap: MaxLeap) -> Store {
   claim before saved_horizon(_) { io.lock returned _ }
+  claim io.lock.calls.size <= 1
   claim if succeeds {
     identical(result.folder, folder)
       and result.max_leap == max_leap
