@@ -30,16 +30,25 @@ The exit code is 1 for a disk error or a missing store, 2 for bad input, 3 for a
 Commands take turns, by a lock on the folder. A lookup reads every live bucket, which took 0.6 s for ten million events (400 MB). Loading those at once took 5 s and 2 GB of memory.
 
 ## What's proved, and what's tested
+Each proof is about one command or one of its steps. It says what's read, written or printed if the disk's calls succeed, and what's never attempted. None models a crash or a second process. The numbers are those of the rules in NOTES.md.
+
 Proved, for all inputs:
-- A command's horizon is the later of the one that it read and the clock. The store doesn't open until the rename or sync that saves it has succeeded, and a refused leap doesn't move it.
-- The events that a lookup returns are all for that bay, and all expire after the horizon. An event that's hidden by one horizon is hidden by the next.
-- A purge removes a bucket only if every expiry that belongs in it is at or before the horizon. It trims one that's in the catalog only to the size that's listed there.
-- The event that's made from a report expires exactly its retention after its time, and its encoding reads back unchanged.
-- An add that stores anything succeeds only after it has saved the catalog. That comes after its appends to buckets, each of which was synced.
+- **The horizon (2, 3, 6).** A command reads the latest horizon in the folder, after it has taken an exclusive lock. Its own is the later of that and the clock. The store doesn't open until the rename or sync that saves it has succeeded. A clock that's more than `--max-leap` ahead is refused, and doesn't move it.
+- **Init (3, 4).** It takes a horizon from the clock only if it found none, and saves a catalog only if it found no catalog and no buckets.
+- **Filing (4, 5).** Each report that hasn't expired becomes one event, which expires exactly its retention after its time. It's appended to the bucket for that expiry, just after the committed part, and synced.
+- **Committing (4).** An add saves the catalog only after all of its appends, and acknowledges events only after that. The new catalog lists what was appended, keeps every other live bucket as it was, and drops the spent ones. It reads back as it was saved.
+- **Lookups (1, 2, 4).** A lookup reads every live bucket in the catalog, once. If those hold the events that were written, it prints a line for each of the bay's that expire after the horizon, and for no others, by time and then by the order of adding. An event that's hidden by one horizon is hidden by the next.
+- **Purges (5).** A purge removes every spent bucket that it finds, and removes a bucket only if every expiry that belongs in it is at or before the horizon. It trims the others only to their committed size.
+- **Damage (7).** A catalog or a bucket is used only if it matches its checksum, which a bucket with one changed byte never does. A lookup that couldn't read a live bucket fails.
 
 Only tested:
-- That those steps add up to crash safety. Simulations kill the program, cut the power and fail the disk at its file operations, set the clock back and run commands at once. A script kills the real program.
-- That a history is complete and in order, and that events are filed in the right buckets. Random sequences of commands and clock changes are compared with a plain list.
-- File names, the catalog's format, parsing and printing.
+- That those steps add up over many commands, so that a bucket still holds what earlier adds wrote, and valid commands succeed. Random sequences of commands and clock changes, with retentions of up to thousands of years, are compared with a plain list.
+- Crash safety, and that commands take turns. Simulations kill the program, cut the power and fail the disk at its file operations, set the clock back and run commands at once. A script kills the real program.
+- That a purge frees what failed adds left, and that purges and lookups work on a full disk.
+- That the default leap is exactly 7 days.
+- Which files are found in `buckets/`, and that a lost horizon or catalog is reported.
+- Parsing the command line and `load`'s input, the text of each printed line, and the exit codes.
 
-Checked at run time: the checksums of the catalog and of each bucket, whenever they're read. The horizon's name has none.
+Checked at run time: the checksums of the catalog and of each bucket, whenever they're read. They are 32 bits, so about one in four billion random changes would pass.
+
+Not detected: a horizon's file that's renamed to another time, since its name has no checksum, and an older catalog that's put back. That is taken for a restored backup, so the events added since are lost.
