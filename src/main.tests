@@ -99,6 +99,23 @@ test "an older mark from a backup doesn't move the horizon back" with scenarios 
   })
 }
 
+test "a mark from a backup doesn't stand in for a horizon that's lost later" with scenarios {
+  with_stopped_clock(start => {
+    _ = output("add A1 filled 10m")
+    move_clock(20m)
+    _ = output("purge")
+    write_file("db/horizon.{start.micros()}", "")
+    expect output("history A1") == ""
+
+    remove_file("db/horizon.{(start + 20m).micros()}")
+    move_clock(-20m)
+    expect run_command("db history A1") == CommandResult {
+      exit_code: 4,
+      stderr: "baystore: the store's file horizon is missing or damaged\n",
+    }
+  })
+}
+
 test "a folder that isn't a store is refused" with scenarios {
   with_store(() => {
     write_file("other/file", "")
