@@ -116,6 +116,26 @@ test "a mark from a backup doesn't stand in for a horizon that's lost later" wit
   })
 }
 
+// Each is some quarters of an hour from the store's own mark.
+type OtherMarks = List<Quarters> where it.size <= 4
+
+test "whatever marks it finds, a command leaves only the latest horizon" (others: OtherMarks)
+    with scenarios {
+  with_stopped_clock(start => {
+    var latest = start + each(0s, 20m)
+    move_clock(latest - start)
+    for quarters in others {
+      mark = start + 15m * quarters
+      write_file("db/horizon.{mark.micros()}", "")
+      latest = max(latest, mark)
+    }
+
+    _ = output(each("history A1", "add A1 filled 1h", "load", "purge"))
+    power_loss()
+    expect names_in("db") == ["buckets", "catalog", "horizon.{latest.micros()}"]
+  })
+}
+
 test "a folder that isn't a store is refused" with scenarios {
   with_store(() => {
     write_file("other/file", "")
