@@ -24,4 +24,4 @@
 - While the clock is behind the horizon, commands warn on standard error, and nothing more expires.
 - A first `init` believes the clock, since there's no horizon to compare it with. A later one leaves an existing store as it is, and keeps any horizon that an unfinished one saved.
 - If a bucket is damaged, `history` prints the events in the others, names it and exits with 4, and adds to that bucket are refused. That ends when its hour has passed.
-- A store that has lost its horizon, or whose catalog is lost or damaged, has to be restored from a backup. But one with no catalog and no buckets is taken for an unfinished `init`. If a backup is copied over a store, the later horizon wins.
+- A store that has lost its horizon, or whose catalog is lost or damaged, has to be restored from a backup. But one with no catalog and no buckets is taken for an unfinished `init`. If a backup is copied over a store, the later horizon wins, and the next command removes the other.

@@ -59,3 +59,16 @@ pub fn advance(folder: Path, from: Moment, to: Moment) {
     io.sync(folder)
   }
 }
+
+// An older mark that stayed would pass for the horizon if the current one were lost.
+pub fn remove_older(folder: Path, current: Moment) {
+  claim before io.remove(removed, _) {
+    any mark: Moment { mark < current and identical(removed, path(folder, mark)) }
+  }
+
+  claim never uses files except [files.read, io.remove, io.sync]
+
+  older = io.list_names(folder).filter_map(parse_file_name).filter(mark => mark < current)
+  for mark in older { io.remove(path(folder, mark), durable: false) }
+  if not older.is_empty() { io.sync(folder) }
+}

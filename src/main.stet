@@ -18,6 +18,7 @@ claim never uses files except [
   io.sync,
   horizon.create,
   horizon.advance,
+  horizon.remove_older,
   bucket.append,
   catalog.save,
   catalog.remove_unfinished_saves,
@@ -27,6 +28,7 @@ claim never uses files except [
 
 claim never uses horizon.create except [store.create]
 claim never uses horizon.advance except [store.open]
+claim never uses horizon.remove_older except [store.open]
 claim never uses bucket.append except [Store.add]
 claim never uses catalog.save except [store.create, Store.add]
 claim never uses bucket.remove except [Store.purge]

@@ -488,6 +488,19 @@ test "whatever fails, what was seen to expire stays gone and the live event stay
   })
 }
 
+test "whatever fails while a backup's mark is removed, the horizon doesn't go back to it"
+    with scenarios {
+  with_aging_events(() => {
+    expect output("history A1") == live_line
+    write_file("db/horizon.{Moment.from_seconds(1_803_891_600).micros()}", "")  // 09:00
+    move_clock(each(1m, -90m))
+    _ = simulate(except: [:clock_jump], () => run_command("db history A1"))
+    power_loss()
+    move_clock(-90m)
+    expect output("history A1") == live_line
+  })
+}
+
 test "whatever fails, a lookup that exits with 0 has printed the whole history" with scenarios {
   with_aging_events(() => {
     _ = output("load", two_buckets)

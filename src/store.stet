@@ -95,12 +95,18 @@ pub fn open(folder: Path, max_leap: MaxLeap) -> Store {
 
   claim if fails expiry.ClockLeap(_) { horizon.advance never called }
 
+  // No mark is removed until a later one is durable.
+  claim before horizon.remove_older(tidied, current) {
+    horizon.advance(tidied, _, current) returned _
+  }
+
   if not io.exists(folder) { fail NoStore {} }
   lock = io.lock("{folder}/")
   saved = saved_horizon(folder) else fail NoStore {}
   clock = Clock.now()
   next = expiry.next_horizon(saved, clock, max_leap)
   horizon.advance(folder, saved, next)
+  horizon.remove_older(folder, next)
   Store { folder, lock, max_leap, horizon: next, clock }
 }
 
