@@ -337,6 +337,17 @@ test "a purge deletes spent buckets, and no others" with scenarios {
   })
 }
 
+test "a purge leaves a file that's named by a number, but can't be a bucket" with scenarios {
+  with_store(() => {
+    // As seconds, the first is in the past and the second in the future.
+    file = "db/buckets/{each("20270106", "2027010612")}"
+    write_file(file, "FOREIGN")
+    purged = output("purge")
+    expect count_files_containing("FOREIGN") == 1
+    expect purged.starts_with("purged 0 buckets ")
+  })
+}
+
 test "the catalog lists just the live buckets, however long the store has run" with scenarios {
   with_stopped_clock(start => {
     _ = output("add A1 filled 2y")
