@@ -274,6 +274,10 @@ pub fn Store.purge(edit self) -> Size {
     }
   }
 
+  // It never deletes or cuts a file that an add couldn't have made.
+  claim before bucket.remove(_, end) { expiry.bucket_end(end) == end }
+  claim before bucket.trim(_, end, _) { expiry.bucket_end(end) == end }
+
   // Every spent bucket that it finds is removed, durably.
   claim if succeeds {
     any bucket.on_disk(folder) returned ends {
