@@ -21,6 +21,7 @@
 - Events are kept as they're reported. Repeats aren't merged, and those at the same time are listed in the order they were added.
 - An add that was killed, or failed on a disk error, may still have been stored whole. Sending it again then stores it twice.
 - A bucket that only a failed add wrote to is emptied by the next purge. The empty file stays until its hour has passed.
+- A purge leaves a file in `buckets/` alone unless its name is a whole hour, in seconds.
 - While the clock is behind the horizon, commands warn on standard error, and nothing more expires.
 - A first `init` believes the clock, since there's no horizon to compare it with. A later one leaves an existing store as it is, and keeps any horizon that an unfinished one saved.
 - If a bucket is damaged, `history` prints the events in the others, names it and exits with 4, and adds to that bucket are refused. That ends when its hour has passed.

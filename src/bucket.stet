@@ -29,7 +29,11 @@ pub data Damaged { file: Text }
 fn file_name(end: Moment) -> Text { "{end.seconds()}" }
 
 fn parse_file_name(name: Str) -> Moment? {
-  end = try Moment.checked_from_seconds(try name.to_int())
+  claim if result is some(end) { expiry.bucket_end(end) == end }
+
+  seconds = try name.to_int()
+  if seconds % expiry.bucket_width.seconds() != 0 { return none }
+  end = try Moment.checked_from_seconds(seconds)
   if file_name(end) == name { end } else { none }
 }
 
@@ -47,6 +51,10 @@ pub fn make_folder(folder: Path) { io.make_folders("{folder}/buckets") }
 
 // Returns the ends of the buckets that have files, committed or not.
 pub fn on_disk(folder: Path) -> List<Moment> {
+  claim if succeeds {
+    every end in result { expiry.bucket_end(end) == end }
+  }
+
   names = io.list_names("{folder}/buckets") catch io.Error { reason: :missing, .. } { return [] }
   names.filter_map(parse_file_name)
 }

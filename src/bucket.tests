@@ -56,6 +56,7 @@ test "records that match their checksum but aren't events are reported" {
 
 test "only files that are named as buckets are taken for them" {
   _ = add(Extent {}, 0, "A1")
-  for name in ["03600", "+3600", "3600.bak", "-3600"] { io.save("db/buckets/{name}", "") }
+  names = ["03600", "+3600", "3600.bak", "-3600", "3601", "-1", "{Int.max_value()}"]
+  for name in names { io.save("db/buckets/{name}", "") }
   expect on_disk("db") == [Moment.from_seconds(-3600), end]
 }
