@@ -320,6 +320,18 @@ test "a store that has lost its horizon or its catalog isn't taken for a new one
   })
 }
 
+fn remove_tree(path: Path) { main_host().run_function(() => io.remove_tree(path)) }
+
+// Git, object stores and some archives leave out an empty folder.
+test "a store that was copied without its empty buckets folder can be added to" with scenarios {
+  with_store(() => {
+    remove_tree("db/buckets")
+    added = output("add A1 filled 1h")
+    power_loss()
+    expect "added {output("history A1")}" == added
+  })
+}
+
 test "a purge deletes spent buckets, and no others" with scenarios {
   with_store(() => {
     _ = output("add SPENT filled 1h --at 2027-03-01T09:00:00Z")
