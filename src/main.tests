@@ -332,6 +332,36 @@ test "a store that was copied without its empty buckets folder can be added to" 
   })
 }
 
+table Loss | hours: Int | is_folder_lost: Bool {
+  nothing  | 0          | false
+  one      | 1          | false
+  both     | 2          | false
+  folder   | 2          | true
+}
+
+test "however much of buckets/ is lost, only those hours are refused, and only until they pass"
+    with scenarios {
+  with_store(() => {
+    _ = output("load", "A1 filled 30m\nA1 filled 90m\n")
+    loss = each(Loss.all)
+    for name in names_in("db/buckets").first_items(loss.hours) { remove_file("db/buckets/{name}") }
+    if loss.is_folder_lost { remove_tree("db/buckets") }
+
+    // Nothing that fails or is killed meanwhile makes it worse.
+    _ = simulate(except: [:clock_jump], () => run_command("db add B2 filled 150m"))
+    for hour in 0..3 {
+      expect run_command("db add A1 emptied {60 * hour + 30}m").exit_code
+        == if hour < loss.hours { 4 } else { 0 }
+    }
+
+    power_loss()
+    expect run_command("db history A1").exit_code == if loss.hours > 0 { 4 } else { 0 }
+    move_clock(2h)
+    expect in_seconds(output("history A1"))
+      == "2027-03-01T09:00:00Z A1 emptied expires 2027-03-01T11:30:00Z\n"
+  })
+}
+
 test "a purge deletes spent buckets, and no others" with scenarios {
   with_store(() => {
     _ = output("add SPENT filled 1h --at 2027-03-01T09:00:00Z")
