@@ -350,15 +350,15 @@ test "however much of buckets/ is lost, only those hours are refused, and only u
     // Nothing that fails or is killed meanwhile makes it worse.
     _ = simulate(except: [:clock_jump], () => run_command("db add B2 filled 150m"))
     for hour in 0..3 {
-      expect run_command("db add A1 emptied {60 * hour + 30}m").exit_code
-        == if hour < loss.hours { 4 } else { 0 }
+      added = run_command("db add A1 emptied {60 * hour + 30}m --at 2027-03-01T09:00:00Z")
+      expect added.exit_code == if hour < loss.hours { 4 } else { 0 }
     }
 
     power_loss()
     expect run_command("db history A1").exit_code == if loss.hours > 0 { 4 } else { 0 }
     move_clock(2h)
-    expect in_seconds(output("history A1"))
-      == "2027-03-01T09:00:00Z A1 emptied expires 2027-03-01T11:30:00Z\n"
+    expect output("history A1")
+      == "2027-03-01T09:00:00.000Z A1 emptied expires 2027-03-01T11:30:00.000Z\n"
   })
 }
 

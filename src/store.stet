@@ -172,6 +172,8 @@ pub fn Store.add(edit self, reports: [Report]) -> List<Event> {
   var listed = catalog.load(@folder)
   Filed { events, records } = filing.file_reports(reports, listed.next_id, @horizon, @max_leap)
   if events.is_empty() { return events }
+
+  bucket.make_folder(@folder)  // It may have been lost, or left out of a copy while it was empty.
   spec was = listed
   spec filed = Filed { events, records }
   for end, encoded in records {
