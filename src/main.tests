@@ -50,6 +50,16 @@ test "the horizon stays put through a rollback, a power cut and a second init" w
   })
 }
 
+test "a command warns that the clock is behind, whether or not it succeeds" with scenarios {
+  with_stopped_clock(start => {
+    move_clock(-1h)
+    command = each("add A1 filled 1h", "add A1 filled 9000y", "load", "history A1", "purge")
+    if each(false, true) { write_file("db/catalog", "") }
+    expect run_command("db {command}").stderr.lines().first()
+      == "baystore: the clock is behind the horizon, so the time is taken to be {start}"
+  })
+}
+
 test "a leap is refused until the operator allows it" with scenarios {
   with_store(() => {
     move_clock(30 * 24h)

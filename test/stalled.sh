@@ -26,6 +26,21 @@ expect_no_hold_up() {
 echo 'A1 filled 1d' > input
 "$PROGRAM" db load < input > /dev/null
 
+try_each_command() {
+  expect_no_hold_up add A1 filled 1d
+  expect_no_hold_up add A1 filled 9000y
+  expect_no_hold_up load
+  expect_no_hold_up history A1
+  expect_no_hold_up purge
+  expect_no_hold_up purge --max-leap 0s
+}
+
+try_each_command
+
 # With the clock behind the horizon, there's a warning to print.
 mv db/horizon.* "db/horizon.$(($(date +%s) + 3600))000000"
+try_each_command
+
+# With a bucket lost, there's damage to report.
+rm "db/buckets/$(ls db/buckets | head -n 1)"
 expect_no_hold_up history A1
