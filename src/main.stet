@@ -68,24 +68,32 @@ data Add {
 
 data PartialHistory {}
 
-fn open_store(folder: Path, max_leap: MaxLeap) -> Store {
-  opened = store.open(folder, max_leap)
-  if opened.clock < opened.horizon {
-    Log.line(
-      "baystore: the clock is behind the horizon, so the time is taken to be {opened.horizon}"
-    )
+// Nothing is printed during a turn, so that a slow reader holds nobody up.
+fn in_turn<T, E>(folder: Path, max_leap: MaxLeap, act: fn(edit Store) -> T fails E) -> T {
+  var opened = store.open(folder, max_leap)
+  answer = act(edit opened) catch e {
+    end_turn(opened)
+    fail e
   }
 
-  opened
+  end_turn(opened)
+  answer
 }
 
-// Each command ends its turn before it prints, so that a slow reader holds nobody up.
+fn end_turn(take opened: Store) {
+  (clock, now) = (opened.clock, opened.horizon)
+  _ = take opened
+  if clock < now {
+    Log.line("baystore: the clock is behind the horizon, so the time is taken to be {now}")
+  }
+}
+
 fn add(folder: Path, max_leap: MaxLeap, report: Report) {
   claim before Console.print(_) {
     any Store.add(_, reports) returned _ { reports == [report] }
   }
 
-  stored = open_store(folder, max_leap).add([report])
+  stored = in_turn(folder, max_leap, (edit opened) => opened.add([report]))
   if stored is [added] {
     Console.print("added {added.line()}")
   } else {
@@ -102,7 +110,11 @@ fn load(folder: Path, max_leap: MaxLeap) {
   }
 
   input = batch.read_stdin()
-  stored = open_store(folder, max_leap).add(input.reports) catch Refused(refused) {
+  stored = in_turn(
+    folder,
+    max_leap,
+    (edit opened) => opened.add(input.reports),
+  ) catch Refused(refused) {
     fail BadLine {
       line_number: input.line_number_of(refused.index),
       message: refused.reason.message,
@@ -126,7 +138,7 @@ fn history(folder: Path, max_leap: MaxLeap, bay: Bay) {
 
   claim if succeeds { Store.history returned _ }
 
-  found = open_store(folder, max_leap).history(bay)
+  found = in_turn(folder, max_leap, (edit opened) => opened.history(bay))
   for count, each in found.events {
     invariant Console.print.calls.size == count
     invariant every i, call in Console.print.calls { call.args.t == found.events[i].line() }
@@ -139,10 +151,7 @@ fn history(folder: Path, max_leap: MaxLeap, bay: Bay) {
 }
 
 fn purge(folder: Path, max_leap: MaxLeap) {
-  var opened = open_store(folder, max_leap)
-  count = opened.purge()
-  up_to = opened.horizon
-  _ = take opened
+  (count, up_to) = in_turn(folder, max_leap, (edit opened) => (opened.purge(), opened.horizon))
   Console.print("purged {count.with_noun("bucket", "buckets")} up to {up_to}")
 }
 
