@@ -452,6 +452,13 @@ test "a load stores each line, but for those that have already expired" with sce
   })
 }
 
+test "two files that begin with byte-order marks can be loaded together" with scenarios {
+  with_store(() => {
+    _ = output("load", "\u{feff}A1 filled 1d\r\n\u{feff}A1 emptied 1d\r\n")
+    expect output("history A1").lines().size == 2
+  })
+}
+
 test "one bad line stops a whole load" with scenarios {
   with_store(() => {
     bad_line = each("A1 parked 1h", "A1 filled 1h 2099-01-01T00:00:00Z")
