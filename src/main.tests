@@ -673,6 +673,30 @@ fn ModelReport.words(self, latest: Moment, before_time: Str) -> Text {
   "{@bay.name} {@state.name} {@retention().seconds()}s {at}"
 }
 
+data InputFile { has_mark: Bool, has_crlf: Bool, starts_blank: Bool, reports: ModelReports }
+type InputFiles = List<InputFile> where it.size <= 3
+
+fn InputFile.contents(self, now: Moment) -> Text {
+  line_end = if @has_crlf { "\r\n" } else { "\n" }
+  var text = if @has_mark { "\u{feff}" } else { "" }
+  if @starts_blank { text.add(line_end) }
+  for report in @reports { text.add("{report.words(now, "")}{line_end}") }
+  text
+}
+
+test "loading files joined together stores what loading each in turn does" (files: InputFiles)
+    with scenarios {
+  with_stopped_clock(start => {
+    expect run_command("joined init").exit_code == 0
+    inputs = files.map(file => file.contents(start))
+    for input in inputs { _ = output("load", input) }
+    expect run_command("joined load", input: inputs.join("")).exit_code == 0
+    for bay in ModelBay.all {
+      expect run_command("joined history {bay.name}").stdout == output("history {bay.name}")
+    }
+  })
+}
+
 data ModelEvent { bay: ModelBay, state: State, at: Moment, expires: Moment }
 
 fn ModelEvent.line(self) -> Text { "{@at} {@bay.name} {@state.name} expires {@expires}\n" }
