@@ -15,6 +15,7 @@
 
 ## Other rules
 - A bay's name is one word with no ASCII control characters, and is matched exactly, so `a1` isn't `A1`.
+- `load` skips blank lines, and byte-order marks at the start of a line, so files can be joined.
 - A retention is longer than 0s, and an event's time and expiry are in the years 0 to 9999.
 - An event that has already expired when it arrives isn't stored. The command says so, and exits with 0.
 - An event whose own time is more than `--max-leap` ahead of the horizon is refused, with exit code 2.

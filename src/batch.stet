@@ -22,8 +22,16 @@ pub type Batch {
 
 pub fn read_stdin() -> Batch {
   var input = Batch {}
-  io.each_stdin_line(line => input.add_line(line))
+  io.each_stdin_line(line => input.add_line(without_byte_order_marks(line)))
   input
+}
+
+// In files that were joined, each one's mark is at the start of a line, and an empty file's is
+// followed by the next one's.
+fn without_byte_order_marks(line: [u8]) -> [u8] {
+  var rest = line
+  while rest.strip_prefix("\u{feff}") is some(after) { rest = after }
+  rest
 }
 
 // A blank line is skipped.
