@@ -146,6 +146,18 @@ test "whatever marks it finds, a command leaves only the latest horizon" (others
   })
 }
 
+test "a store is the same however its path is spelled" with scenarios {
+  scenarios.run(main, autostart: false, () => {
+    folder = each("db/.", "db/", "db//", "./db", "./db/./", "db/./.", "db/buckets/..")
+    _ = output("init")
+    expect run_command("{folder} init") == CommandResult {}
+    added = run_command("{folder} add A1 filled 1h")
+    expect run_command("{folder} purge").exit_code == 0
+    expect "added {run_command("{folder} history A1").stdout}" == added.stdout
+    expect "added {output("history A1")}" == added.stdout
+  })
+}
+
 test "a folder that isn't a store is refused" with scenarios {
   with_store(() => {
     write_file("other/file", "")
