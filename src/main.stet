@@ -1,6 +1,7 @@
 // The operator's command. README.md describes it.
 import cli
 import io
+import system
 import ./batch { BadLine }
 import ./bucket { Damaged }
 import ./catalog
@@ -155,8 +156,16 @@ fn purge(folder: Path, max_leap: MaxLeap) {
   Console.print("purged {count.with_noun("bucket", "buckets")} up to {up_to}")
 }
 
+// A Path keeps /./ as a marker of its own, so it refuses to add a slash to one that ends in /.
+// unless that slash was part of the operator's setting.
+fn folder_of(named: cli.File) -> Path {
+  if not named.setting().ends_with("/.") { return named.path() }
+  with_slash: system.Setting = "{named.setting()}/"
+  "{with_slash}"
+}
+
 fn run(options: Options) {
-  folder = options.store.path()
+  folder = folder_of(options.store)
   max_leap = options.max_leap
   match options.command {
     :init => store.create(folder)
