@@ -43,11 +43,13 @@ pub proof fn a_bucket_is_known_by_its_name(expires: Moment) {
   claim parse_file_name(file_name(expiry.bucket_end(expires))) == expiry.bucket_end(expires)
 }
 
+fn buckets_folder(folder: Path) -> Path { "{folder}/buckets" }
+
 fn path(folder: Path, end: Moment) -> Path { "{folder}/buckets/{file_name(end)}" }
 
 fn damaged(end: Moment) -> Damaged { Damaged { file: "buckets/{file_name(end)}" } }
 
-pub fn make_folder(folder: Path) { io.make_folders("{folder}/buckets") }
+pub fn make_folder(folder: Path) { io.make_folders(buckets_folder(folder)) }
 
 // Returns the ends of the buckets that have files, committed or not.
 pub fn on_disk(folder: Path) -> List<Moment> {
@@ -55,7 +57,10 @@ pub fn on_disk(folder: Path) -> List<Moment> {
     every end in result { expiry.bucket_end(end) == end }
   }
 
-  names = io.list_names("{folder}/buckets") catch io.Error { reason: :missing, .. } { return [] }
+  names = io.list_names(buckets_folder(folder)) catch io.Error { reason: :missing, .. } {
+    return []
+  }
+
   names.filter_map(parse_file_name)
 }
 
@@ -205,9 +210,14 @@ pub fn trim(folder: Path, end: Moment, extent: Extent) {
 // A removal isn't durable until `sync_removals`.
 pub fn remove(folder: Path, end: Moment) {
   claim before io.remove(removed, _) { identical(removed, path(folder, end)) }
+  claim if succeeds { io.remove returned _ }
   claim never uses files except [io.remove]
 
   io.remove(path(folder, end), durable: false)
 }
 
-pub fn sync_removals(folder: Path) { io.sync("{folder}/buckets") }
+pub fn sync_removals(folder: Path) {
+  claim if succeeds { io.sync(buckets_folder(folder)) returned _ }
+
+  io.sync(buckets_folder(folder))
+}

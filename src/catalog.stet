@@ -58,6 +58,8 @@ pub fn save(folder: Path, catalog: Catalog) {
 
 // A save that's killed leaves its temporary file behind.
 pub fn remove_unfinished_saves(folder: Path) {
+  claim never uses files except [file_changes.remove_temps, io.sync]
+
   if file_changes.remove_temps(folder) > 0 { io.sync(folder) }
 }
 

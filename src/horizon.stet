@@ -40,6 +40,8 @@ pub fn load(folder: Path) -> Moment? {
 
 pub fn create(folder: Path, horizon: Moment) {
   claim if succeeds { io.save_new(path(folder, horizon), _, _) returned _ }
+  claim io.save_new.calls.size <= 1
+  claim never uses files except [io.save_new]
 
   io.save_new(path(folder, horizon), [])
 }
@@ -51,6 +53,13 @@ pub fn advance(folder: Path, from: Moment, to: Moment) {
     io.rename(path(folder, from), path(folder, to), true) returned _
       or (to == from and io.sync(folder) returned _)
   }
+
+  // Nothing else is done to the mark, so it's never moved back or left missing.
+  claim before io.rename(source, target, _) {
+    identical(source, path(folder, from)) and identical(target, path(folder, to))
+  }
+
+  claim never uses files except [io.rename, io.sync]
 
   if to > from {
     io.rename(path(folder, from), path(folder, to))

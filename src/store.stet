@@ -23,6 +23,9 @@ pub type Store {
   // Only `open` picks a horizon, so nothing acts on one that wasn't saved.
   claim every method { @horizon == old @horizon and identical(@folder, old @folder) }
 
+// The slash has the folder itself locked, and no file made in its place.
+fn lock_path(folder: Path) -> Path { "{folder}/" }
+
 // Returns the saved horizon, or none if no store has been finished here. A store that has lost a
 // file mustn't pass for a new one, which would bring back its expired events or erase the others.
 fn saved_horizon(folder: Path) -> Moment? {
@@ -46,7 +49,7 @@ fn saved_horizon(folder: Path) -> Moment? {
 
 // Makes an empty store. One that's there already is left as it is.
 pub fn create(folder: Path) {
-  claim before saved_horizon(_) { io.lock returned _ }
+  claim before saved_horizon(_) { io.lock(lock_path(folder), _, _) returned _ }
 
   // A horizon that's there, as after an init that was cut short, is never replaced by the clock.
   claim before horizon.create(_, _) { last horizon.load(folder) returned none }
@@ -62,7 +65,7 @@ pub fn create(folder: Path) {
   }
 
   io.make_folders(folder)
-  _lock = io.lock("{folder}/")
+  _lock = io.lock(lock_path(folder))
   if saved_horizon(folder) is not none {
     io.sync(folder)  // The run that made it may have been killed before it synced.
     return
@@ -76,8 +79,9 @@ pub fn create(folder: Path) {
 
 // Waits for other commands, and then moves the horizon up to the clock.
 pub fn open(folder: Path, max_leap: MaxLeap) -> Store {
-  claim before saved_horizon(_) { io.lock returned _ }
+  claim before saved_horizon(_) { io.lock(lock_path(folder), _, _) returned _ }
   claim io.lock.calls.size <= 1
+  claim horizon.advance.calls.size <= 1
   claim if succeeds {
     identical(result.folder, folder)
       and result.max_leap == max_leap
@@ -101,7 +105,7 @@ pub fn open(folder: Path, max_leap: MaxLeap) -> Store {
   }
 
   if not io.exists(folder) { fail NoStore {} }
-  lock = io.lock("{folder}/")
+  lock = io.lock(lock_path(folder))
   saved = saved_horizon(folder) else fail NoStore {}
   clock = Clock.now()
   next = expiry.next_horizon(saved, clock, max_leap)
