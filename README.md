@@ -18,7 +18,7 @@ Build it with `stet build -o tmp/baystore`, and put that on your PATH.
 
 Each of those first moves the **horizon** up to the clock, and makes that durable. An event is visible only if it expires after the horizon. A clock that's more than 7 days ahead of the horizon is refused, since acting on it couldn't be undone. If the store has just been idle, allow the gap once, as in `baystore garage purge --max-leap 30d`.
 
-The exit code is 1 for a disk error or a missing store, 2 for bad input, 3 for a clock leap and 4 for damaged files. NOTES.md has the finer rules.
+The exit code is 1 for a disk error or a missing store, 2 for bad input, 3 for a clock leap, 4 for damaged files and 101 if the output couldn't be written. NOTES.md has the finer rules.
 
 ## The files
 | In the store | What it holds |
@@ -29,26 +29,29 @@ The exit code is 1 for a disk error or a missing store, 2 for bad input, 3 for a
 
 Commands take turns, by a lock on the folder. A lookup reads every live bucket, which took 0.6 s for ten million events (400 MB). Loading those at once took 5 s and 2 GB of memory.
 
+To back a store up, copy all of it under that lock, as in `flock garage cp -a garage backup`, and restore all of it too. Don't copy it by hard links (`cp -l`). Buckets are changed in place, so an add or a purge in one copy would damage the other.
+
 ## What's proved, and what's tested
 Each proof is about one command or one of its steps. It says what's read, written or printed if the disk's calls succeed, and what's never attempted. None models a crash or a second process. The numbers are those of the rules in NOTES.md.
 
 Proved, for all inputs:
-- **The horizon (2, 3, 6).** A command reads the latest horizon in the folder, after it has taken an exclusive lock. Its own is the later of that and the clock. The store doesn't open until the rename or sync that saves it has succeeded. A clock that's more than `--max-leap` ahead is refused, and doesn't move it.
+- **The horizon (2, 3, 6).** A command reads the latest horizon in the folder, after it has taken an exclusive lock on that folder. Its own is the later of that and the clock. The store doesn't open until the rename or sync that saves it has succeeded, and only then are older horizons removed. A clock that's more than `--max-leap` ahead is refused, and doesn't move it.
 - **Init (3, 4).** It takes a horizon from the clock only if it found none, and saves a catalog only if it found no catalog and no buckets.
 - **Filing (4, 5).** Each report that hasn't expired becomes one event, which expires exactly its retention after its time. It's appended to the bucket for that expiry, just after the committed part, and synced.
 - **Committing (4).** An add saves the catalog only after all of its appends, and acknowledges events only after that. The new catalog lists what was appended, keeps every other live bucket as it was, and drops the spent ones. It reads back as it was saved.
 - **Lookups (1, 2, 4).** A lookup reads every live bucket in the catalog, once. If those hold the events that were written, it prints a line for each of the bay's that expire after the horizon, and for no others, by time and then by the order of adding. An event that's hidden by one horizon is hidden by the next.
-- **Purges (5).** A purge removes every spent bucket that it finds, and removes a bucket only if every expiry that belongs in it is at or before the horizon. It trims the others only to their committed size.
+- **Purges (5).** A purge removes every spent bucket that it finds, and removes a bucket only if every expiry that belongs in it is at or before the horizon. It trims the others only to their committed size, and neither removes nor trims a numbered file that isn't a whole hour.
 - **Damage (7).** A catalog or a bucket is used only if it matches its checksum, which a bucket with one changed byte never does. A lookup that couldn't read a live bucket fails.
 
 Only tested:
 - That those steps add up over many commands, so that a bucket still holds what earlier adds wrote, and valid commands succeed. Random sequences of commands and clock changes, with retentions of up to thousands of years, are compared with a plain list.
 - Crash safety, and that commands take turns. Simulations kill the program, cut the power and fail the disk at its file operations, set the clock back and run commands at once. A script kills the real program.
+- That a command whose output isn't being read holds no other up.
 - That a purge frees what failed adds left, and that purges and lookups work on a full disk.
 - That the default leap is exactly 7 days.
-- Which files are found in `buckets/`, and that a lost horizon or catalog is reported.
+- That every bucket's file is found, that no older horizon is left, and that a lost horizon or catalog is reported.
 - Parsing the command line and `load`'s input, the text of each printed line, and the exit codes.
 
 Checked at run time: the checksums of the catalog and of each bucket, whenever they're read. They are 32 bits, so about one in four billion random changes would pass.
 
-Not detected: a horizon's file that's renamed to another time, since its name has no checksum, and an older catalog that's put back. That is taken for a restored backup, so the events added since are lost.
+Not detected: a horizon's file that's renamed to another time, since its name has no checksum, and an older catalog that's put back. That is taken for a restored backup, so the events added since are lost. Whether to detect these is an open question in NOTES.md.
