@@ -480,6 +480,18 @@ test "one bad line stops a whole load" with scenarios {
   })
 }
 
+test "a load whose last line was cut off stores nothing" with scenarios {
+  with_store(() => {
+    expect run_command("db load", input: "A1 filled 100y 2020-01-01T05:00:00Z\n\nA1 emptied 1d")
+      == CommandResult {
+        exit_code: 2,
+        stderr: "baystore: line 3: it has no line ending, so it may have been cut off\n",
+      }
+
+    expect output("history A1") == ""
+  })
+}
+
 // Adds events that will be purged, hidden and live at 10:30, and then moves the clock there.
 fn with_aging_events(scene: fn()) {
   with_store(() => {
