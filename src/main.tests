@@ -492,6 +492,18 @@ test "a load whose last line was cut off stores nothing" with scenarios {
   })
 }
 
+test "spaces and byte-order marks alone are blank, and need no line ending" with scenarios {
+  with_store(() => {
+    blank = each("\u{feff}  ", "  \u{feff}", "\u{feff} \u{feff}\t", "\r")
+    input = "A1 filled 100y 2020-01-01T06:00:00Z\r\n{blank}\nA1 emptied 36500d 2020-01-01T08:00:00Z\r\n{blank}"
+    expect output("load", input) == "added 2 events, and left out 0 that had already expired\n"
+    expect output("history A1").lines() == [
+      "2020-01-01T06:00:00.000Z A1 filled expires 2119-12-08T06:00:00.000Z",
+      "2020-01-01T08:00:00.000Z A1 emptied expires 2119-12-08T08:00:00.000Z",
+    ]
+  })
+}
+
 // Adds events that will be purged, hidden and live at 10:30, and then moves the clock there.
 fn with_aging_events(scene: fn()) {
   with_store(() => {
@@ -717,6 +729,32 @@ test "loading files joined together stores what loading each in turn does" (file
     expect run_command("joined load", input: inputs.join("")).exit_code == 0
     for bay in ModelBay.all {
       expect run_command("joined history {bay.name}").stdout == output("history {bay.name}")
+    }
+  })
+}
+
+test "wherever its input is cut, a load stores whole lines or nothing" (
+  files: InputFiles,
+  position: u16,
+) with scenarios {
+  with_stopped_clock(start => {
+    whole = files.map(file => file.contents(start)).join("")
+    input = whole.bytes[..Int(position) % (whole.size + 1)]
+    whole_lines = input[..input.find_last('\n').map(at => at + 1) else 0]
+    is_cut = not input[whole_lines.size..].replace("\u{feff}", "").trim().is_empty()
+
+    loaded = run_command("db load", input: input)
+    expect run_command("other init").exit_code == 0
+    if is_cut {
+      number = whole_lines.count(byte => byte == '\n') + 1
+      expect loaded.exit_code == 2
+      expect loaded.stderr.starts_with("baystore: line {number}: it has no line ending")
+    } else {
+      expect loaded.exit_code == 0 and loaded == run_command("other load", input: whole_lines)
+    }
+
+    for bay in ModelBay.all {
+      expect output("history {bay.name}") == run_command("other history {bay.name}").stdout
     }
   })
 }
