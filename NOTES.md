@@ -5,7 +5,6 @@
 - **Must a purge erase every expired event?** It's taken to delete whole buckets only. So an expired event's bytes can stay on disk, invisible, until the first purge after its bucket's hour has ended.
 - **Should a wrong horizon or an older catalog be detected?** Neither is, which falls short of rule 7. One changed bit in the horizon's name can have a purge delete every event, after only a warning that the clock is behind. With an older catalog, `history` leaves out the later events and exits with 0, and the next purge erases them. A checksum and a count of events in the horizon's name would catch both. But earlier builds couldn't open the store, and restoring a backup would need a command of its own.
 - **Is 7 days the right default leap?** A clock that's wrong by less is believed. One that's 6 days ahead for a single command expires 6 days of events for good. Once it's put right, new events with their own time and a shorter retention than the gap aren't stored. A store that's purged hourly could use `--max-leap 2h`, but would then need the operator after every longer outage.
-- **Should `load` refuse a last line with no line ending?** It's accepted, so input whose writer was killed can be stored wrongly, as when `1d12h 2027-01-06T08:00:00Z` is cut to `1d`. Refusing would catch that, but would also turn away files that an editor left that way.
 - **Should bays' names be limited to visible characters?** They aren't, so `A1` followed by a zero-width space is another bay. `add` also takes a name that isn't UTF-8, and prints stand-ins for its bad bytes, though `load` refuses one. A tighter rule would turn away events that are stored today.
 - **Should a bucket that the disk can't read count as damaged?** It counts as a disk error, which may pass, so `history` names it, prints no events and exits with 1. If it doesn't pass, removing the file lets the other buckets be read.
 
@@ -20,7 +19,8 @@
 
 ## Other rules
 - A bay's name is one word with no ASCII control characters, and is matched exactly, so `a1` isn't `A1`.
-- `load` skips blank lines, and byte-order marks at the start of a line, so files can be joined.
+- `load` skips blank lines, and byte-order marks at the start of a line, so files can be joined. A line of just white space and byte-order marks is blank, and needs no line ending.
+- `load` stops at the first line that it can't read, so a cut-off last line is only named if those before it are sound.
 - A retention is longer than 0s, and an event's time and expiry are in the years 0 to 9999.
 - An event that has already expired when it arrives isn't stored. The command says so, and exits with 0.
 - An event whose own time is more than `--max-leap` ahead of the horizon is refused, with exit code 2.

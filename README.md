@@ -12,7 +12,8 @@ Build it with `stet build -o tmp/baystore`, and put that on your PATH.
     baystore garage history A1
     baystore garage purge
 
-- `add` stores one event, and `load` stores all of its lines (`BAY STATE RETENTION [TIME]`) or none. An event is acknowledged when the command prints `added`. It expires at its time plus its retention.
+- `add` stores one event, and `load` stores all of its lines (`BAY STATE RETENTION [TIME]`) or none. An event is acknowledged when the command prints `added`. It expires at its time plus its retention, in which `y` is 365 days.
+- `load` refuses input whose last line has no line ending, since that line may have been cut off. A cut exactly between lines can't be noticed, so check the count that it prints.
 - `history` prints a bay's visible events, oldest first.
 - `purge` deletes the buckets whose events have all expired, and frees the space that failed adds took, in buckets and in temporary files. Run it regularly, such as every hour. It works on a full disk, and so does `history`.
 

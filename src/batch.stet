@@ -1,9 +1,12 @@
 // Reads the input of `load`, which has a line for each report: BAY STATE RETENTION [TIME].
 import io
+import streams
+import system
 import time
 import ./event { Bay, Report, Retention, State }
 
 table Problem   | message: LogLine {
+  cut_off       | "it has no line ending, so it may have been cut off"
   not_utf8      | "the line isn't UTF-8"
   wrong_shape   | "expected BAY STATE RETENTION [TIME]"
   bad_bay       | "the bay has a control character"
@@ -21,9 +24,15 @@ pub type Batch {
 }
 
 pub fn read_stdin() -> Batch {
-  var input = Batch {}
-  io.each_stdin_line(line => input.add_line(without_byte_order_marks(line)))
-  input
+  var input = Batch {}, lines = streams.LineReader.new(system.no_limit)
+  loop {
+    has_line = lines.next(() => io.read_stdin_chunk()) catch streams.LineTooLong(_) {
+      panic("lines have no limit")
+    }
+
+    if not has_line { return input }
+    input.add_line(without_byte_order_marks(lines.line_with_ending()))
+  }
 }
 
 // In files that were joined, each one's mark is at the start of a line, and an empty file's is
@@ -34,17 +43,25 @@ fn without_byte_order_marks(line: [u8]) -> [u8] {
   rest
 }
 
-// A blank line is skipped.
+fn is_blank(line: [u8]) -> Bool {
+  line.words().all(word => without_byte_order_marks(word).is_empty())
+}
+
+// The line comes with its ending, if it has one. A blank line is skipped.
 fn Batch.add_line(edit self, line: [u8]) {
-  claim if succeeds and not line.trim().is_empty() {
-    @reports == old @reports + [parse_report(line)]
+  claim if succeeds and not is_blank(line) {
+    line.ends_with("\n") and @reports == old @reports + [parse_report(line)]
   } else {
     @reports == old @reports
   }
 
   @line_count += 1
-  if line.trim().is_empty() { return }
-  report = parse_report(line) catch problem {
+  if is_blank(line) { return }
+  report = {
+    // What's left of a line that was cut off can look like a whole report.
+    if not line.ends_with("\n") { fail Problem.cut_off }
+    parse_report(line)
+  } catch problem {
     fail BadLine { line_number: @line_count, message: problem.message }
   }
 

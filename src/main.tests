@@ -453,7 +453,7 @@ test "a purge frees what a load left when it filled the disk" with scenarios {
 
 test "a load stores each line, but for those that have already expired" with scenarios {
   with_store(() => {
-    input = "A1 filled 1d\r\n\nA1 emptied 2d\nA1 filled 1h 2027-01-01T00:00:00Z\nA1 filled 1h"
+    input = "A1 filled 1d\r\n\nA1 emptied 2d\nA1 filled 1h 2027-01-01T00:00:00Z\nA1 filled 1h\n"
     expect output("load", input) == "added 3 events, and left out 1 that had already expired\n"
     expect in_seconds(output("history A1")).lines() == [
       "2027-03-01T09:00:00Z A1 filled expires 2027-03-02T09:00:00Z",
@@ -513,6 +513,7 @@ fn with_aging_events(scene: fn()) {
         A1 filled 1h 2027-03-01T09:00:00Z
         A1 emptied 61m 2027-03-01T09:00:00Z
         A1 filled 2h 2027-03-01T09:00:00Z
+
         """,
     )
     move_clock(90m)
@@ -799,7 +800,7 @@ test "the store matches a plain list" (steps: List<Step>) with scenarios {
         }
         :load(lines) => {
           reports = lines
-          input = lines.map(report => report.words(latest, "")).join("\n")
+          input = lines.map(report => "{report.words(latest, "")}\n").join("")
           "load"
         }
         :history(bay) => "history {bay.name}"
