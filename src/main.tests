@@ -344,6 +344,34 @@ test "a store that has lost its horizon or its catalog isn't taken for a new one
 
 fn remove_tree(path: Path) { main_host().run_function(() => io.remove_tree(path)) }
 
+fn rename(from: Str, to: Str) {
+  main_host().run_function(() => io.rename("db/{from}", "db/{to}"))
+}
+
+fn horizon_name() -> Text {
+  [name] = names_in("db").filter(name => name.starts_with("horizon.")) else {
+    panic("a command leaves one horizon")
+  }
+
+  name
+}
+
+test "a horizon whose first digit was changed doesn't cost an event" with scenarios {
+  with_store(() => {
+    added = output("add A1 filled 30d")
+    name = horizon_name()
+    changed = name.replace("horizon.1", "horizon.3")
+    rename(name, changed)
+    expect run_command("db purge") == CommandResult {
+      exit_code: 4,
+      stderr: "baystore: the store's file {changed} is missing or damaged\n",
+    }
+
+    rename(changed, name)
+    expect "added {output("history A1")}" == added
+  })
+}
+
 // Git, object stores and some archives leave out an empty folder.
 test "a store that was copied without its empty buckets folder can be added to" with scenarios {
   with_store(() => {
