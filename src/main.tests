@@ -372,6 +372,43 @@ test "a horizon whose first digit was changed doesn't cost an event" with scenar
   })
 }
 
+// The names in the store's folder, and the bytes of its catalog and buckets.
+fn store_contents() -> (List<Text>, List<List<u8>?>) {
+  files = ["catalog"] + names_in("db/buckets").map(name => "buckets/{name}")
+  (names_in("db") + files, files.map(name => read_file_bytes("db/{name}")))
+}
+
+const every_command: List<Text> = ["init", "add A1 filled 1h", "load", "history A1", "purge"]
+
+test "whichever character of the horizon is changed, every command refuses and changes nothing"
+    with scenarios {
+  set_time_limit(120s)
+  with_aging_events(() => {
+    older = horizon_name()
+    expect output("history A1") == live_line
+    name = horizon_name()
+    if each(false, true) { write_file("db/{older}", "") }
+    move_clock(-90m)
+
+    command = each(every_command)
+    for at in "horizon.".size..name.size {
+      for replacement in [if name[at] == '0' { "1" } else { "0" }, "é"] {
+        changed = "{name[..at]}{replacement}{name[at + 1..]}"
+        rename(name, changed)
+        before = store_contents()
+        refused = run_command("db {command}", input: two_buckets)
+        expect refused.exit_code == 4 and refused.stdout == ""
+        expect refused.stderr.starts_with("baystore: the store's file ")
+        expect refused.stderr.contains("horizon")
+        expect store_contents() == before
+        rename(changed, name)
+      }
+    }
+
+    expect output("history A1") == live_line
+  })
+}
+
 // Git, object stores and some archives leave out an empty folder.
 test "a store that was copied without its empty buckets folder can be added to" with scenarios {
   with_store(() => {
