@@ -1,54 +1,79 @@
-// Keeps the horizon on disk, as the name of an empty file: horizon.MICROSECONDS.
+// Keeps the horizon on disk, as the name of an empty file: horizon.MICROSECONDS.crc-CHECKSUM.mark.
 //
 // A rename moves it in one step, which can't be torn and needs no free space. So a purge, which has
 // to move the horizon before it can delete anything, still works on a full disk.
+import crc
 import io
+import ./bucket { Damaged }
+
+// What the file's name says. Earlier builds wrote just horizon.MICROSECONDS, which is unchecked.
+pub data Mark { time: Moment, is_checked: Bool = true }
 
 const prefix = "horizon."
 
-fn file_name(horizon: Moment) -> Text { "{prefix}{horizon.micros()}" }
+fn with_checksum(body: Str) -> Text { "{body}.crc-{Int(crc.crc32c(0, body)).hex(8)}.mark" }
 
-fn path(folder: Path, horizon: Moment) -> Path { "{folder}/{file_name(horizon)}" }
-
-fn parse_file_name(name: Str) -> Moment? {
-  claim every horizon: Moment { (result == horizon) == (name == file_name(horizon)) }
-
-  micros = try (try name.strip_prefix(prefix)).to_int()
-  horizon = try Moment.checked_from_micros(micros)
-  if file_name(horizon) == name { horizon } else { none }
+fn file_name(mark: Mark) -> Text {
+  time = "{prefix}{mark.time.micros()}"
+  if mark.is_checked { with_checksum(time) } else { time }
 }
 
-spec fn is_latest_mark(found: Moment?, names: [Text]) -> Bool {
-  if found is some(latest) {
-    names.has(file_name(latest))
-      and every other: Moment { other <= latest or not names.has(file_name(other)) }
-  } else {
-    every other: Moment { not names.has(file_name(other)) }
-  }
+fn path(folder: Path, mark: Mark) -> Path { "{folder}/{file_name(mark)}" }
+
+fn parse_file_name(name: Str) -> Mark? {
+  claim every mark: Mark { (result == mark) == (name == file_name(mark)) }
+
+  (micros, rest) = (try name.strip_prefix(prefix)).cut('.')
+  time = try Moment.checked_from_micros(try micros.to_int())
+  mark = Mark { time, is_checked: rest is not none }
+  if file_name(mark) == name { mark } else { none }
 }
 
-// Copying a backup over the store can leave an older mark beside the current one. The latest wins.
-pub fn load(folder: Path) -> Moment? {
+// A checked name has two labels, so that one is left whichever character changes. Other files, such
+// as a mark's copy with .bak added, are left alone.
+fn is_changed_mark(name: Str) -> Bool {
+  name.starts_with(prefix)
+    and (name.ends_with(".mark") or (name.contains(".crc-") and not name.contains(".mark")))
+    and parse_file_name(name) is none
+}
+
+// Copying a backup over the store can leave an older mark beside the current one, so there may be
+// several. If any was changed it may have been the latest, so none are used.
+pub fn load(folder: Path) -> List<Mark> {
   claim if succeeds {
     any io.list_names(listed) returned names {
-      identical(listed, folder) and is_latest_mark(result, names)
+      identical(listed, folder)
+        and not names.any(name => is_changed_mark(name))
+        and every mark: Mark { result.has(mark) == names.has(file_name(mark)) }
     }
   }
 
-  io.list_names(folder).filter_map(parse_file_name).max()
+  names = io.list_names(folder)
+  if names.first_where(name => is_changed_mark(name)) is some(file) { fail Damaged { file } }
+  names.filter_map(parse_file_name)
 }
 
-pub fn create(folder: Path, horizon: Moment) {
-  claim if succeeds { io.save_new(path(folder, horizon), _, _) returned _ }
+pub fn latest(marks: [Mark]) -> Mark? {
+  claim if result is some(found) {
+    marks.has(found) and every other in marks { other.time <= found.time }
+  } else {
+    marks.is_empty()
+  }
+
+  marks.max_by(mark => mark.time)
+}
+
+pub fn create(folder: Path, time: Moment) {
+  claim if succeeds { io.save_new(path(folder, Mark { time }), _, _) returned _ }
   claim io.save_new.calls.size <= 1
   claim never uses files except [io.save_new]
 
-  io.save_new(path(folder, horizon), [])
+  io.save_new(path(folder, Mark { time }), [])
 }
 
 // When this returns, `to` survives a power cut.
-pub fn advance(folder: Path, from: Moment, to: Moment) {
-  proved require from <= to
+pub fn advance(folder: Path, from: Mark, to: Mark) {
+  proved require from.time <= to.time and to.is_checked
   claim if succeeds {
     io.rename(path(folder, from), path(folder, to), true) returned _
       or (to == from and io.sync(folder) returned _)
@@ -61,7 +86,7 @@ pub fn advance(folder: Path, from: Moment, to: Moment) {
 
   claim never uses files except [io.rename, io.sync]
 
-  if to > from {
+  if to != from {
     io.rename(path(folder, from), path(folder, to))
   } else {
     // The run that moved it here may have been killed before it synced.
@@ -70,14 +95,16 @@ pub fn advance(folder: Path, from: Moment, to: Moment) {
 }
 
 // An older mark that stayed would pass for the horizon if the current one were lost.
-pub fn remove_older(folder: Path, current: Moment) {
+pub fn remove_older(folder: Path, current: Mark) {
   claim before io.remove(removed, _) {
-    any mark: Moment { mark < current and identical(removed, path(folder, mark)) }
+    any mark: Mark {
+      mark != current and mark.time <= current.time and identical(removed, path(folder, mark))
+    }
   }
 
   claim never uses files except [files.read, io.remove, io.sync]
 
-  older = io.list_names(folder).filter_map(parse_file_name).filter(mark => mark < current)
+  older = load(folder).filter(mark => mark != current and mark.time <= current.time)
   for mark in older { io.remove(path(folder, mark), durable: false) }
   if not older.is_empty() { io.sync(folder) }
 }

@@ -1,9 +1,29 @@
-test "a horizon is read back from its file's name" (horizon: Moment) {
-  expect parse_file_name(file_name(horizon)) == horizon
+test "a mark is read back from its file's name" (mark: Mark) {
+  expect parse_file_name(file_name(mark)) == mark
 }
 
 test "the name counts microseconds, and has just one spelling" {
-  expect file_name(Moment.from_seconds(2) + 1us) == "horizon.2000001"
+  time = Moment.from_seconds(2) + 1us
+  expect file_name(Mark { time }) == "horizon.2000001.crc-9821f936.mark"
+  expect file_name(Mark { time, is_checked: false }) == "horizon.2000001"
   name = each("horizon.", "horizon.+5", "horizon.05", "horizon.-0", "horizon.5.bak", ".horizon.5")
-  expect parse_file_name(name) is none
+  expect parse_file_name(name) is none and not is_changed_mark(name)
+}
+
+test "a name with one character changed, added or dropped is known for a changed mark" (
+  time: Moment,
+  other: Char,
+) {
+  name = file_name(Mark { time })
+  for at in prefix.size..name.size {
+    for middle in ["{other}", "{other}{Char(name[at])}", "", "0", "9", "a", "A", ".", "-"] {
+      changed = "{name[..at]}{middle}{name[at + 1..]}"
+      expect changed.starts_with(name) or is_changed_mark(changed)
+    }
+  }
+}
+
+test "a mark's copy under a longer name is neither a mark nor damage" (mark: Mark) {
+  name = "{file_name(mark)}{each(".bak", "~")}"
+  expect parse_file_name(name) is none and not is_changed_mark(name)
 }

@@ -78,7 +78,8 @@ fn with_stopped_clock(scene: fn(Moment)) {
   scenarios.run(main, autostart: false, () => {
     main_host().set_clock_speed(0)
     _ = output("init")
-    scene(main_host().run_function(() => horizon.load("db")) else panic("init saves a horizon"))
+    [mark] = main_host().run_function(() => horizon.load("db")) else panic("init saves a horizon")
+    scene(mark.time)
   })
 }
 
@@ -87,10 +88,10 @@ test "every command allows a leap of 7 days by default, and not a moment more" w
     command = each("history A1", "add A1 filled 1h", "load", "purge")
     move_clock(7 * 24h + 1ms)
     expect run_command("db {command}").exit_code == 3
-    expect names_in("db").has("horizon.{start.micros()}")
+    expect short_names().has("horizon.{start.micros()}")
     move_clock(-1ms)
     _ = output(command)
-    expect names_in("db") == ["buckets", "catalog", "horizon.{(start + 7 * 24h).micros()}"]
+    expect short_names() == ["buckets", "catalog", "horizon.{(start + 7 * 24h).micros()}"]
   })
 }
 
@@ -117,7 +118,8 @@ test "a mark from a backup doesn't stand in for a horizon that's lost later" wit
     write_file("db/horizon.{start.micros()}", "")
     expect output("history A1") == ""
 
-    remove_file("db/horizon.{(start + 20m).micros()}")
+    [_, _, current] = names_in("db") else panic("the lookup removes the backup's mark")
+    remove_file("db/{current}")
     move_clock(-20m)
     expect run_command("db history A1") == CommandResult {
       exit_code: 4,
@@ -142,7 +144,7 @@ test "whatever marks it finds, a command leaves only the latest horizon" (others
 
     _ = output(each("history A1", "add A1 filled 1h", "load", "purge"))
     power_loss()
-    expect names_in("db") == ["buckets", "catalog", "horizon.{latest.micros()}"]
+    expect short_names() == ["buckets", "catalog", "horizon.{latest.micros()}"]
   })
 }
 
@@ -409,6 +411,26 @@ test "whichever character of the horizon is changed, every command refuses and c
   })
 }
 
+test "a changed horizon isn't taken for an unfinished init" with scenarios {
+  with_store(() => {
+    remove_file("db/catalog")
+    rename(horizon_name(), horizon_name().replace("horizon.1", "horizon.3"))
+    expect run_command("db {each(every_command)}").exit_code == 4
+  })
+}
+
+test "a horizon that an earlier build saved is checked from its first command on" with scenarios {
+  with_stopped_clock(start => {
+    checked = horizon_name()
+    rename(checked, "horizon.{start.micros()}")
+    main_host().edit_disk((edit disk) => disk.free_bytes = 0)
+    move_clock(each(0s, -1h))
+    _ = output(each("history A1", "load", "purge"))
+    power_loss()
+    expect horizon_name() == checked
+  })
+}
+
 // Git, object stores and some archives leave out an empty folder.
 test "a store that was copied without its empty buckets folder can be added to" with scenarios {
   with_store(() => {
@@ -599,6 +621,11 @@ test "whatever fails, a load stores all of its events or none" with scenarios {
 
 fn names_in(folder: Path) -> List<Text> { main_host().run_function(() => io.list_names(folder)) }
 
+// The names in the store's folder, with a horizon's cut off after its time.
+fn short_names() -> List<Text> {
+  names_in("db").map(name => name.split('.').list().first_items(2).join("."))
+}
+
 // Returns the names in the store's folder, apart from those that every store has.
 fn stray_names() -> List<Text> {
   names_in("db")
@@ -624,7 +651,7 @@ test "an init that was cut short keeps its horizon, wherever the clock has gone"
     shift = each(-30 * 24h, 1h, 30 * 24h)
     move_clock(shift)
     expect output("init") == ""
-    expect names_in("db") == ["buckets", "catalog", "horizon.{start.micros()}"]
+    expect short_names() == ["buckets", "catalog", "horizon.{start.micros()}"]
     expect run_command("db purge").exit_code == if shift > 7 * 24h { 3 } else { 0 }
   })
 }

@@ -5,7 +5,7 @@ import ./catalog { Catalog }
 import ./event { Event, Report }
 import ./expiry { MaxLeap }
 import ./filing { Filed }
-import ./horizon
+import ./horizon { Mark }
 
 pub data NoStore {}
 
@@ -26,24 +26,27 @@ pub type Store {
 // The slash has the folder itself locked, and no file made in its place.
 fn lock_path(folder: Path) -> Path { "{folder}/" }
 
-// Returns the saved horizon, or none if no store has been finished here. A store that has lost a
+// Returns the latest mark, or none if no store has been finished here. A store that has lost a
 // file mustn't pass for a new one, which would bring back its expired events or erase the others.
-fn saved_horizon(folder: Path) -> Moment? {
+fn saved_horizon(folder: Path) -> Mark? {
   claim if succeeds {
     if result is some(saved) {
-      catalog.exists(folder) returned true and horizon.load(folder) returned saved
+      catalog.exists(folder) returned true and any horizon.load(read_from) returned marks {
+        identical(read_from, folder) and horizon.latest(marks) == saved
+      }
     } else {
       catalog.exists(folder) returned false
         and any bucket.on_disk(_) returned ends { ends.is_empty() }
     }
   }
 
+  marks = horizon.load(folder)
   if not catalog.exists(folder) {
     if not bucket.on_disk(folder).is_empty() { fail catalog.damaged() }
     return none
   }
 
-  saved = horizon.load(folder) else fail Damaged { file: "horizon" }
+  saved = horizon.latest(marks) else fail Damaged { file: "horizon" }
   saved
 }
 
@@ -52,12 +55,12 @@ pub fn create(folder: Path) {
   claim before saved_horizon(_) { io.lock(lock_path(folder), _, _) returned _ }
 
   // A horizon that's there, as after an init that was cut short, is never replaced by the clock.
-  claim before horizon.create(_, _) { last horizon.load(folder) returned none }
+  claim before horizon.create(_, _) { last horizon.load(folder) returned [] }
 
   // A store is never emptied, and is never finished without a horizon.
   claim before catalog.save(_, _) {
     last saved_horizon(folder) returned none
-      and (horizon.load(folder) returned some(_) or horizon.create(folder, _) returned _)
+      and (horizon.load(folder) returned [_, ..] or horizon.create(folder, _) returned _)
   }
 
   claim if succeeds {
@@ -73,7 +76,7 @@ pub fn create(folder: Path) {
 
   // The catalog comes last, since it's what marks the store as finished.
   bucket.make_folder(folder)
-  if horizon.load(folder) is none { horizon.create(folder, Clock.now()) }
+  if horizon.load(folder).is_empty() { horizon.create(folder, Clock.now()) }
   catalog.save(folder, Catalog {})
 }
 
@@ -91,9 +94,9 @@ pub fn open(folder: Path, max_leap: MaxLeap) -> Store {
   claim if succeeds {
     any saved_horizon(read_from) returned some(saved) {
       identical(read_from, folder)
-        and result.horizon == max(saved, result.clock)
-        and result.clock - saved <= max_leap
-        and horizon.advance(folder, saved, result.horizon) returned _
+        and result.horizon == max(saved.time, result.clock)
+        and result.clock - saved.time <= max_leap
+        and horizon.advance(folder, saved, Mark { time: result.horizon }) returned _
     }
   }
 
@@ -108,10 +111,10 @@ pub fn open(folder: Path, max_leap: MaxLeap) -> Store {
   lock = io.lock(lock_path(folder))
   saved = saved_horizon(folder) else fail NoStore {}
   clock = Clock.now()
-  next = expiry.next_horizon(saved, clock, max_leap)
+  next = Mark { time: expiry.next_horizon(saved.time, clock, max_leap) }
   horizon.advance(folder, saved, next)
   horizon.remove_older(folder, next)
-  Store { folder, lock, max_leap, horizon: next, clock }
+  Store { folder, lock, max_leap, horizon: next.time, clock }
 }
 
 // Whether a new catalog commits what was filed for a bucket, or else lists it just as it was.
