@@ -31,6 +31,7 @@ claim never uses horizon.create except [store.create]
 claim never uses horizon.advance except [store.open]
 claim never uses horizon.remove_older except [store.open]
 claim never uses bucket.append except [Store.add]
+claim never uses catalog.load except [store.open]
 claim never uses catalog.save except [store.create, Store.add]
 claim never uses bucket.remove except [Store.purge]
 claim never uses bucket.trim except [Store.purge]

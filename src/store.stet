@@ -19,6 +19,7 @@ pub type Store {
   max_leap: MaxLeap,
   pub readonly horizon: Moment,
   pub readonly clock: Moment,
+  listed: Catalog?,  // This is none if the catalog is damaged.
 }
   // Only `open` picks a horizon, so nothing acts on one that wasn't saved.
   claim every method { @horizon == old @horizon and identical(@folder, old @folder) }
@@ -48,6 +49,21 @@ fn saved_horizon(folder: Path) -> Mark? {
 
   saved = horizon.latest(marks) else fail Damaged { file: "horizon" }
   saved
+}
+
+// A damaged catalog only stops the work that needs it, so a purge still deletes spent buckets.
+fn catalog_if_sound(folder: Path) -> Catalog? {
+  claim if succeeds {
+    if result is some(listed) {
+      any catalog.load(read_from) returned loaded {
+        identical(read_from, folder) and identical(loaded, listed)
+      }
+    } else {
+      catalog.load(folder) failed Damaged(_)
+    }
+  }
+
+  catalog.load(folder) catch Damaged(_) { return none }
 }
 
 // Makes an empty store. One that's there already is left as it is.
@@ -83,6 +99,7 @@ pub fn create(folder: Path) {
 // Waits for other commands, and then moves the horizon up to the clock.
 pub fn open(folder: Path, max_leap: MaxLeap) -> Store {
   claim before saved_horizon(_) { io.lock(lock_path(folder), _, _) returned _ }
+  claim before catalog.load(_) { io.lock(lock_path(folder), _, _) returned _ }
   claim io.lock.calls.size <= 1
   claim horizon.advance.calls.size <= 1
   claim if succeeds {
@@ -100,6 +117,12 @@ pub fn open(folder: Path, max_leap: MaxLeap) -> Store {
     }
   }
 
+  claim if succeeds {
+    any catalog_if_sound(read_from) returned listed {
+      identical(read_from, folder) and identical(listed, result.listed)
+    }
+  }
+
   claim if fails expiry.ClockLeap(_) { horizon.advance never called }
 
   // No mark is removed until a later one is durable.
@@ -110,11 +133,12 @@ pub fn open(folder: Path, max_leap: MaxLeap) -> Store {
   if not io.exists(folder) { fail NoStore {} }
   lock = io.lock(lock_path(folder))
   saved = saved_horizon(folder) else fail NoStore {}
+  listed = catalog_if_sound(folder)
   clock = Clock.now()
   next = Mark { time: expiry.next_horizon(saved.time, clock, max_leap) }
   horizon.advance(folder, saved, next)
   horizon.remove_older(folder, next)
-  Store { folder, lock, max_leap, horizon: next.time, clock }
+  Store { folder, lock, max_leap, horizon: next.time, clock, listed }
 }
 
 // Whether a new catalog commits what was filed for a bucket, or else lists it just as it was.
@@ -142,41 +166,38 @@ pub fn Store.add(edit self, reports: [Report]) -> List<Event> {
 
   // What it returns is what was filed, from these reports and with ids that haven't been used.
   claim if succeeds {
-    any catalog.load(folder) returned was {
-      identical(folder, @folder)
-        and any filing.file_reports(given, first_id, at, max_leap) returned filed {
-          given == reports
-            and first_id == was.next_id
-            and at == @horizon
-            and max_leap == @max_leap
-            and result == filed.events
-        }
-    }
+    old @listed is some(was)
+      and any filing.file_reports(given, first_id, at, max_leap) returned filed {
+        given == reports
+          and first_id == was.next_id
+          and at == @horizon
+          and max_leap == @max_leap
+          and result == filed.events
+      }
   }
 
-  claim catalog.load.calls.size <= 1 and filing.file_reports.calls.size <= 1
+  claim filing.file_reports.calls.size <= 1
 
   // Each bucket is added to just once, after its committed part, so none of that is cut off.
   claim before bucket.append(_, end, extent, _) {
     bucket.append(_, end, _, _) never called
-      and any catalog.load(_) returned was { extent == was.committed(end) }
+      and old @listed is some(was)
+      and extent == was.committed(end)
   }
 
   claim before catalog.save(_, saved) {
-    any catalog.load(_) returned was {
-      any filing.file_reports(_, _, _, _) returned filed {
-        saved.next_id == was.next_id + filed.events.size and every end: Moment {
-          if end <= old @horizon {
-            not saved.buckets.has(end)
-          } else {
-            is_carried_over(old @folder, end, was, filed, saved)
-          }
+    old @listed is some(was) and any filing.file_reports(_, _, _, _) returned filed {
+      saved.next_id == was.next_id + filed.events.size and every end: Moment {
+        if end <= old @horizon {
+          not saved.buckets.has(end)
+        } else {
+          is_carried_over(old @folder, end, was, filed, saved)
         }
       }
     }
   }
 
-  var listed = catalog.load(@folder)
+  var listed = @listed else fail catalog.damaged()
   Filed { events, records } = filing.file_reports(reports, listed.next_id, @horizon, @max_leap)
   if events.is_empty() { return events }
 
@@ -199,6 +220,7 @@ pub fn Store.add(edit self, reports: [Report]) -> List<Event> {
   listed.next_id += events.size
   listed.drop_spent(@horizon)
   catalog.save(@folder, listed)
+  @listed = listed
   events
 }
 
@@ -217,16 +239,15 @@ pub fn Store.history(self, bay: Str) -> History {
 
   // It reads every bucket in the catalog that could hold a visible event, and each just once.
   claim if succeeds {
-    any catalog.load(folder) returned listed {
-      identical(folder, @folder) and every end, extent in listed.buckets {
-        end <= @horizon or bucket.events_of(@folder, end, extent, bay) called
-      }
+    @listed is some(listed) and every end, extent in listed.buckets {
+      end <= @horizon or bucket.events_of(@folder, end, extent, bay) called
     }
   }
 
   claim before bucket.events_of(_, end, extent, _) {
     bucket.events_of(_, end, _, _) never called
-      and any catalog.load(_) returned listed { listed.buckets.get(end) == extent }
+      and @listed is some(listed)
+      and listed.buckets.get(end) == extent
   }
 
   // The history is exactly the visible events that were found there, in order.
@@ -243,7 +264,7 @@ pub fn Store.history(self, bay: Str) -> History {
   claim never uses files except [files.read]
 
   var events = List<Event>(), damaged = List<Damaged>()
-  listed = catalog.load(@folder)
+  listed = @listed else fail catalog.damaged()
   for end, extent in listed.buckets {
     invariant events == found_after(@horizon)
     invariant every other, committed in listed.buckets {
@@ -278,9 +299,7 @@ pub fn Store.purge(edit self) -> Size {
   }
 
   claim before bucket.trim(folder, end, extent) {
-    any catalog.load(read_from) returned listed {
-      read_from == folder and extent == listed.committed(end)
-    }
+    old @listed is some(listed) and folder == old @folder and extent == listed.committed(end)
   }
 
   // It never deletes or cuts a file that an add couldn't have made.
@@ -309,7 +328,7 @@ pub fn Store.purge(edit self) -> Size {
   bucket.sync_removals(@folder)
   catalog.remove_unfinished_saves(@folder)
 
-  listed = catalog.load(@folder)
+  listed = @listed else fail catalog.damaged()
   for end in bucket.on_disk(@folder) { bucket.trim(@folder, end, listed.committed(end)) }
   spent.size
 }
