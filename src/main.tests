@@ -431,6 +431,47 @@ test "a horizon that an earlier build saved is checked from its first command on
   })
 }
 
+fn saved_catalog() -> List<u8> {
+  read_file_bytes("db/catalog") else panic("init saves a catalog")
+}
+
+fn is_older_catalog(done: CommandResult) -> Bool {
+  done.exit_code == 4
+    and done.stdout == ""
+    and done.stderr.starts_with("baystore: the store's file catalog lacks events that were added")
+}
+
+test "an older catalog doesn't hide or erase the later events" with scenarios {
+  with_store(() => {
+    _ = output("add A1 filled 1d")
+    older = saved_catalog()
+    _ = output("add A1 emptied 1d")
+    _ = output("add A1 filled 2d")
+    (whole, right) = (output("history A1"), saved_catalog())
+
+    write_file("db/catalog", older)
+    before = store_contents()
+    move_clock(each(-1h, 1h))
+    expect is_older_catalog(run_command("db {each(every_command)}", input: two_buckets))
+    expect store_contents() == before
+    write_file("db/catalog", right)
+    expect output("history A1") == whole
+  })
+}
+
+test "a store that has lost both its catalog and its events isn't taken for no store"
+    with scenarios {
+  with_store(() => {
+    _ = output("add A1 filled 1h")
+    remove_file("db/catalog")
+    remove_tree("db/buckets")
+    expect run_command("db {each(every_command)}") == CommandResult {
+      exit_code: 4,
+      stderr: "baystore: the store's file catalog is missing or damaged\n",
+    }
+  })
+}
+
 // Git, object stores and some archives leave out an empty folder.
 test "a store that was copied without its empty buckets folder can be added to" with scenarios {
   with_store(() => {
