@@ -965,3 +965,96 @@ test "the store matches a plain list" (steps: List<Step>) with scenarios {
     }
   })
 }
+
+type BackupStep =
+  | add
+  | history
+  | purge
+  | init
+  | back_up
+  | put_back_catalog(u8)
+  | copy_backup_over(u8)
+  | set_clock(Quarters)
+  | power_cut
+
+// An event is known by its line. `listed` has those in the catalog, and `buckets` says of each
+// event that has a bucket whether it's still there or has been erased.
+data Backup { files: List<(Text, List<u8>)>, listed: List<Text>, buckets: Map<Text, Bool> }
+
+fn back_up(listed: [Text], buckets: Map<Text, Bool>) -> Backup {
+  names = names_in("db").filter(name => name != "buckets")
+    + names_in("db/buckets").map(name => "buckets/{name}")
+  files = names.map(name => (name, read_file_bytes("db/{name}") else panic("it was just listed")))
+  Backup { files, listed, buckets }
+}
+
+fn Backup.put_back(self, is_whole: Bool) {
+  for (name, contents) in @files {
+    if is_whole or name == "catalog" { write_file("db/{name}", contents) }
+  }
+}
+
+test "whatever is put back, a command works just when the catalog has every acknowledged add" (
+  steps: List<BackupStep>,
+) with scenarios {
+  set_time_limit(120s)
+  with_stopped_clock(start => {
+    var listed = List<Text>(), owed = List<Text>(), buckets = Map<Text, Bool>()
+    var backups: List<Backup> = [back_up(listed, buckets)]
+    for index, step in steps + [:purge, :history] {
+      arguments = match step {
+        :set_clock(quarters) => {
+          move_clock(1m * quarters)
+          continue
+        }
+        :power_cut => {
+          power_loss()
+          continue
+        }
+        :back_up => {
+          backups.push(back_up(listed, buckets))
+          continue
+        }
+        :put_back_catalog(which) | :copy_backup_over(which) => {
+          backup = backups[Int(which) % backups.size]
+          backup.put_back(step is :copy_backup_over(_))
+          listed = backup.listed
+          if step is :copy_backup_over(_) {
+            for line, is_there in backup.buckets { buckets[line] = is_there }
+          }
+
+          continue
+        }
+        // Each event has a bucket of its own, and none expires.
+        :add => "add A1 filled {1000 + index}h --at {start}"
+        :history => "history A1"
+        :purge => "purge"
+        :init => "init"
+      }
+
+      before = store_contents()
+      done = run_command("db {arguments}")
+      if not owed.all(line => listed.has(line)) {
+        expect is_older_catalog(done) and store_contents() == before
+        continue
+      }
+
+      is_whole = listed.all(line => buckets.get(line) == true)
+      expect done.exit_code == if step is :history and not is_whole { 4 } else { 0 }
+      if step is :history {
+        expect done.stdout == listed.filter(line => buckets.get(line) == true).join("")
+      }
+
+      if step is :purge {
+        for line in buckets.keys().filter(line => not listed.has(line)) { buckets[line] = false }
+      }
+
+      if step is :add {
+        listed.push(done.stdout.trim_prefix("added "))
+        buckets[done.stdout.trim_prefix("added ")] = true
+      }
+
+      if step is not :init { owed = listed }
+    }
+  })
+}
