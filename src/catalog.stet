@@ -11,6 +11,17 @@ pub data Catalog { next_id: Size = 0, buckets: Map<Moment, Extent> = Map() }
 
 pub Catalog is Bytes { is_saved = true }
 
+// What's kept outside the catalog, in the horizon's name, to tell if it's swapped for an older one.
+pub data Receipt { events: Size = 0 }
+
+pub fn Catalog.receipt(self) -> Receipt { Receipt { events: @next_id } }
+
+// Whether this is the catalog that gave the receipt, or one that later adds made from it.
+pub fn Catalog.honors(self, receipt: Receipt) -> Bool { receipt.events <= @next_id }
+
+// The catalog is sound, but lacks an add that was acknowledged.
+pub data OlderCatalog {}
+
 pub fn Catalog.committed(self, end: Moment) -> Extent {
   claim if @buckets.get(end) is some(listed) {
     result == listed
@@ -54,6 +65,16 @@ pub fn save(folder: Path, catalog: Catalog) {
 
   body = bytes.encode(catalog)
   io.save(path(folder), concat([crc.crc32c(0, body).le_bytes(), body]))
+}
+
+// Makes the catalog durable, as it may not be after an add that was killed, or if it was copied in.
+pub fn sync(folder: Path) {
+  claim if succeeds {
+    io.sync(path(folder)) returned _ and io.sync(folder) returned _
+  }
+
+  io.sync(path(folder))
+  io.sync(folder)
 }
 
 // A save that's killed leaves its temporary file behind.

@@ -1,13 +1,16 @@
-// Keeps the horizon on disk, as the name of an empty file: horizon.MICROSECONDS.crc-CHECKSUM.mark.
+// Keeps the horizon on disk, with the catalog's receipt, as the name of an empty file:
+// horizon.MICROSECONDS.EVENTS.crc-CHECKSUM.mark.
 //
 // A rename moves it in one step, which can't be torn and needs no free space. So a purge, which has
 // to move the horizon before it can delete anything, still works on a full disk.
 import crc
 import io
 import ./bucket { Damaged }
+import ./catalog { Catalog, Receipt }
 
 // What the file's name says. Earlier builds wrote just horizon.MICROSECONDS, which is unchecked.
-pub data Mark { time: Moment, is_checked: Bool = true }
+pub data Mark { time: Moment, receipt: Receipt = Receipt {}, is_checked: Bool = true }
+  where is_checked or receipt == Receipt {}
 
 const prefix = "horizon."
 
@@ -15,7 +18,7 @@ fn with_checksum(body: Str) -> Text { "{body}.crc-{Int(crc.crc32c(0, body)).hex(
 
 fn file_name(mark: Mark) -> Text {
   time = "{prefix}{mark.time.micros()}"
-  if mark.is_checked { with_checksum(time) } else { time }
+  if mark.is_checked { with_checksum("{time}.{mark.receipt.events}") } else { time }
 }
 
 fn path(folder: Path, mark: Mark) -> Path { "{folder}/{file_name(mark)}" }
@@ -25,7 +28,13 @@ fn parse_file_name(name: Str) -> Mark? {
 
   (micros, rest) = (try name.strip_prefix(prefix)).cut('.')
   time = try Moment.checked_from_micros(try micros.to_int())
-  mark = Mark { time, is_checked: rest is not none }
+  mark = if rest is some(fields) {
+    (events, _) = fields.cut('.')
+    Mark { time, receipt: Receipt { events: try Size.of(try events.to_int()) } }
+  } else {
+    Mark { time, is_checked: false }
+  }
+
   if file_name(mark) == name { mark } else { none }
 }
 
@@ -53,14 +62,27 @@ pub fn load(folder: Path) -> List<Mark> {
   names.filter_map(parse_file_name)
 }
 
-pub fn latest(marks: [Mark]) -> Mark? {
-  claim if result is some(found) {
-    marks.has(found) and every other in marks { other.time <= found.time }
-  } else {
-    marks.is_empty()
-  }
+pub type Marks = List<Mark> where it.size > 0
 
-  marks.max_by(mark => mark.time)
+pub fn latest(marks: Marks) -> Mark {
+  claim marks.has(result) and every other in marks { other.time <= result.time }
+
+  marks.max_by(mark => mark.time) else panic("there's a mark")
+}
+
+// Returns the mark with the newest receipt. A backup that was read later has a later time, but
+// mustn't take the place of this.
+pub fn most_advanced(marks: Marks) -> Mark {
+  claim marks.has(result)
+  claim every other in marks { other.receipt.events <= result.receipt.events }
+
+  marks.max_by(mark => mark.receipt.events) else panic("there's a mark")
+}
+
+pub fn is_older_catalog(listed: Catalog, marks: Marks) -> Bool {
+  claim if not result { listed.honors(most_advanced(marks).receipt) }
+
+  marks.any(mark => not listed.honors(mark.receipt))
 }
 
 pub fn create(folder: Path, time: Moment) {

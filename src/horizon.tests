@@ -4,7 +4,8 @@ test "a mark is read back from its file's name" (mark: Mark) {
 
 test "the name counts microseconds, and has just one spelling" {
   time = Moment.from_seconds(2) + 1us
-  expect file_name(Mark { time }) == "horizon.2000001.crc-9821f936.mark"
+  expect file_name(Mark { time, receipt: Receipt { events: 3 } })
+    == "horizon.2000001.3.crc-fbdfd336.mark"
   expect file_name(Mark { time, is_checked: false }) == "horizon.2000001"
   name = each("horizon.", "horizon.+5", "horizon.05", "horizon.-0", "horizon.5.bak", ".horizon.5")
   expect parse_file_name(name) is none and not is_changed_mark(name)
@@ -12,9 +13,10 @@ test "the name counts microseconds, and has just one spelling" {
 
 test "a name with one character changed, added or dropped is known for a changed mark" (
   time: Moment,
+  receipt: Receipt,
   other: Char,
 ) {
-  name = file_name(Mark { time })
+  name = file_name(Mark { time, receipt })
   for at in prefix.size..name.size {
     for middle in ["{other}", "{other}{Char(name[at])}", "", "0", "9", "a", "A", ".", "-"] {
       changed = "{name[..at]}{middle}{name[at + 1..]}"

@@ -4,7 +4,7 @@ import io
 import system
 import ./batch { BadLine }
 import ./bucket { Damaged }
-import ./catalog
+import ./catalog { OlderCatalog }
 import ./event { Bay, Report, Retention, State }
 import ./expiry { ClockLeap, MaxLeap }
 import ./filing { Refused }
@@ -28,10 +28,10 @@ claim never uses files except [
 ]
 
 claim never uses horizon.create except [store.create]
-claim never uses horizon.advance except [store.open]
+claim never uses horizon.advance except [store.open, Store.add]
 claim never uses horizon.remove_older except [store.open]
 claim never uses bucket.append except [Store.add]
-claim never uses catalog.load except [store.open]
+claim never uses catalog.load except [store.create, store.open]
 claim never uses catalog.save except [store.create, Store.add]
 claim never uses bucket.remove except [Store.purge]
 claim never uses bucket.trim except [Store.purge]
@@ -201,6 +201,10 @@ fn main() -> u8 {
       BadLine(bad) => io.report(2, "baystore: line {bad.line_number}: {bad.message}")
       ClockLeap(leap) => report_leap(leap)
       Damaged(damage) => report_damage(damage)
+      OlderCatalog(_) => io.report(
+        4,
+        "baystore: the store's file catalog lacks events that were added. Put the right one back",
+      )
       PartialHistory(_) => io.report(4, "baystore: events may be missing from this history")
     }
   }

@@ -1,4 +1,5 @@
 // These tests run the real main on a simulated machine, whose clock starts at 2027-03-01T09:00:00Z.
+import codec
 import tasks
 import server/scenarios {
   CommandResult, check_all_or_nothing, check_concurrent, count_files_containing, main_host,
@@ -963,6 +964,105 @@ test "the store matches a plain list" (steps: List<Step>) with scenarios {
         expect Set.of(names_in("db/buckets")) == model_bucket_names(stored, latest)
       }
     }
+  })
+}
+
+fn bytes_of(hex: Str) -> List<u8> { codec.from_hex(hex) else panic("it's hex") }
+
+// The build before receipts wrote these catalogs and buckets, in two adds.
+const first_old_catalog = "39c841e482c5020b3c621e00f49faa3bcf108287abfcfa1b9d4003cd182201"
+const second_old_catalog = "b9b32e8b82c5020b3c641e00f49faa3bcf108287abfcfa1b9d4003cd18221e009833813ccf108287abfcfa1bdd00b203182202"
+
+const old_history = """
+  2020-01-01T05:00:00.000Z A1 filled expires 2119-12-08T05:00:00.000Z
+  2020-01-01T06:00:00.000Z A1 emptied expires 2119-12-08T06:00:00.000Z
+
+  """
+
+fn with_old_store(scene: fn()) {
+  scenarios.run(main, autostart: false, () => {
+    write_file("db/horizon.1803891600000000", "")  // 09:00
+    write_file("db/catalog", bytes_of(second_old_catalog))
+    write_file(
+      "db/buckets/4731454800",
+      bytes_of("855803ad42c74ad85d0df94241311e0074dcf20c9b05c08c87001e00f49faa3bcf10"),
+    )
+    write_file(
+      "db/buckets/4731458400",
+      bytes_of("855803ad42c74ad85d0df94241311e001870c90d9b05c03c1b011e009833813ccf10"),
+    )
+    scene()
+  })
+}
+
+test "an earlier build's store opens on a full disk, and is then protected" with scenarios {
+  with_old_store(() => {
+    main_host().edit_disk((edit disk) => disk.free_bytes = 0)
+    move_clock(each(1h, -1h))
+    _ = output(each("history A1", "load", "purge"))
+    power_loss()
+    main_host().edit_disk((edit disk) => disk.free_bytes = 1_000_000)
+
+    write_file("db/catalog", bytes_of(first_old_catalog))
+    expect is_older_catalog(run_command("db purge"))
+    write_file("db/catalog", bytes_of(second_old_catalog))
+    expect output("history A1") == old_history
+  })
+}
+
+test "whatever fails in an earlier build's store's first command, it stays sound" with scenarios {
+  with_old_store(() => {
+    command = each("history A1", "add B2 filled 1h")
+    _ = simulate(except: [:clock_jump], () => run_command("db {command}"))
+    power_loss()
+    expect output("history A1") == old_history
+  })
+}
+
+test "whatever fails in an add and the lookup after it, the catalog doesn't look older"
+    with scenarios {
+  with_aging_events(() => {
+    older = saved_catalog()
+    (added, seen) = simulate(
+      except: [:clock_jump],
+      () => (run_command("db add B2 filled 1h"), run_command("db history B2")),
+    )
+    power_loss()
+    expect seen.exit_code != 4
+
+    // What was acknowledged or shown is protected at once, with no further command.
+    if added.exit_code == 0 or seen.stdout != "" {
+      right = saved_catalog()
+      write_file("db/catalog", older)
+      expect is_older_catalog(run_command("db purge"))
+      write_file("db/catalog", right)
+    }
+
+    expect output("history A1") == live_line
+  })
+}
+
+test "a backup that was read later doesn't pass for the newer store" with scenarios {
+  with_store(() => {
+    backup = back_up([], Map())
+    _ = output("add A1 filled 1d")
+    for (name, contents) in backup.files { write_file("copy/{name}", contents) }
+    move_clock(1h)
+    expect run_command("copy history A1") == CommandResult {}
+
+    backup.put_back(true)
+    for name in names_in("copy").filter(name => name.starts_with("horizon.")) {
+      write_file("db/{name}", "")
+    }
+
+    // A damaged catalog lets the marks be merged, which mustn't lose the store's receipt.
+    if each(false, true) {
+      write_file("db/catalog", "")
+      expect run_command("db purge").exit_code == 4
+      backup.put_back(true)
+    }
+
+    expect is_older_catalog(run_command("db purge"))
   })
 }
 

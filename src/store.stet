@@ -1,11 +1,11 @@
 // The storage engine. A store is a folder, and every command takes its turn at it through `open`.
 import io
 import ./bucket { Damaged }
-import ./catalog { Catalog }
+import ./catalog { Catalog, OlderCatalog }
 import ./event { Event, Report }
 import ./expiry { MaxLeap }
 import ./filing { Filed }
-import ./horizon { Mark }
+import ./horizon { Mark, Marks }
 
 pub data NoStore {}
 
@@ -19,35 +19,41 @@ pub type Store {
   max_leap: MaxLeap,
   pub readonly horizon: Moment,
   pub readonly clock: Moment,
+  mark: Mark,
   listed: Catalog?,  // This is none if the catalog is damaged.
 }
+  claim @mark.time == @horizon and @mark.is_checked
+
   // Only `open` picks a horizon, so nothing acts on one that wasn't saved.
   claim every method { @horizon == old @horizon and identical(@folder, old @folder) }
 
 // The slash has the folder itself locked, and no file made in its place.
 fn lock_path(folder: Path) -> Path { "{folder}/" }
 
-// Returns the latest mark, or none if no store has been finished here. A store that has lost a
+// Returns the horizon's marks, or none if no store has been finished here. A store that has lost a
 // file mustn't pass for a new one, which would bring back its expired events or erase the others.
-fn saved_horizon(folder: Path) -> Mark? {
+fn saved_horizon(folder: Path) -> Marks? {
   claim if succeeds {
-    if result is some(saved) {
-      catalog.exists(folder) returned true and any horizon.load(read_from) returned marks {
-        identical(read_from, folder) and horizon.latest(marks) == saved
-      }
-    } else {
-      catalog.exists(folder) returned false
-        and any bucket.on_disk(_) returned ends { ends.is_empty() }
+    any horizon.load(read_from) returned marks {
+      identical(read_from, folder)
+        and if result is some(saved) {
+          catalog.exists(folder) returned true and saved == marks
+        } else {
+          catalog.exists(folder) returned false
+            and marks.all(mark => mark.receipt.events == 0)
+            and any bucket.on_disk(_) returned ends { ends.is_empty() }
+        }
     }
   }
 
   marks = horizon.load(folder)
   if not catalog.exists(folder) {
-    if not bucket.on_disk(folder).is_empty() { fail catalog.damaged() }
+    was_added_to = marks.any(mark => mark.receipt.events > 0)
+    if was_added_to or not bucket.on_disk(folder).is_empty() { fail catalog.damaged() }
     return none
   }
 
-  saved = horizon.latest(marks) else fail Damaged { file: "horizon" }
+  saved = Marks.of(marks) else fail Damaged { file: "horizon" }
   saved
 }
 
@@ -85,7 +91,11 @@ pub fn create(folder: Path) {
 
   io.make_folders(folder)
   _lock = io.lock(lock_path(folder))
-  if saved_horizon(folder) is not none {
+  if saved_horizon(folder) is some(marks) {
+    if catalog_if_sound(folder) is some(listed) and horizon.is_older_catalog(listed, marks) {
+      fail OlderCatalog {}
+    }
+
     io.sync(folder)  // The run that made it may have been killed before it synced.
     return
   }
@@ -109,11 +119,12 @@ pub fn open(folder: Path, max_leap: MaxLeap) -> Store {
   }
 
   claim if succeeds {
-    any saved_horizon(read_from) returned some(saved) {
+    any saved_horizon(read_from) returned some(marks) {
       identical(read_from, folder)
-        and result.horizon == max(saved.time, result.clock)
-        and result.clock - saved.time <= max_leap
-        and horizon.advance(folder, saved, Mark { time: result.horizon }) returned _
+        and result.horizon == max(horizon.latest(marks).time, result.clock)
+        and result.clock - horizon.latest(marks).time <= max_leap
+        and result.mark.time == result.horizon
+        and horizon.advance(folder, horizon.latest(marks), result.mark) returned _
     }
   }
 
@@ -123,7 +134,26 @@ pub fn open(folder: Path, max_leap: MaxLeap) -> Store {
     }
   }
 
-  claim if fails expiry.ClockLeap(_) { horizon.advance never called }
+  // An older catalog is never handed on, and the mark goes on to ask for the one that is.
+  claim if succeeds and result.listed is some(listed) {
+    result.mark.receipt == listed.receipt()
+      and any saved_horizon(_) returned some(marks) { not horizon.is_older_catalog(listed, marks) }
+  }
+
+  claim if succeeds and result.listed is none {
+    any saved_horizon(_) returned some(marks) {
+      result.mark.receipt == horizon.most_advanced(marks).receipt
+    }
+  }
+
+  // A power cut mustn't leave a mark that asks for more than the catalog has.
+  claim before horizon.advance(_, _, next) {
+    catalog.sync(folder) returned _ or any saved_horizon(_) returned some(marks) {
+      next.receipt == horizon.most_advanced(marks).receipt
+    }
+  }
+
+  claim if fails expiry.ClockLeap(_) or fails OlderCatalog(_) { horizon.advance never called }
 
   // No mark is removed until a later one is durable.
   claim before horizon.remove_older(tidied, current) {
@@ -132,13 +162,21 @@ pub fn open(folder: Path, max_leap: MaxLeap) -> Store {
 
   if not io.exists(folder) { fail NoStore {} }
   lock = io.lock(lock_path(folder))
-  saved = saved_horizon(folder) else fail NoStore {}
+  marks = saved_horizon(folder) else fail NoStore {}
   listed = catalog_if_sound(folder)
+  if listed is some(sound) and horizon.is_older_catalog(sound, marks) { fail OlderCatalog {} }
+
+  saved = horizon.latest(marks)
   clock = Clock.now()
-  next = Mark { time: expiry.next_horizon(saved.time, clock, max_leap) }
-  horizon.advance(folder, saved, next)
-  horizon.remove_older(folder, next)
-  Store { folder, lock, max_leap, horizon: next.time, clock, listed }
+  time = expiry.next_horizon(saved.time, clock, max_leap)
+
+  // The receipt is behind after an add that was killed, and in a store that an earlier build wrote.
+  owed = horizon.most_advanced(marks)
+  mark = Mark { time, receipt: listed?.receipt() else owed.receipt }
+  if mark.receipt != owed.receipt { catalog.sync(folder) }
+  horizon.advance(folder, saved, mark)
+  horizon.remove_older(folder, mark)
+  Store { folder, lock, max_leap, horizon: time, clock, mark, listed }
 }
 
 // Whether a new catalog commits what was filed for a bucket, or else lists it just as it was.
@@ -163,6 +201,17 @@ pub fn Store.add(edit self, reports: [Report]) -> List<Event> {
   claim before catalog.save(_, _) { bucket.append never failed }
   claim before bucket.append(_, _, _, _) { catalog.save never called }
   claim if succeeds and not result.is_empty() { catalog.save(@folder, _) returned _ }
+
+  // The mark gets the new catalog's receipt after that's durable, and before any event is
+  // acknowledged. The horizon stays where it is.
+  claim before horizon.advance(folder, from, to) {
+    identical(folder, old @folder)
+      and from == old @mark
+      and to.time == from.time
+      and any catalog.save(_, saved) returned _ { to.receipt == saved.receipt() }
+  }
+
+  claim if succeeds and not result.is_empty() { horizon.advance returned _ }
 
   // What it returns is what was filed, from these reports and with ids that haven't been used.
   claim if succeeds {
@@ -220,6 +269,9 @@ pub fn Store.add(edit self, reports: [Report]) -> List<Event> {
   listed.next_id += events.size
   listed.drop_spent(@horizon)
   catalog.save(@folder, listed)
+  mark = Mark { ..@mark, receipt: listed.receipt() }
+  horizon.advance(@folder, @mark, mark)
+  @mark = mark
   @listed = listed
   events
 }
