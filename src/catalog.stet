@@ -7,17 +7,46 @@ import ./bucket { Damaged, Extent }
 import ./expiry
 
 // Buckets are listed by their ends. A spent one may still be listed after its file has been purged.
-pub data Catalog { next_id: Size = 0, buckets: Map<Moment, Extent> = Map() }
+pub data Catalog {
+  next_id: Size = 0,
+  buckets: Map<Moment, Extent> = Map(),
+  recent_adds: List<u32> = [],  // a fingerprint of each of the latest adds, oldest first
+}
 
 pub Catalog is Bytes { is_saved = true }
 
-// What's kept outside the catalog, in the horizon's name, to tell if it's swapped for an older one.
-pub data Receipt { events: Size = 0 }
+// A crash leaves the receipt at most one add behind. The rest are for a receipt from a backup.
+const remembered_adds = 100
 
-pub fn Catalog.receipt(self) -> Receipt { Receipt { events: @next_id } }
+// What's kept outside the catalog, in the horizon's name, to tell if it's swapped for another. A
+// count alone would pass a catalog that has as many events, but not the same ones. `last_add` is 0
+// if there's no fingerprint, as in a catalog that an earlier build wrote.
+pub data Receipt { events: Size = 0, last_add: u32 = 0 }
+
+pub fn Catalog.receipt(self) -> Receipt {
+  claim result.events == @next_id and @honors(result)
+
+  Receipt { events: @next_id, last_add: @recent_adds.last() else 0 }
+}
 
 // Whether this is the catalog that gave the receipt, or one that later adds made from it.
-pub fn Catalog.honors(self, receipt: Receipt) -> Bool { receipt.events <= @next_id }
+pub fn Catalog.honors(self, receipt: Receipt) -> Bool {
+  receipt.events <= @next_id and (receipt.last_add == 0 or @recent_adds.has(receipt.last_add))
+}
+
+// Call this once the add's buckets are listed, so that the fingerprint covers their checksums.
+pub fn Catalog.count_add(edit self, events: Size) {
+  claim @next_id == old @next_id + events and identical(@buckets, old @buckets)
+
+  // An add that's killed before its receipt is saved doesn't make the catalog look wrong, and once
+  // it's saved, the catalog from before the add is refused.
+  claim @honors((old self).receipt())
+  claim if events > 0 { not (old self).honors(@receipt()) }
+
+  @next_id += events
+  fingerprint = crc.crc32c(0, bytes.encode(self))
+  @recent_adds = @recent_adds.last_items(remembered_adds - 1) + [fingerprint]
+}
 
 // The catalog is sound, but lacks an add that was acknowledged.
 pub data OlderCatalog {}

@@ -1,5 +1,5 @@
 // Keeps the horizon on disk, with the catalog's receipt, as the name of an empty file:
-// horizon.MICROSECONDS.EVENTS.crc-CHECKSUM.mark.
+// horizon.MICROSECONDS.EVENTS.LAST_ADD.crc-CHECKSUM.mark.
 //
 // A rename moves it in one step, which can't be torn and needs no free space. So a purge, which has
 // to move the horizon before it can delete anything, still works on a full disk.
@@ -18,21 +18,29 @@ fn with_checksum(body: Str) -> Text { "{body}.crc-{Int(crc.crc32c(0, body)).hex(
 
 fn file_name(mark: Mark) -> Text {
   time = "{prefix}{mark.time.micros()}"
-  if mark.is_checked { with_checksum("{time}.{mark.receipt.events}") } else { time }
+  if not mark.is_checked { return time }
+  with_checksum("{time}.{mark.receipt.events}.{mark.receipt.last_add}")
 }
 
 fn path(folder: Path, mark: Mark) -> Path { "{folder}/{file_name(mark)}" }
 
+// Returns the number before the first dot, and what's after that dot.
+fn first_number(fields: Str) -> (Int?, Str) {
+  (first, rest) = fields.cut('.')
+  (first.to_int(), rest else "")
+}
+
 fn parse_file_name(name: Str) -> Mark? {
   claim every mark: Mark { (result == mark) == (name == file_name(mark)) }
 
-  (micros, rest) = (try name.strip_prefix(prefix)).cut('.')
-  time = try Moment.checked_from_micros(try micros.to_int())
-  mark = if rest is some(fields) {
-    (events, _) = fields.cut('.')
-    Mark { time, receipt: Receipt { events: try Size.of(try events.to_int()) } }
-  } else {
-    Mark { time, is_checked: false }
+  (micros, rest) = first_number(try name.strip_prefix(prefix))
+  time = try Moment.checked_from_micros(try micros)
+  var mark = Mark { time, is_checked: false }
+  if not rest.is_empty() {
+    (events, after_events) = first_number(rest)
+    (last_add, _) = first_number(after_events)
+    receipt = Receipt { events: try Size.of(try events), last_add: try u32.of(try last_add) }
+    mark = Mark { time, receipt }
   }
 
   if file_name(mark) == name { mark } else { none }
@@ -79,10 +87,16 @@ pub fn most_advanced(marks: Marks) -> Mark {
   marks.max_by(mark => mark.receipt.events) else panic("there's a mark")
 }
 
+// Whether it's from a backup that another of the marks has moved on from. The catalog may no longer
+// remember its add.
+fn is_superseded(mark: Mark, marks: Marks) -> Bool {
+  marks.any(other => other.time >= mark.time and other.receipt.events > mark.receipt.events)
+}
+
 pub fn is_older_catalog(listed: Catalog, marks: Marks) -> Bool {
   claim if not result { listed.honors(most_advanced(marks).receipt) }
 
-  marks.any(mark => not listed.honors(mark.receipt))
+  marks.any(mark => not listed.honors(mark.receipt) and not is_superseded(mark, marks))
 }
 
 pub fn create(folder: Path, time: Moment) {

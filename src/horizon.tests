@@ -4,8 +4,8 @@ test "a mark is read back from its file's name" (mark: Mark) {
 
 test "the name counts microseconds, and has just one spelling" {
   time = Moment.from_seconds(2) + 1us
-  expect file_name(Mark { time, receipt: Receipt { events: 3 } })
-    == "horizon.2000001.3.crc-fbdfd336.mark"
+  expect file_name(Mark { time, receipt: Receipt { events: 3, last_add: 45 } })
+    == "horizon.2000001.3.45.crc-a1777656.mark"
   expect file_name(Mark { time, is_checked: false }) == "horizon.2000001"
   name = each("horizon.", "horizon.+5", "horizon.05", "horizon.-0", "horizon.5.bak", ".horizon.5")
   expect parse_file_name(name) is none and not is_changed_mark(name)

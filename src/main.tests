@@ -1066,6 +1066,39 @@ test "a backup that was read later doesn't pass for the newer store" with scenar
   })
 }
 
+test "another store's catalog is refused, however many events it has" with scenarios {
+  with_store(() => {
+    added = output("add A1 filled 1d")
+    right = saved_catalog()
+    expect run_command("other init").exit_code == 0
+    for _ in 0..each(0..4) { expect run_command("other add B2 filled 2d").exit_code == 0 }
+
+    write_file("db/catalog", read_file_bytes("other/catalog") else panic("init saves a catalog"))
+    expect is_older_catalog(run_command("db purge"))
+    write_file("db/catalog", right)
+    expect "added {output("history A1")}" == added
+  })
+}
+
+test "a backup's horizon stands in for a lost one for 99 adds, and never hinders the store's own"
+    with scenarios {
+  with_store(() => {
+    _ = output("add A1 filled 1d")
+    backed_up = horizon_name()
+    (adds, is_lost) = each((99, true), (100, true), (100, false))
+    for _ in 0..adds { _ = output("add A1 filled 1d") }
+    if is_lost { remove_file("db/{horizon_name()}") }
+    write_file("db/{backed_up}", "")
+
+    found = run_command("db history A1")
+    if is_lost and adds == 100 {
+      expect is_older_catalog(found)
+    } else {
+      expect found.exit_code == 0 and found.stdout.lines().size == adds + 1
+    }
+  })
+}
+
 type BackupStep =
   | add
   | history

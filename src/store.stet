@@ -202,6 +202,9 @@ pub fn Store.add(edit self, reports: [Report]) -> List<Event> {
   claim before bucket.append(_, _, _, _) { catalog.save never called }
   claim if succeeds and not result.is_empty() { catalog.save(@folder, _) returned _ }
 
+  // The catalog is sound with the old mark too, in case the command ends here.
+  claim before catalog.save(_, saved) { old @listed is some(was) and saved.honors(was.receipt()) }
+
   // The mark gets the new catalog's receipt after that's durable, and before any event is
   // acknowledged. The horizon stays where it is.
   claim before horizon.advance(folder, from, to) {
@@ -266,8 +269,8 @@ pub fn Store.add(edit self, reports: [Report]) -> List<Event> {
     listed.buckets[end] = bucket.append(@folder, end, listed.committed(end), encoded)
   }
 
-  listed.next_id += events.size
   listed.drop_spent(@horizon)
+  listed.count_add(events.size)
   catalog.save(@folder, listed)
   mark = Mark { ..@mark, receipt: listed.receipt() }
   horizon.advance(@folder, @mark, mark)
