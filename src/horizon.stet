@@ -1,5 +1,5 @@
 // Keeps the horizon on disk, with the catalog's receipt, as the name of an empty file:
-// horizon.MICROSECONDS.EVENTS.LAST_ADD.crc-CHECKSUM.mark.
+// horizon.MICROSECONDS.RESTORES.EVENTS.LAST_ADD.crc-CHECKSUM.mark.
 //
 // A rename moves it in one step, which can't be torn and needs no free space. So a purge, which has
 // to move the horizon before it can delete anything, still works on a full disk.
@@ -9,8 +9,17 @@ import ./bucket { Damaged }
 import ./catalog { Catalog, Receipt }
 
 // What the file's name says. Earlier builds wrote just horizon.MICROSECONDS, which is unchecked.
-pub data Mark { time: Moment, receipt: Receipt = Receipt {}, is_checked: Bool = true }
-  where is_checked or receipt == Receipt {}
+pub data Mark {
+  time: Moment,
+  restores: Size = 0,  // how often an older catalog has been accepted
+  receipt: Receipt = Receipt {},
+  is_checked: Bool = true,
+} where is_checked or (restores == 0 and receipt == Receipt {})
+
+// This rises with each add and each restore, though a restore lowers the count of events.
+fn Mark.progress(self) -> (Size, Size) { (@restores, @receipt.events) }
+
+pub fn Mark.was_added_to(self) -> Bool { @restores > 0 or @receipt.events > 0 }
 
 const prefix = "horizon."
 
@@ -19,7 +28,7 @@ fn with_checksum(body: Str) -> Text { "{body}.crc-{Int(crc.crc32c(0, body)).hex(
 fn file_name(mark: Mark) -> Text {
   time = "{prefix}{mark.time.micros()}"
   if not mark.is_checked { return time }
-  with_checksum("{time}.{mark.receipt.events}.{mark.receipt.last_add}")
+  with_checksum("{time}.{mark.restores}.{mark.receipt.events}.{mark.receipt.last_add}")
 }
 
 fn path(folder: Path, mark: Mark) -> Path { "{folder}/{file_name(mark)}" }
@@ -37,10 +46,11 @@ fn parse_file_name(name: Str) -> Mark? {
   time = try Moment.checked_from_micros(try micros)
   var mark = Mark { time, is_checked: false }
   if not rest.is_empty() {
-    (events, after_events) = first_number(rest)
+    (restores, after_restores) = first_number(rest)
+    (events, after_events) = first_number(after_restores)
     (last_add, _) = first_number(after_events)
     receipt = Receipt { events: try Size.of(try events), last_add: try u32.of(try last_add) }
-    mark = Mark { time, receipt }
+    mark = Mark { time, restores: try Size.of(try restores), receipt }
   }
 
   if file_name(mark) == name { mark } else { none }
@@ -82,15 +92,15 @@ pub fn latest(marks: Marks) -> Mark {
 // mustn't take the place of this.
 pub fn most_advanced(marks: Marks) -> Mark {
   claim marks.has(result)
-  claim every other in marks { other.receipt.events <= result.receipt.events }
+  claim every other in marks { other.progress() <= result.progress() }
 
-  marks.max_by(mark => mark.receipt.events) else panic("there's a mark")
+  marks.max_by(mark => mark.progress()) else panic("there's a mark")
 }
 
-// Whether it's from a backup that another of the marks has moved on from. The catalog may no longer
-// remember its add.
+// Whether another of the marks has moved on from this one, whose add the catalog may then have
+// forgotten or given up.
 fn is_superseded(mark: Mark, marks: Marks) -> Bool {
-  marks.any(other => other.time >= mark.time and other.receipt.events > mark.receipt.events)
+  marks.any(other => other.time >= mark.time and other.progress() > mark.progress())
 }
 
 pub fn is_older_catalog(listed: Catalog, marks: Marks) -> Bool {

@@ -39,9 +39,12 @@ claim never uses bucket.trim except [Store.purge]
 // No command shares its turn, since even a lookup moves the horizon.
 claim before io.lock(_, _, is_shared) { not is_shared }
 
-// Every command allows the leap that the operator asked for, and no other.
-claim before store.open(_, max_leap) {
-  any cli.read<Options>(_, _, _, _, _) returned options { max_leap == options.max_leap }
+// Every command allows the leap that the operator asked for, and no other. Only `restored` accepts
+// an older catalog.
+claim before store.open(_, max_leap, is_restore) {
+  any cli.read<Options>(_, _, _, _, _) returned options {
+    max_leap == options.max_leap and is_restore == (options.command is :restored)
+  }
 }
 
 // Keeps parking bay events in the folder STORE, each until its retention period is over.
@@ -63,6 +66,7 @@ type Command =
   | load
   | history(bay: Bay)  // print a bay's events that haven't expired, oldest first
   | purge              // delete the buckets whose events have all expired
+  | restored           // accept an older catalog, and give up the events that it lacks
 
 data Add {
   at: Moment?,  // when it happened, if not now, as in 2027-01-06T08:00:00Z
@@ -72,7 +76,7 @@ data PartialHistory {}
 
 // Nothing is printed during a turn, so that a slow reader holds nobody up.
 fn in_turn<T, E>(folder: Path, max_leap: MaxLeap, act: fn(edit Store) -> T fails E) -> T {
-  var opened = store.open(folder, max_leap)
+  var opened = store.open(folder, max_leap, is_restore: false)
   answer = act(edit opened) catch e {
     end_turn(opened)
     fail e
@@ -157,6 +161,15 @@ fn purge(folder: Path, max_leap: MaxLeap) {
   Console.print("purged {count.with_noun("bucket", "buckets")} up to {up_to}")
 }
 
+fn restored(folder: Path, max_leap: MaxLeap) {
+  claim before Console.print(_) { store.open returned _ }
+
+  opened = store.open(folder, max_leap, is_restore: true)
+  accepted = opened.accepted_older
+  end_turn(opened)
+  Console.print(if accepted { "accepted the older catalog" } else { "nothing to accept" })
+}
+
 // A Path keeps /./ as a marker of its own, so it refuses to add a slash to one that ends in /.
 // unless that slash was part of the operator's setting.
 fn folder_of(named: cli.File) -> Path {
@@ -175,6 +188,7 @@ fn run(options: Options) {
     :load => load(folder, max_leap)
     :history(bay) => history(folder, max_leap, bay)
     :purge => purge(folder, max_leap)
+    :restored => restored(folder, max_leap)
   }
 }
 
@@ -203,7 +217,7 @@ fn main() -> u8 {
       Damaged(damage) => report_damage(damage)
       OlderCatalog(_) => io.report(
         4,
-        "baystore: the store's file catalog lacks events that were added. Put the right one back",
+        "baystore: the store's file catalog lacks events that were added. Put the right one back, or give those events up with the command restored",
       )
       PartialHistory(_) => io.report(4, "baystore: events may be missing from this history")
     }

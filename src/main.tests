@@ -86,7 +86,7 @@ fn with_stopped_clock(scene: fn(Moment)) {
 
 test "every command allows a leap of 7 days by default, and not a moment more" with scenarios {
   with_stopped_clock(start => {
-    command = each("history A1", "add A1 filled 1h", "load", "purge")
+    command = each("history A1", "add A1 filled 1h", "load", "purge", "restored")
     move_clock(7 * 24h + 1ms)
     expect run_command("db {command}").exit_code == 3
     expect short_names().has("horizon.{start.micros()}")
@@ -143,7 +143,7 @@ test "whatever marks it finds, a command leaves only the latest horizon" (others
       latest = max(latest, mark)
     }
 
-    _ = output(each("history A1", "add A1 filled 1h", "load", "purge"))
+    _ = output(each("history A1", "add A1 filled 1h", "load", "purge", "restored"))
     power_loss()
     expect short_names() == ["buckets", "catalog", "horizon.{latest.micros()}"]
   })
@@ -165,7 +165,7 @@ test "a folder that isn't a store is refused" with scenarios {
   with_store(() => {
     write_file("other/file", "")
     folder = each("other", "missing")
-    expect run_command("{folder} purge") == CommandResult {
+    expect run_command("{folder} {each("purge", "restored")}") == CommandResult {
       exit_code: 1,
       stderr: "baystore: there's no store in {folder}. Make one with init\n",
     }
@@ -303,7 +303,9 @@ test "nothing is cut or written over while the catalog is damaged" with scenario
 
     // Zeros are what a bad disk often leaves, and four of them are the checksum of nothing.
     write_file("db/catalog", List.filled(each(4, backup.size), u8(0)))
-    expect run_command("db {each("purge", "add A1 emptied 1h", "history A1")}").exit_code == 4
+    expect run_command(
+      "db {each("purge", "add A1 emptied 1h", "history A1", "restored")}"
+    ).exit_code == 4
     expect output("init") == ""
     write_file("db/catalog", backup)
     expect "added {output("history A1")}" == added
@@ -337,11 +339,10 @@ test "a store that has lost its horizon or its catalog isn't taken for a new one
       if name.starts_with(lost) { remove_file("db/{name}") }
     }
 
-    expect run_command("db {each("init", "history A1", "add A1 filled 1h", "purge")}")
-      == CommandResult {
-        exit_code: 4,
-        stderr: "baystore: the store's file {lost} is missing or damaged\n",
-      }
+    expect run_command("db {each(every_command)}") == CommandResult {
+      exit_code: 4,
+      stderr: "baystore: the store's file {lost} is missing or damaged\n",
+    }
   })
 }
 
@@ -381,7 +382,9 @@ fn store_contents() -> (List<Text>, List<List<u8>?>) {
   (names_in("db") + files, files.map(name => read_file_bytes("db/{name}")))
 }
 
-const every_command: List<Text> = ["init", "add A1 filled 1h", "load", "history A1", "purge"]
+const every_command: List<Text> = [
+  "init", "add A1 filled 1h", "load", "history A1", "purge", "restored",
+]
 
 test "whichever character of the horizon is changed, every command refuses and changes nothing"
     with scenarios {
@@ -426,7 +429,7 @@ test "a horizon that an earlier build saved is checked from its first command on
     rename(checked, "horizon.{start.micros()}")
     main_host().edit_disk((edit disk) => disk.free_bytes = 0)
     move_clock(each(0s, -1h))
-    _ = output(each("history A1", "load", "purge"))
+    _ = output(each("history A1", "load", "purge", "restored"))
     power_loss()
     expect horizon_name() == checked
   })
@@ -453,7 +456,8 @@ test "an older catalog doesn't hide or erase the later events" with scenarios {
     write_file("db/catalog", older)
     before = store_contents()
     move_clock(each(-1h, 1h))
-    expect is_older_catalog(run_command("db {each(every_command)}", input: two_buckets))
+    command = each(every_command.filter(each => each != "restored"))
+    expect is_older_catalog(run_command("db {command}", input: two_buckets))
     expect store_contents() == before
     write_file("db/catalog", right)
     expect output("history A1") == whole
@@ -999,7 +1003,7 @@ test "an earlier build's store opens on a full disk, and is then protected" with
   with_old_store(() => {
     main_host().edit_disk((edit disk) => disk.free_bytes = 0)
     move_clock(each(1h, -1h))
-    _ = output(each("history A1", "load", "purge"))
+    _ = output(each("history A1", "load", "purge", "restored"))
     power_loss()
     main_host().edit_disk((edit disk) => disk.free_bytes = 1_000_000)
 
@@ -1099,11 +1103,102 @@ test "a backup's horizon stands in for a lost one for 99 adds, and never hinders
   })
 }
 
+// A backup from before the last two events is copied over the store, after a lookup has seen the
+// backup's other events expire. The scene is given the newer catalog.
+fn with_backup_copied_over(scene: fn(List<u8>)) {
+  with_aging_events(() => {
+    backup = back_up([], Map())
+    _ = output("load", two_buckets)
+    newer = saved_catalog()
+    expect output("history A1").starts_with(live_line)
+    backup.put_back(true)
+    scene(newer)
+  })
+}
+
+test "a restore gives up the later adds, even on a full disk, and brings back nothing expired"
+    with scenarios {
+  with_backup_copied_over(_ => {
+    expect run_command("db history A1") == CommandResult {
+      exit_code: 4,
+      stderr: "baystore: the store's file catalog lacks events that were added. Put the right one back, or give those events up with the command restored\n",
+    }
+
+    main_host().edit_disk((edit disk) => disk.free_bytes = 0)
+    move_clock(-90m)
+    accepted = run_command("db restored")
+    expect accepted.exit_code == 0 and accepted.stdout == "accepted the older catalog\n"
+    expect accepted.stderr.starts_with("baystore: the clock is behind the horizon")
+    power_loss()
+    expect output("history A1") == live_line
+    expect output("restored") == "nothing to accept\n"
+    expect in_seconds(output("purge")) == "purged 1 bucket up to 2027-03-01T10:30:00Z\n"
+  })
+}
+
+test "a catalog that was given up lacks the adds after the restore" with scenarios {
+  with_backup_copied_over(given_up => {
+    move_clock(each(1m, -90m))
+    _ = output("restored")
+    for _ in 0..each(1..4) { _ = output("add A1 filled 3d") }
+    (whole, right) = (output("history A1"), saved_catalog())
+    write_file("db/catalog", given_up)
+    expect is_older_catalog(run_command("db purge"))
+    write_file("db/catalog", right)
+    expect output("history A1") == whole
+  })
+}
+
+test "a restore that meets a leap accepts nothing" with scenarios {
+  with_backup_copied_over(_ => {
+    move_clock(8 * 24h)
+    expect run_command("db restored").exit_code == 3
+    expect is_older_catalog(run_command("db purge"))
+  })
+}
+
+test "a restore minds the horizon that an unfinished init saved" with scenarios {
+  scenarios.run(main, autostart: false, () => {
+    write_file("db/horizon.1577836800000000", "")
+    expect output("init") == ""
+    refused = run_command("db restored")
+    expect refused.exit_code == 3 and refused.stderr.contains("2020-01-01")
+  })
+}
+
+test "whatever fails, a restore happens or doesn't, and the horizon stays" with scenarios {
+  with_backup_copied_over(_ => {
+    move_clock(each(1m, -90m))
+    first = simulate(except: [:clock_jump], () => run_command("db restored"))
+    power_loss()
+    move_clock(-90m)
+    if is_older_catalog(run_command("db history A1")) {
+      expect first.stdout == ""
+      expect output("restored") == "accepted the older catalog\n"
+    }
+
+    expect output("history A1") == live_line
+  })
+}
+
+test "restores and adds at once accept the catalog once, and lose no add" with scenarios {
+  with_backup_copied_over(_ => {
+    commands = ["restored", "add B2 filled 1d", "restored", "add B2 emptied 1d"]
+    done =
+      simulate(only: [], () => tasks.map_index(commands.size, i => run_command("db {commands[i]}")))
+    expect [done[0].stdout, done[2].stdout].sorted()
+      == ["accepted the older catalog\n", "nothing to accept\n"]
+    added = [done[1], done[3]].filter(each => not is_older_catalog(each)).map(each => each.stdout)
+    expect output("history B2").lines().map(line => "added {line}\n").sorted() == added.sorted()
+  })
+}
+
 type BackupStep =
   | add
   | history
   | purge
   | init
+  | restored
   | back_up
   | put_back_catalog(u8)
   | copy_backup_over(u8)
@@ -1163,11 +1258,16 @@ test "whatever is put back, a command works just when the catalog has every ackn
         :history => "history A1"
         :purge => "purge"
         :init => "init"
+        :restored => "restored"
       }
 
       before = store_contents()
       done = run_command("db {arguments}")
-      if not owed.all(line => listed.has(line)) {
+      is_older = not owed.all(line => listed.has(line))
+      if step is :restored {
+        expect done.stdout
+          == if is_older { "accepted the older catalog\n" } else { "nothing to accept\n" }
+      } else if is_older {
         expect is_older_catalog(done) and store_contents() == before
         continue
       }

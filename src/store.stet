@@ -19,6 +19,7 @@ pub type Store {
   max_leap: MaxLeap,
   pub readonly horizon: Moment,
   pub readonly clock: Moment,
+  pub readonly accepted_older: Bool,
   mark: Mark,
   listed: Catalog?,  // This is none if the catalog is damaged.
 }
@@ -40,7 +41,7 @@ fn saved_horizon(folder: Path) -> Marks? {
           catalog.exists(folder) returned true and saved == marks
         } else {
           catalog.exists(folder) returned false
-            and marks.all(mark => mark.receipt.events == 0)
+            and marks.all(mark => mark.restores == 0 and mark.receipt.events == 0)
             and any bucket.on_disk(_) returned ends { ends.is_empty() }
         }
     }
@@ -48,7 +49,7 @@ fn saved_horizon(folder: Path) -> Marks? {
 
   marks = horizon.load(folder)
   if not catalog.exists(folder) {
-    was_added_to = marks.any(mark => mark.receipt.events > 0)
+    was_added_to = marks.any(mark => mark.was_added_to())
     if was_added_to or not bucket.on_disk(folder).is_empty() { fail catalog.damaged() }
     return none
   }
@@ -106,8 +107,9 @@ pub fn create(folder: Path) {
   catalog.save(folder, Catalog {})
 }
 
-// Waits for other commands, and then moves the horizon up to the clock.
-pub fn open(folder: Path, max_leap: MaxLeap) -> Store {
+// Waits for other commands, and then moves the horizon up to the clock. A restore accepts an older
+// catalog in that same rename, and so gives up the adds that it lacks.
+pub fn open(folder: Path, max_leap: MaxLeap, is_restore: Bool) -> Store {
   claim before saved_horizon(_) { io.lock(lock_path(folder), _, _) returned _ }
   claim before catalog.load(_) { io.lock(lock_path(folder), _, _) returned _ }
   claim io.lock.calls.size <= 1
@@ -134,10 +136,16 @@ pub fn open(folder: Path, max_leap: MaxLeap) -> Store {
     }
   }
 
-  // An older catalog is never handed on, and the mark goes on to ask for the one that is.
+  // An older catalog is handed on only to a restore, and the mark goes on to ask for the one that
+  // is.
+  claim if succeeds {
+    if is_restore { result.listed is not none } else { not result.accepted_older }
+  }
+
   claim if succeeds and result.listed is some(listed) {
-    result.mark.receipt == listed.receipt()
-      and any saved_horizon(_) returned some(marks) { not horizon.is_older_catalog(listed, marks) }
+    result.mark.receipt == listed.receipt() and any saved_horizon(_) returned some(marks) {
+      result.accepted_older == horizon.is_older_catalog(listed, marks)
+    }
   }
 
   claim if succeeds and result.listed is none {
@@ -164,7 +172,9 @@ pub fn open(folder: Path, max_leap: MaxLeap) -> Store {
   lock = io.lock(lock_path(folder))
   marks = saved_horizon(folder) else fail NoStore {}
   listed = catalog_if_sound(folder)
-  if listed is some(sound) and horizon.is_older_catalog(sound, marks) { fail OlderCatalog {} }
+  is_older = listed is some(sound) and horizon.is_older_catalog(sound, marks)
+  if is_older and not is_restore { fail OlderCatalog {} }
+  if listed is none and is_restore { fail catalog.damaged() }
 
   saved = horizon.latest(marks)
   clock = Clock.now()
@@ -172,11 +182,12 @@ pub fn open(folder: Path, max_leap: MaxLeap) -> Store {
 
   // The receipt is behind after an add that was killed, and in a store that an earlier build wrote.
   owed = horizon.most_advanced(marks)
-  mark = Mark { time, receipt: listed?.receipt() else owed.receipt }
+  restores = if is_older { owed.restores + 1 } else { owed.restores }
+  mark = Mark { time, restores, receipt: listed?.receipt() else owed.receipt }
   if mark.receipt != owed.receipt { catalog.sync(folder) }
   horizon.advance(folder, saved, mark)
   horizon.remove_older(folder, mark)
-  Store { folder, lock, max_leap, horizon: time, clock, mark, listed }
+  Store { folder, lock, max_leap, horizon: time, clock, accepted_older: is_older, mark, listed }
 }
 
 // Whether a new catalog commits what was filed for a bucket, or else lists it just as it was.

@@ -47,3 +47,21 @@ expect_equal "$(count C3-killed)" 0
 "$PROGRAM" db purge > /dev/null
 expect_equal "$(cat db/buckets/* | grep -ac C3-killed || true)" 0
 expect_equal "added $("$PROGRAM" db history A1)" "$kept"
+
+# A backup that's copied over the store is refused until it's accepted.
+cp -a db backup
+"$PROGRAM" db add A1 filled 30d > /dev/null
+cp -a backup/. db
+status=0
+"$PROGRAM" db purge || status=$?
+expect_equal "$status" 4
+expect_equal "$("$PROGRAM" db restored)" "accepted the older catalog"
+expect_equal "added $("$PROGRAM" db history A1)" "$kept"
+
+# A flipped top bit leaves a name that isn't UTF-8. The older horizon beside it isn't used instead.
+name=$(cd db && echo horizon.*)
+mv "db/$name" "db/horizon.$(printf '\261')${name#horizon.?}"
+touch db/horizon.1
+status=0
+"$PROGRAM" db history A1 || status=$?
+expect_equal "$status" 4

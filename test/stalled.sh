@@ -32,6 +32,7 @@ try_each_command() {
   expect_no_hold_up load
   expect_no_hold_up history A1
   expect_no_hold_up purge
+  expect_no_hold_up restored
   expect_no_hold_up purge --max-leap 0s
 }
 
