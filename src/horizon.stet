@@ -23,34 +23,66 @@ pub fn Mark.was_added_to(self) -> Bool { @restores > 0 or @receipt.events > 0 }
 
 const prefix = "horizon."
 
-fn with_checksum(body: Str) -> Text { "{body}.crc-{Int(crc.crc32c(0, body)).hex(8)}.mark" }
+fn numbers(mark: Mark) -> Text {
+  "{prefix}{mark.time.micros()}.{mark.restores}.{mark.receipt.events}.{mark.receipt.last_add}"
+}
+
+fn ending(mark: Mark) -> Text { "crc-{Int(crc.crc32c(0, numbers(mark))).hex(8)}.mark" }
 
 fn file_name(mark: Mark) -> Text {
-  time = "{prefix}{mark.time.micros()}"
-  if not mark.is_checked { return time }
-  with_checksum("{time}.{mark.restores}.{mark.receipt.events}.{mark.receipt.last_add}")
+  if mark.is_checked { "{numbers(mark)}.{ending(mark)}" } else { "{prefix}{mark.time.micros()}" }
 }
 
 fn path(folder: Path, mark: Mark) -> Path { "{folder}/{file_name(mark)}" }
 
 // Returns the number before the first dot, and what's after that dot.
 fn first_number(fields: Str) -> (Int?, Str) {
+  claim every number: Int, after: Text {
+    if fields == "{number}.{after}" { result.0 == number and result.1 == after }
+  }
+
   (first, rest) = fields.cut('.')
   (first.to_int(), rest else "")
+}
+
+proof fn a_checked_name_lists_its_numbers(mark: Mark) {
+  require mark.is_checked
+
+  spec fourth = "{mark.receipt.last_add}.{ending(mark)}"
+  spec third = "{mark.receipt.events}.{fourth}"
+  spec second = "{mark.restores}.{third}"
+  spec first = "{mark.time.micros()}.{second}"
+  claim file_name(mark).strip_prefix(prefix) == first
+  claim first_number(first).0 == mark.time.micros() and first_number(first).1 == second
+  claim first_number(second).0 == mark.restores and first_number(second).1 == third
+  claim first_number(third).0 == mark.receipt.events and first_number(third).1 == fourth
+  claim first_number(fourth).0 == Int(mark.receipt.last_add)
 }
 
 fn parse_file_name(name: Str) -> Mark? {
   claim every mark: Mark { (result == mark) == (name == file_name(mark)) }
 
-  (micros, rest) = first_number(try name.strip_prefix(prefix))
+  (micros, after_time) = first_number(try name.strip_prefix(prefix))
+  (restores, after_restores) = first_number(after_time)
+  (events, after_events) = first_number(after_restores)
+  (last_add, _) = first_number(after_events)
+  prove every mark: Mark {
+    if mark.is_checked and name == file_name(mark) {
+      micros == mark.time.micros()
+        and restores == mark.restores
+        and events == mark.receipt.events
+        and last_add == Int(mark.receipt.last_add)
+    }
+  } by {
+    a_checked_name_lists_its_numbers(mark)
+  }
+
   time = try Moment.checked_from_micros(try micros)
-  var mark = Mark { time, is_checked: false }
-  if not rest.is_empty() {
-    (restores, after_restores) = first_number(rest)
-    (events, after_events) = first_number(after_restores)
-    (last_add, _) = first_number(after_events)
+  mark = if restores is some(count) {
     receipt = Receipt { events: try Size.of(try events), last_add: try u32.of(try last_add) }
-    mark = Mark { time, restores: try Size.of(try restores), receipt }
+    Mark { time, restores: try Size.of(count), receipt }
+  } else {
+    Mark { time, is_checked: false }
   }
 
   if file_name(mark) == name { mark } else { none }
@@ -97,16 +129,26 @@ pub fn most_advanced(marks: Marks) -> Mark {
   marks.max_by(mark => mark.progress()) else panic("there's a mark")
 }
 
-// Whether another of the marks has moved on from this one, whose add the catalog may then have
-// forgotten or given up.
-fn is_superseded(mark: Mark, marks: Marks) -> Bool {
-  marks.any(other => other.time >= mark.time and other.progress() > mark.progress())
+// Whether this has moved on from the other mark, whose add the catalog may then have forgotten or
+// given up.
+pub fn Mark.supersedes(self, other: Mark) -> Bool {
+  @time >= other.time and @progress() > other.progress()
 }
 
 pub fn is_older_catalog(listed: Catalog, marks: Marks) -> Bool {
   claim if not result { listed.honors(most_advanced(marks).receipt) }
+  claim if marks.all(mark => listed.honors(mark.receipt)) { not result }
 
-  marks.any(mark => not listed.honors(mark.receipt) and not is_superseded(mark, marks))
+  // Whatever marks lie beside it, the events that one counts can only be lost by a restore.
+  claim every mark in marks {
+    if listed.next_id < mark.receipt.events {
+      result or marks.any(other => other.restores > mark.restores)
+    }
+  }
+
+  marks.any(
+    mark => not listed.honors(mark.receipt) and not marks.any(other => other.supersedes(mark))
+  )
 }
 
 pub fn create(folder: Path, time: Moment) {

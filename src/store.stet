@@ -90,6 +90,15 @@ pub fn create(folder: Path) {
     saved_horizon(folder) returned some(_) or catalog.save(folder, _) returned _
   }
 
+  // It doesn't succeed on a store whose catalog is older.
+  claim if succeeds {
+    saved_horizon(folder) returned none or any saved_horizon(_) returned some(marks) {
+      any catalog_if_sound(_) returned found {
+        if found is some(listed) { not horizon.is_older_catalog(listed, marks) }
+      }
+    }
+  }
+
   io.make_folders(folder)
   _lock = io.lock(lock_path(folder))
   if saved_horizon(folder) is some(marks) {
@@ -136,8 +145,7 @@ pub fn open(folder: Path, max_leap: MaxLeap, is_restore: Bool) -> Store {
     }
   }
 
-  // An older catalog is handed on only to a restore, and the mark goes on to ask for the one that
-  // is.
+  // Only a restore gets past an older catalog. The new mark has the receipt of the one that's used.
   claim if succeeds {
     if is_restore { result.listed is not none } else { not result.accepted_older }
   }
@@ -151,6 +159,13 @@ pub fn open(folder: Path, max_leap: MaxLeap, is_restore: Bool) -> Store {
   claim if succeeds and result.listed is none {
     any saved_horizon(_) returned some(marks) {
       result.mark.receipt == horizon.most_advanced(marks).receipt
+    }
+  }
+
+  // A mark that a crash leaves beside the new one can't make the catalog look older.
+  claim if succeeds and result.listed is some(listed) {
+    any saved_horizon(_) returned some(marks) {
+      every left in marks { listed.honors(left.receipt) or result.mark.supersedes(left) }
     }
   }
 
