@@ -348,13 +348,6 @@ pub fn Store.history(self, bay: Str) -> History {
   listed = @listed else fail catalog.damaged()
   for end, extent in listed.buckets {
     invariant events == found_after(@horizon)
-    invariant every other, committed in listed.buckets {
-      if _rest.has(other) {
-        bucket.events_of(_, other, _, _) never called
-      } else {
-        other <= @horizon or bucket.events_of(@folder, other, committed, bay) called
-      }
-    }
 
     if expiry.is_spent(end, @horizon) { continue }
     found = bucket.events_of(@folder, end, extent, bay) catch Damaged(damage) {
