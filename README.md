@@ -15,7 +15,8 @@ Build it with `stet build -o tmp/baystore`, and put that on your PATH.
 - `add` stores one event, and `load` stores all of its lines (`BAY STATE RETENTION [TIME]`) or none. An event is acknowledged when the command prints `added`. It expires at its time plus its retention, in which `y` is 365 days.
 - `load` refuses input whose last line has no line ending, since that line may have been cut off. A cut exactly between lines can't be noticed, so check the count that it prints.
 - `history` prints a bay's visible events, oldest first.
-- `purge` deletes the buckets whose events have all expired, and frees the space that failed adds took, in buckets and in temporary files. Run it regularly, such as every hour. It works on a full disk, and so does `history`.
+- `purge` deletes the buckets whose events have all expired, and frees the space that failed adds took, in buckets and in temporary files. Run it regularly, such as every hour. It works on a full disk, and so do `history` and `restored`.
+- `restored` accepts an older catalog, and gives up the adds that it lacks. See "Backups and recovery".
 
 Each of those first moves the **horizon** up to the clock, and makes that durable. An event is visible only if it expires after the horizon. A clock that's more than 7 days ahead of the horizon is refused, since acting on it couldn't be undone. If the store has just been idle, allow the gap once, as in `baystore garage purge --max-leap 30d`.
 
@@ -24,13 +25,28 @@ The exit code is 1 for a disk error or a missing store, 2 for bad input, 3 for a
 ## The files
 | In the store | What it holds |
 |-|-|
-| `horizon.MICROSECONDS` | Nothing. Its name is the horizon, so a rename moves it atomically. |
+| `horizon.MICROSECONDS.….mark` | Nothing. Its name has the horizon, the counts of restores and events, the last add's fingerprint and a checksum, so a rename changes them all atomically. |
 | `buckets/SECONDS` | The events that expire in the hour up to that time. |
-| `catalog` | Each bucket's committed size and checksum. An add appends to buckets, syncs them, and commits by replacing this file. |
+| `catalog` | Each bucket's committed size and checksum, and the last 100 adds' fingerprints. An add appends to buckets, syncs them, commits by replacing this file, and then renames the horizon. |
 
 Commands take turns, by a lock on the folder. A lookup reads every live bucket, which took 0.6 s for ten million events (400 MB). Loading those at once took 5 s and 2 GB of memory.
 
+A store that an earlier build wrote has just `horizon.MICROSECONDS`. It opens as it is, and its horizon and catalog are believed until a command other than `init` succeeds. From then on they're checked, and earlier builds can't open it.
+
+## Backups and recovery
 To back a store up, copy all of it under that lock, as in `flock garage cp -a garage backup`, and restore all of it too. Don't copy it by hard links (`cp -l`). Buckets are changed in place, so an add or a purge in one copy would damage the other.
+
+**A whole backup that's copied to an empty folder opens with no warning,** since nothing there knows of the later adds or the later horizon. So set the clock right first, or expired events can come back. Nor are you warned if you copy over the store the whole of a copy that has since had more events or restores of its own, and was used last.
+
+**If the horizon is reported as damaged,** the message names the file. Don't delete it, or an older horizon beside it would be used.
+1. If you know what changed, rename it back. Nothing is lost.
+2. Otherwise make sure that the clock is right, and run `mv garage/THAT_NAME garage/horizon.$(date +%s)000000`, and then `baystore garage history A1`, with any bay. The horizon then rests on the clock, and the catalog that's there is believed.
+
+**If the catalog lacks events that were added,** it has been replaced by an older one.
+1. If you have the right catalog, put it back. Nothing is lost. If a whole backup was copied over the store, put back the buckets that it overwrote too.
+2. Otherwise, or if you meant to restore a backup, run `baystore garage restored`. The later adds are given up, and the horizon stays, so what has expired stays gone.
+
+If the catalog is missing or damaged, copy a backup over the store, and then run `restored`.
 
 ## What's proved, and what's tested
 Each proof is about one command or one of its steps. It says what's read, written or printed if the disk's calls succeed, and what's never attempted. None models a crash or a second process. The numbers are those of the rules in NOTES.md.
@@ -38,8 +54,11 @@ Each proof is about one command or one of its steps. It says what's read, writte
 Proved, for all inputs:
 - **The horizon (2, 3, 6).** A command reads the latest horizon in the folder, after it has taken an exclusive lock on that folder. Its own is the later of that and the clock. The store doesn't open until the rename or sync that saves it has succeeded, and only then are older horizons removed. A clock that's more than `--max-leap` ahead is refused, and doesn't move it.
 - **Init (3, 4).** It takes a horizon from the clock only if it found none, and saves a catalog only if it found no catalog and no buckets.
+- **The horizon's name (7, 8).** It reads back as it was saved, and no other name passes for it.
+- **An older catalog (8, 10).** No command but `restored` opens a store whose catalog has fewer events than the horizon's name counts, or lacks the fingerprint in it. If there are several horizons, that's proved of the one with the most restores and then events. A command that's refused doesn't move the horizon, and `init` doesn't succeed either. `restored` picks its horizon as every command does.
+- **No false alarms (9).** The horizon's name only gets a catalog's count and fingerprint after that catalog has been saved or synced. An add's new catalog passes with the name from before the add too.
 - **Filing (4, 5).** Each report that hasn't expired becomes one event, which expires exactly its retention after its time. It's appended to the bucket for that expiry, just after the committed part, and synced.
-- **Committing (4).** An add saves the catalog only after all of its appends, and acknowledges events only after that. The new catalog lists what was appended, keeps every other live bucket as it was, and drops the spent ones. It reads back as it was saved.
+- **Committing (4).** An add saves the catalog only after all of its appends, then renames the horizon, and acknowledges events only after that. The catalog from before the add doesn't pass with the new name. The new catalog lists what was appended, keeps every other live bucket as it was, and drops the spent ones. It reads back as it was saved.
 - **Lookups (1, 2, 4).** A lookup reads every live bucket in the catalog, once. If those hold the events that were written, it prints a line for each of the bay's that expire after the horizon, and for no others, by time and then by the order of adding. An event that's hidden by one horizon is hidden by the next.
 - **Purges (5).** A purge removes every spent bucket that it finds, and removes a bucket only if every expiry that belongs in it is at or before the horizon. It trims the others only to their committed size, and neither removes nor trims a numbered file that isn't a whole hour.
 - **Damage (7).** A catalog or a bucket is used only if it matches its checksum, which a bucket with one changed byte never does. A lookup that couldn't read a live bucket fails.
@@ -49,10 +68,10 @@ Only tested:
 - Crash safety, and that commands take turns. Simulations kill the program, cut the power and fail the disk at its file operations, set the clock back and run commands at once. A script kills the real program.
 - That a command whose output isn't being read holds no other up.
 - That a purge frees what failed adds left, and that purges and lookups work on a full disk.
+- That a horizon with any one character changed is reported, and that an earlier build's store opens and is then protected.
+- That the catalogs which are refused are just those that lack an acknowledged add. Random sequences of commands, backups and restores are compared with a model.
 - That the default leap is exactly 7 days.
 - That every bucket's file is found, that no older horizon is left, and that a lost horizon or catalog is reported.
-- Parsing the command line and `load`'s input, the text of each printed line, and the exit codes.
+- Parsing the command line and `load`'s input, refusing a last line that was cut off, the text of each printed line, and the exit codes.
 
-Checked at run time: the checksums of the catalog and of each bucket, whenever they're read. They are 32 bits, so about one in four billion random changes would pass.
-
-Not detected: a horizon's file that's renamed to another time, since its name has no checksum, and an older catalog that's put back. That is taken for a restored backup, so the events added since are lost. Whether to detect these is an open question in NOTES.md.
+Checked at run time: the checksums of the horizon's name, the catalog and each bucket, whenever they're read. They and the fingerprints are 32 bits, so about one in four billion random changes would pass a checksum, and one in forty million unrelated catalogs would have the right fingerprint.
