@@ -36,7 +36,7 @@ A store that an earlier build wrote has just `horizon.MICROSECONDS`. It opens as
 ## Backups and recovery
 To back a store up, copy all of it under that lock, as in `flock garage cp -a garage backup`, and restore all of it too. Don't copy it by hard links (`cp -l`). Buckets are changed in place, so an add or a purge in one copy would damage the other.
 
-**A whole backup that's copied to an empty folder opens with no warning,** since nothing there knows of the later adds or the later horizon. So set the clock right first, or expired events can come back. Nor are you warned if you copy over the store the whole of a copy that has since had more events or restores of its own, and was used last.
+**A whole backup that's copied to an empty folder opens with no warning,** since nothing there knows of the later adds or the later horizon. So set the clock right first, or expired events can come back. And don't go on using two copies: if the one that was used last has more events or restores, copying all of it over the other gives no warning either.
 
 **If the horizon is reported as damaged,** the message names the file. Don't delete it, or an older horizon beside it would be used.
 1. If you know what changed, rename it back. Nothing is lost.
@@ -56,7 +56,7 @@ Proved, for all inputs:
 - **Init (3, 4).** It takes a horizon from the clock only if it found none, and saves a catalog only if it found no catalog and no buckets.
 - **The horizon's name (7, 8).** It reads back as it was saved, and no other name passes for it.
 - **An older catalog (8, 10).** No command but `restored` opens a store whose catalog has fewer events than the horizon's name counts, or lacks the fingerprint in it. If there are several horizons, that's proved of the one with the most restores and then events. A command that's refused doesn't move the horizon, and `init` doesn't succeed either. `restored` picks its horizon as every command does.
-- **No false alarms (9).** The horizon's name only gets a catalog's count and fingerprint after that catalog has been saved or synced. An add's new catalog passes with the name from before the add too.
+- **The order of saving (9).** The horizon's name only gets a catalog's count and fingerprint after that catalog has been saved or synced. An add's new catalog passes with the name from before the add too.
 - **Filing (4, 5).** Each report that hasn't expired becomes one event, which expires exactly its retention after its time. It's appended to the bucket for that expiry, just after the committed part, and synced.
 - **Committing (4).** An add saves the catalog only after all of its appends, then renames the horizon, and acknowledges events only after that. The catalog from before the add doesn't pass with the new name. The new catalog lists what was appended, keeps every other live bucket as it was, and drops the spent ones. It reads back as it was saved.
 - **Lookups (1, 2, 4).** A lookup reads every live bucket in the catalog, once. If those hold the events that were written, it prints a line for each of the bay's that expire after the horizon, and for no others, by time and then by the order of adding. An event that's hidden by one horizon is hidden by the next.

@@ -124,7 +124,9 @@ pub fn latest(marks: Marks) -> Mark {
 // mustn't take the place of this.
 pub fn most_advanced(marks: Marks) -> Mark {
   claim marks.has(result)
-  claim every other in marks { other.progress() <= result.progress() }
+  claim every other in marks {
+    (other.restores, other.receipt.events) <= (result.restores, result.receipt.events)
+  }
 
   marks.max_by(mark => mark.progress()) else panic("there's a mark")
 }
@@ -136,7 +138,11 @@ pub fn Mark.supersedes(self, other: Mark) -> Bool {
 }
 
 pub fn is_older_catalog(listed: Catalog, marks: Marks) -> Bool {
-  claim if not result { listed.honors(most_advanced(marks).receipt) }
+  spec owed = most_advanced(marks).receipt
+  claim if not result {
+    owed.events <= listed.next_id and (owed.last_add == 0 or listed.recent_adds.has(owed.last_add))
+  }
+
   claim if marks.all(mark => listed.honors(mark.receipt)) { not result }
 
   // Whatever marks lie beside it, the events that one counts can only be lost by a restore.
