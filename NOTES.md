@@ -1,7 +1,7 @@
 # Notes
 
 ## Open questions about the spec
-- **Should an earlier build's horizon be believed if it's later than a checked one beside it?** It is, since the later horizon has always won and today's backups have to open. But its name has no checksum, so a change to it isn't noticed. This only arises when such a backup is copied over a store.
+None.
 
 ## Rules that must always hold
 1. A lookup shows me an event only if it expires after the horizon, purged or not.
@@ -14,6 +14,9 @@
 8. A changed horizon or an older catalog is reported, and never costs me an unexpired event unless I run `restored`.
 9. No kill, power cut or failed disk call makes a sound store look damaged, even during `restored` or an old store's first command.
 10. `restored` never moves the horizon back, or brings back an expired event.
+11. A report (`bays`, `stays` or `use`) tells me nothing of an expired event, purged or not, whatever time I ask about.
+12. A bay's filled, empty and unknown time add up to exactly the period, and splitting a period in two changes no sum.
+13. The three reports never disagree about the same events.
 
 ## Other rules
 - A bay's name is one word with no ASCII control characters, and is matched exactly, so `a1` isn't `A1`. There's no other limit, so it may have invisible characters, and `add` takes one that isn't UTF-8, though `load` doesn't.
@@ -31,12 +34,19 @@
 - A purge leaves a file in `buckets/` alone unless its name is a whole hour, in seconds.
 - While the clock is behind the horizon, commands warn on standard error, and nothing more expires.
 - A first `init` believes the clock, since there's no horizon to compare it with. A later one leaves an existing store as it is, and keeps any horizon that an unfinished one saved.
-- If a bucket is damaged, `history` prints the events in the others, names it and exits with 4, and adds to that bucket are refused. That ends when its hour has passed.
-- A bucket that the disk can't read is a disk error: `history` names it, prints no events and exits with 1. Removing the file lets the other buckets be read.
+- If a bucket is damaged, a lookup (`history` or a report) prints what's in the others, names it and exits with 4, and adds to that bucket are refused. That ends when its hour has passed.
+- A bucket that the disk can't read is a disk error: a lookup names it, prints nothing and exits with 1. Removing the file lets the other buckets be read.
 - A store that has lost its horizon, or whose catalog is lost or damaged, has to be restored from a backup. If the horizon was lost, set the clock right first, since only the backup's is left, and rules 2 and 3 then rest on the clock. A store with no catalog and no buckets is taken for an unfinished `init` only if it has never acknowledged an event.
 - If a backup is copied over a store, the later horizon wins, and the next command that accepts the catalog removes the other.
+- That goes for an earlier build's horizon too, though its name has no checksum, so a change to it isn't noticed.
 - A changed horizon is reported even if it's the older of two. A file such as `horizon.bak`, or the horizon's name with something added at the end, is ignored.
 - A changed horizon or an older catalog is reported before the clock is looked at, and the command changes nothing. That holds even if the missing events have all expired.
 - An add that was stored but not acknowledged counts as acknowledged once a later command has opened the store, unless that was `init`.
 - Another store's catalog counts as older. So does one that's 100 or more adds ahead of a horizon that was put back from a backup, and `restored` then gives up nothing.
 - The events that `restored` gives up stay on disk until the next purge, or the next add to their bucket.
+- A report reads the events that are visible now, whatever time it's asked about. So a report on last week changes as last week's events expire.
+- Which bays a report lists doesn't depend on the time that it's asked about. A bay whose events all come after that time is unknown.
+- A stretch that's left out still ends the one before it. So `filled`, and then `emptied` and `filled` at one moment, is two stays.
+- A stay that begins exactly at the horizon is in `bays` and `stays`, but not yet in `use`, whose period ends there.
+- A report moves the horizon even if its times are then refused. A leap, a changed horizon or an older catalog is reported first, then a time after the horizon, and then a period that doesn't end after it begins.
+- A byte of a bay's name that isn't UTF-8 is printed as the character U+10FE00 plus that byte, and reports order bays by the bytes that are printed.
