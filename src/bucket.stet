@@ -3,7 +3,7 @@
 import bytes
 import crc
 import io
-import ./event { Event }
+import ./event { Bay, Event }
 import ./expiry
 
 // The part of a bucket that has been committed. Anything after it was left by an add that didn't
@@ -89,14 +89,14 @@ fn read_committed(folder: Path, end: Moment, extent: Extent) -> List<u8> {
   records
 }
 
-// Returns a bay's events, or none if the records can't be decoded.
-fn decode_events(records: [u8], bay: Str) -> List<Event>? {
+// Returns the events of a bay or of all, or none if the records can't be decoded.
+fn decode_events(records: [u8], bay: Bay?) -> List<Event>? {
   claim if result is some(events) {
-    every found in events { found.bay == bay }
+    every found in events { found.is_in(bay) }
   }
 
   claim every stored: List<Event> {
-    if records == encoded(stored) { result == stored.filter(each => each.bay == bay) }
+    if records == encoded(stored) { result == stored.filter(each => each.is_in(bay)) }
   }
 
   var events = List<Event>(), at = 0
@@ -106,7 +106,7 @@ fn decode_events(records: [u8], bay: Str) -> List<Event>? {
       if records == encoded(stored) {
         count <= stored.size
           and at == encoded(stored[..count]).size
-          and events == stored[..count].filter(each => each.bay == bay)
+          and events == stored[..count].filter(each => each.is_in(bay))
       }
     }
 
@@ -120,17 +120,17 @@ fn decode_events(records: [u8], bay: Str) -> List<Event>? {
     }
 
     found = try bytes.try_decode_at<Event>(records, edit at)
-    if found.bay == bay { events.push(found) }
+    if found.is_in(bay) { events.push(found) }
     spec count += 1
   }
 
   events
 }
 
-// Returns a bay's events in this bucket, expired or not.
-pub fn events_of(folder: Path, end: Moment, extent: Extent, bay: Str) -> List<Event> {
+// Returns the events in this bucket of a bay or of all, expired or not.
+pub fn events_of(folder: Path, end: Moment, extent: Extent, bay: Bay?) -> List<Event> {
   claim if succeeds {
-    every found in result { found.bay == bay }
+    every found in result { found.is_in(bay) }
   }
 
   // If the bucket holds some events, these are all of the bay's, in the order they were added.
@@ -138,7 +138,7 @@ pub fn events_of(folder: Path, end: Moment, extent: Extent, bay: Str) -> List<Ev
   claim every read_committed(_, _, _) returned records {
     every stored: List<Event> {
       if records == encoded(stored) {
-        succeeds and result == stored.filter(each => each.bay == bay)
+        succeeds and result == stored.filter(each => each.is_in(bay))
       }
     }
   }

@@ -5,21 +5,22 @@ with Fs, Disk, FileInfo, FileControl = FakeDisk.new()
 const end = Moment.from_seconds(3600)
 const file = "db/buckets/3600"
 
-fn add(extent: Extent, id: Size, bay: event.Bay) -> Extent {
+fn add(extent: Extent, id: Size, bay: Bay) -> Extent {
   make_folder("db")
   added = Event { id, bay, state: :filled, at: Moment.epoch(), expires: end }
   append("db", end, extent, bytes.encode(added))
 }
 
-fn ids(extent: Extent, bay: Str) -> List<Size> {
+fn ids(extent: Extent, bay: Bay?) -> List<Size> {
   events_of("db", end, extent, bay).map(found => found.id)
 }
 
-test "a bucket gives back each bay's events" {
+test "a bucket gives back each bay's events, or all of them" {
   extent = add(add(add(Extent {}, 0, "A1"), 1, "A10"), 2, "A1")
   expect ids(extent, "A1") == [0, 2]
   expect ids(extent, "A10") == [1]
   expect ids(extent, "a1") == []
+  expect ids(extent, none) == [0, 1, 2]
 }
 
 test "what wasn't committed is ignored, and then written over" {

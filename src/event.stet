@@ -55,6 +55,13 @@ pub fn Report.to_event(self, id: Size, horizon: Moment, max_leap: MaxLeap) -> Ev
   Event { id, bay: @bay, state: @state, at, expires: at + @retention }
 }
 
+// A lookup that names no bay is for all of them.
+pub fn Event.is_in(self, bay: Bay?) -> Bool {
+  claim result == (bay is none or bay == @bay)
+
+  if bay is some(name) { name == @bay } else { true }
+}
+
 pub fn Event.line(self) -> Text { "{@at} {@bay} {@state.name} expires {@expires}" }
 
 pub proof fn an_event_reads_back(event: Event) {

@@ -2,7 +2,7 @@
 import io
 import ./bucket { Damaged }
 import ./catalog { Catalog, OlderCatalog }
-import ./event { Event, Report }
+import ./event { Bay, Event, Report }
 import ./expiry { MaxLeap }
 import ./filing { Filed }
 import ./horizon { Mark, Marks }
@@ -312,10 +312,10 @@ spec fn found_after(horizon: Moment) -> [Event] {
   )
 }
 
-// Returns a bay's visible events, oldest first.
-pub fn Store.history(self, bay: Str) -> History {
+// Returns a bay's visible events, or those of all bays if it's none, oldest first.
+pub fn Store.history(self, bay: Bay?) -> History {
   claim if succeeds {
-    every each in result.events { each.bay == bay and each.expires > @horizon }
+    every each in result.events { each.is_in(bay) and each.expires > @horizon }
   }
 
   // It reads every bucket in the catalog that could hold a visible event, and each just once.
