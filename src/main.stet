@@ -3,13 +3,16 @@ import cli
 import io
 import system
 import ./batch { BadLine }
+import ./bays
 import ./bucket { Damaged }
 import ./catalog { OlderCatalog }
 import ./event { Bay, Report, Retention, State }
 import ./expiry { ClockLeap, MaxLeap }
 import ./filing { Refused }
 import ./horizon
+import ./period { AfterHorizon }
 import ./store { NoStore, Store }
+import ./timeline { Timeline }
 
 // Only these functions change files, and each is only called where there's a claim about when.
 claim never uses files except [
@@ -65,6 +68,7 @@ type Command =
   // store all or none of the events on standard input, one a line: BAY STATE RETENTION [TIME]
   | load
   | history(bay: Bay)  // print a bay's events that haven't expired, oldest first
+  | bays(Bays)         // print which bays are filled, and since when
   | purge              // delete the buckets whose events have all expired
   | restored           // accept an older catalog, and give up the events that it lacks
 
@@ -72,7 +76,12 @@ data Add {
   at: Moment?,  // when it happened, if not now, as in 2027-01-06T08:00:00Z
 }
 
+data Bays {
+  at: Moment?,  // the time to report on, if not the horizon
+}
+
 data PartialHistory {}
+data PartialReport {}
 
 // Nothing is printed during a turn, so that a slow reader holds nobody up.
 fn in_turn<T, E>(folder: Path, max_leap: MaxLeap, act: fn(edit Store) -> T fails E) -> T {
@@ -156,6 +165,35 @@ fn history(folder: Path, max_leap: MaxLeap, bay: Bay) {
   if not found.damaged.is_empty() { fail PartialHistory {} }
 }
 
+// A report is a lookup of one bay or of all. `check` is given the horizon, and may refuse the times
+// that were asked about. The lines are worked out after the turn has ended.
+fn print_report<E>(
+  folder: Path,
+  max_leap: MaxLeap,
+  bay: Bay?,
+  check: fn(Moment) fails E,
+  lines_of: fn([Timeline], Moment) -> List<Text>,
+) {
+  (found, now) = in_turn(folder, max_leap, (edit opened) => {
+    check(opened.horizon)
+    (opened.history(bay), opened.horizon)
+  })
+
+  for line in lines_of(timeline.of_bays(found.events, now), now) { Console.print(line) }
+  for damage in found.damaged { _ = report_damage(damage) }
+  if not found.damaged.is_empty() { fail PartialReport {} }
+}
+
+fn print_bays(folder: Path, max_leap: MaxLeap, at: Moment?) {
+  print_report(
+    folder,
+    max_leap,
+    none,
+    now => period.check_time(at, now),
+    (timelines, now) => bays.lines(timelines, at else now),
+  )
+}
+
 fn purge(folder: Path, max_leap: MaxLeap) {
   (count, up_to) = in_turn(folder, max_leap, (edit opened) => (opened.purge(), opened.horizon))
   Console.print("purged {count.with_noun("bucket", "buckets")} up to {up_to}")
@@ -187,6 +225,7 @@ fn run(options: Options) {
       add(folder, max_leap, Report { bay, state, retention, at })
     :load => load(folder, max_leap)
     :history(bay) => history(folder, max_leap, bay)
+    :bays(Bays { at }) => print_bays(folder, max_leap, at)
     :purge => purge(folder, max_leap)
     :restored => restored(folder, max_leap)
   }
@@ -213,6 +252,8 @@ fn main() -> u8 {
         io.report(1, "baystore: there's no store in {options.store}. Make one with init")
       Refused(refused) => io.report(2, "baystore: {refused.reason.message}")
       BadLine(bad) => io.report(2, "baystore: line {bad.line_number}: {bad.message}")
+      AfterHorizon(late) =>
+        io.report(2, "baystore: {late.time} is after the horizon ({late.horizon})")
       ClockLeap(leap) => report_leap(leap)
       Damaged(damage) => report_damage(damage)
       OlderCatalog(_) => io.report(
@@ -220,6 +261,8 @@ fn main() -> u8 {
         "baystore: the store's file catalog lacks events that were added. Put the right one back, or give those events up with the command restored",
       )
       PartialHistory(_) => io.report(4, "baystore: events may be missing from this history")
+      PartialReport(_) =>
+        io.report(4, "baystore: events may be missing, so this report may be wrong")
     }
   }
 

@@ -1291,3 +1291,74 @@ test "whatever is put back, a command works just when the catalog has every ackn
     }
   })
 }
+
+const garage_events = """
+  a1 emptied 100y 2020-01-01T09:00:00Z
+  A2 emptied 100y 2020-01-01T11:00:00Z
+  A1 filled 100y 2020-01-01T06:00:00Z
+  A1 emptied 100y 2020-01-01T07:30:00Z
+  A1 filled 100y 2020-01-01T09:00:00Z
+  A1 emptied 1d 2020-01-01T09:30:00Z
+  A1 filled 100y 2020-01-01T10:00:00Z
+  A1 emptied 100y 2020-01-01T10:00:00.25Z
+  A10 emptied 100y 2020-01-01T05:00:00Z
+  A10 filled 100y 2020-01-01T07:00:00Z
+  A10 filled 100y 2020-01-01T07:00:00Z
+  A10 emptied 1d 2100-01-01T00:00:00Z
+  A2 filled 100y 2020-01-01T07:30:00Z
+  A2 emptied 100y 2020-01-01T08:00:00Z
+  A2 filled 100y 2020-01-01T08:00:00Z
+  B1 filled 1d 2020-01-01T06:00:00Z
+
+  """
+
+fn with_garage(scene: fn()) {
+  with_store(() => {
+    expect output("load --max-leap 100y", garage_events)
+      == "added 14 events, and left out 2 that had already expired\n"
+    scene()
+  })
+}
+
+test "bays gives each bay's state, at a time or at the horizon" with scenarios {
+  with_garage(() => {
+    expect output("bays --at 2020-01-01T09:00:00Z").lines() == [
+      "A1 unknown",
+      "A10 filled since 2020-01-01T07:00:00.000Z",
+      "A2 filled since 2020-01-01T08:00:00.000Z",
+      "a1 empty since 2020-01-01T09:00:00.000Z",
+      "2 filled, 1 empty, 1 unknown",
+    ]
+    expect output("bays").lines() == [
+      "A1 empty since 2020-01-01T10:00:00.250Z",
+      "A10 filled since 2020-01-01T07:00:00.000Z",
+      "A2 empty since 2020-01-01T11:00:00.000Z",
+      "a1 empty since 2020-01-01T09:00:00.000Z",
+      "1 filled, 3 empty, 0 unknown",
+    ]
+  })
+}
+
+test "bays reports up to the horizon, even while the clock is behind, and no further"
+    with scenarios {
+  with_stopped_clock(start => {
+    expect output("bays") == "0 filled, 0 empty, 0 unknown\n"
+    _ = output("add A1 filled 1h")
+    move_clock(each(0s, -1h))
+    expect output("bays --at {start - 1us}") == "A1 unknown\n0 filled, 0 empty, 1 unknown\n"
+    expect output(each("bays", "bays --at {start}"))
+      == "A1 filled since {start}\n1 filled, 0 empty, 0 unknown\n"
+    refused = run_command("db bays --at {start + 1us}")
+    expect refused.exit_code == 2 and refused.stdout == ""
+    expect refused.stderr.ends_with("baystore: {start + 1us} is after the horizon ({start})\n")
+  })
+}
+
+test "a bay whose last emptied has expired reads as filled" with scenarios {
+  with_stopped_clock(start => {
+    _ = output("load", "A1 filled 1d {start - 1m}\nA1 emptied 10m\n")
+    expect output("bays").starts_with("A1 empty since {start}\n")
+    move_clock(10m)
+    expect output("bays").starts_with("A1 filled since {start - 1m}\n")
+  })
+}
