@@ -10,7 +10,8 @@ import ./event { Bay, Report, Retention, State }
 import ./expiry { ClockLeap, MaxLeap }
 import ./filing { Refused }
 import ./horizon
-import ./period { AfterHorizon }
+import ./period { AfterHorizon, EmptyPeriod, Period }
+import ./stays
 import ./store { NoStore, Store }
 import ./timeline { Timeline }
 
@@ -69,8 +70,10 @@ type Command =
   | load
   | history(bay: Bay)  // print a bay's events that haven't expired, oldest first
   | bays(Bays)         // print which bays are filled, and since when
-  | purge              // delete the buckets whose events have all expired
-  | restored           // accept an older catalog, and give up the events that it lacks
+  // print the stays that begin in a period, in one bay or in all
+  | stays(bay: Bay?, Stays)
+  | purge     // delete the buckets whose events have all expired
+  | restored  // accept an older catalog, and give up the events that it lacks
 
 data Add {
   at: Moment?,  // when it happened, if not now, as in 2027-01-06T08:00:00Z
@@ -78,6 +81,11 @@ data Add {
 
 data Bays {
   at: Moment?,  // the time to report on, if not the horizon
+}
+
+data Stays {
+  from: Moment?,  // leave out those that begin before this time
+  to: Moment?,    // leave out those that begin at this time or later
 }
 
 data PartialHistory {}
@@ -194,6 +202,16 @@ fn print_bays(folder: Path, max_leap: MaxLeap, at: Moment?) {
   )
 }
 
+fn print_stays(folder: Path, max_leap: MaxLeap, bay: Bay?, asked: Period) {
+  print_report(
+    folder,
+    max_leap,
+    bay,
+    now => asked.check(now),
+    (timelines, _) => stays.lines(timelines, asked),
+  )
+}
+
 fn purge(folder: Path, max_leap: MaxLeap) {
   (count, up_to) = in_turn(folder, max_leap, (edit opened) => (opened.purge(), opened.horizon))
   Console.print("purged {count.with_noun("bucket", "buckets")} up to {up_to}")
@@ -226,6 +244,7 @@ fn run(options: Options) {
     :load => load(folder, max_leap)
     :history(bay) => history(folder, max_leap, bay)
     :bays(Bays { at }) => print_bays(folder, max_leap, at)
+    :stays(bay, Stays { from, to }) => print_stays(folder, max_leap, bay, Period { from, to })
     :purge => purge(folder, max_leap)
     :restored => restored(folder, max_leap)
   }
@@ -254,6 +273,7 @@ fn main() -> u8 {
       BadLine(bad) => io.report(2, "baystore: line {bad.line_number}: {bad.message}")
       AfterHorizon(late) =>
         io.report(2, "baystore: {late.time} is after the horizon ({late.horizon})")
+      EmptyPeriod(_) => io.report(2, "baystore: the period has to end after it begins")
       ClockLeap(leap) => report_leap(leap)
       Damaged(damage) => report_damage(damage)
       OlderCatalog(_) => io.report(

@@ -1362,3 +1362,41 @@ test "a bay whose last emptied has expired reads as filled" with scenarios {
     expect output("bays").starts_with("A1 filled since {start - 1m}\n")
   })
 }
+
+test "stays gives those that begin in the period, whole, by start and then by bay" with scenarios {
+  with_garage(() => {
+    expect output("stays --from 2020-01-01T07:00:00Z").lines() == [
+      "A10 2020-01-01T07:00:00.000Z ongoing",
+      "A2 2020-01-01T07:30:00.000Z 2020-01-01T08:00:00.000Z 1800s",
+      "A2 2020-01-01T08:00:00.000Z 2020-01-01T11:00:00.000Z 10800s",
+      "A1 2020-01-01T09:00:00.000Z unknown",
+      "A1 2020-01-01T10:00:00.000Z 2020-01-01T10:00:00.250Z 0.25s",
+    ]
+    expect output("stays A1 --to 2020-01-01T10:00:00Z").lines() == [
+      "A1 2020-01-01T06:00:00.000Z 2020-01-01T07:30:00.000Z 5400s",
+      "A1 2020-01-01T09:00:00.000Z unknown",
+    ]
+    expect output("stays {each("a1", "B1", "A")}") == ""
+
+    _ = output("add A0 filled 100y --at 2020-01-01T06:00:00Z")
+    expect output("stays --to 2020-01-01T06:00:00.000001Z").lines() == [
+      "A0 2020-01-01T06:00:00.000Z ongoing",
+      "A1 2020-01-01T06:00:00.000Z 2020-01-01T07:30:00.000Z 5400s",
+    ]
+  })
+}
+
+test "a stay that begins at the horizon is listed, unless the period ends there" with scenarios {
+  with_stopped_clock(start => {
+    _ = output("add A1 filled 1h")
+    expect output(each("stays", "stays --from {start}")) == "A1 {start} ongoing\n"
+    expect output("stays --to {start}") == ""
+    expect run_command("db stays --from {start} --to {start}")
+      == CommandResult { exit_code: 2, stderr: "baystore: the period has to end after it begins\n" }
+
+    expect run_command("db stays {each("--from", "--to")} {start + 1us}") == CommandResult {
+      exit_code: 2,
+      stderr: "baystore: {start + 1us} is after the horizon ({start})\n",
+    }
+  })
+}

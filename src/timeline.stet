@@ -1,5 +1,6 @@
 // What a bay's events say about it over time. All three reports are made from these timelines.
 import ./event { Bay, Event, State }
+import ./period { Period }
 
 pub type Occupancy = filled | empty | unknown
 
@@ -49,4 +50,9 @@ pub fn Timeline.stretch_at(self, time: Moment) -> Stretch? {
 
 pub fn Timeline.occupancy_at(self, time: Moment) -> Occupancy {
   @stretch_at(time)?.occupancy else :unknown
+}
+
+// Returns the stays that begin in the period. A stay's occupancy may be unknown.
+pub fn Timeline.stays_in(self, asked: Period) -> List<Stretch> {
+  @stretches.filter(stretch => stretch.began == :filled and asked.has(stretch.start))
 }
