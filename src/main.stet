@@ -14,6 +14,7 @@ import ./period { AfterHorizon, EmptyPeriod, Period }
 import ./stays
 import ./store { NoStore, Store }
 import ./timeline { Timeline }
+import ./usage
 
 // Only these functions change files, and each is only called where there's a claim about when.
 claim never uses files except [
@@ -72,6 +73,7 @@ type Command =
   | bays(Bays)         // print which bays are filled, and since when
   // print the stays that begin in a period, in one bay or in all
   | stays(bay: Bay?, Stays)
+  | use(Use)  // print how each bay spent a period, and how full the garage got
   | purge     // delete the buckets whose events have all expired
   | restored  // accept an older catalog, and give up the events that it lacks
 
@@ -86,6 +88,11 @@ data Bays {
 data Stays {
   from: Moment?,  // leave out those that begin before this time
   to: Moment?,    // leave out those that begin at this time or later
+}
+
+data Use {
+  from: Moment,  // when the period begins
+  to: Moment?,   // when it ends, if not at the horizon
 }
 
 data PartialHistory {}
@@ -212,6 +219,16 @@ fn print_stays(folder: Path, max_leap: MaxLeap, bay: Bay?, asked: Period) {
   )
 }
 
+fn print_use(folder: Path, max_leap: MaxLeap, from: Moment, to: Moment?) {
+  print_report(
+    folder,
+    max_leap,
+    none,
+    now => Period { from, to: to else now }.check(now),
+    (timelines, now) => usage.lines(timelines, from, to else now),
+  )
+}
+
 fn purge(folder: Path, max_leap: MaxLeap) {
   (count, up_to) = in_turn(folder, max_leap, (edit opened) => (opened.purge(), opened.horizon))
   Console.print("purged {count.with_noun("bucket", "buckets")} up to {up_to}")
@@ -245,6 +262,7 @@ fn run(options: Options) {
     :history(bay) => history(folder, max_leap, bay)
     :bays(Bays { at }) => print_bays(folder, max_leap, at)
     :stays(bay, Stays { from, to }) => print_stays(folder, max_leap, bay, Period { from, to })
+    :use(Use { from, to }) => print_use(folder, max_leap, from, to)
     :purge => purge(folder, max_leap)
     :restored => restored(folder, max_leap)
   }

@@ -1400,3 +1400,47 @@ test "a stay that begins at the horizon is listed, unless the period ends there"
     }
   })
 }
+
+test "use gives each bay's stays and times, their sums and the peak" with scenarios {
+  with_garage(() => {
+    expect output("use --from 2020-01-01T06:30:00Z --to 2020-01-01T10:30:00Z").lines() == [
+      "A1 stays 2 filled 3600.25s empty 7199.75s unknown 3600s",
+      "A10 stays 1 filled 12600s empty 1800s unknown 0s",
+      "A2 stays 2 filled 10800s empty 0s unknown 3600s",
+      "a1 stays 0 filled 0s empty 5400s unknown 9000s",
+      "all bays: stays 5 filled 27000.25s empty 14399.75s unknown 16200s",
+      "peak 3 at 2020-01-01T10:00:00.000Z",
+    ]
+    refused = run_command("db use --from 2020-01-01T06:30:00Z --to 2100-01-01T00:00:00Z")
+    expect refused.exit_code == 2 and refused.stdout == "" and refused.stderr.contains("horizon")
+  })
+}
+
+test "use ends at the horizon by default, and needs a start before that" with scenarios {
+  with_stopped_clock(start => {
+    expect output("use --from {start - 1h}").lines()
+      == ["all bays: stays 0 filled 0s empty 0s unknown 0s", "peak 0 at {start - 1h}"]
+    expect run_command("db use").exit_code == 2
+    expect run_command("db use --from {start}")
+      == CommandResult { exit_code: 2, stderr: "baystore: the period has to end after it begins\n" }
+
+    expect run_command("db use --from {start + 1us}") == CommandResult {
+      exit_code: 2,
+      stderr: "baystore: {start + 1us} is after the horizon ({start})\n",
+    }
+  })
+}
+
+test "use adds up 2,000 bays exactly over two thousand years" with scenarios {
+  with_store(() => {
+    lines = List.filled_by(2000, bay => "L{bay} filled 100y 1999-12-31T23:59:59.999999Z\n")
+    _ = output("load", lines.join(""))
+
+    // The period is 730,485 days, or 63,113,904,000 seconds.
+    expect output("use --from 0000-01-01T00:00:00Z --to 2000-01-01T00:00:00Z").lines().last_items(2)
+      == [
+        "all bays: stays 2000 filled 0.002s empty 0s unknown 126227807999999.998s",
+        "peak 2000 at 1999-12-31T23:59:59.999999Z",
+      ]
+  })
+}
