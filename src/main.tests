@@ -54,7 +54,9 @@ test "the horizon stays put through a rollback, a power cut and a second init" w
 test "a command warns that the clock is behind, whether or not it succeeds" with scenarios {
   with_stopped_clock(start => {
     move_clock(-1h)
-    command = each("add A1 filled 1h", "add A1 filled 9000y", "load", "history A1", "purge")
+    command = each(
+      ["add A1 filled 1h", "add A1 filled 9000y", "load", "history A1", "purge"] + every_report
+    )
     if each(false, true) { write_file("db/catalog", "") }
     expect run_command("db {command}").stderr.lines().first()
       == "baystore: the clock is behind the horizon, so the time is taken to be {start}"
@@ -86,7 +88,7 @@ fn with_stopped_clock(scene: fn(Moment)) {
 
 test "every command allows a leap of 7 days by default, and not a moment more" with scenarios {
   with_stopped_clock(start => {
-    command = each("history A1", "add A1 filled 1h", "load", "purge", "restored")
+    command = each(every_command.filter(each => each != "init"))
     move_clock(7 * 24h + 1ms)
     expect run_command("db {command}").exit_code == 3
     expect short_names().has("horizon.{start.micros()}")
@@ -382,9 +384,10 @@ fn store_contents() -> (List<Text>, List<List<u8>?>) {
   (names_in("db") + files, files.map(name => read_file_bytes("db/{name}")))
 }
 
-const every_command: List<Text> = [
-  "init", "add A1 filled 1h", "load", "history A1", "purge", "restored",
-]
+const every_report: List<Text> = ["bays", "stays", "use --from 2027-03-01T08:00:00Z"]
+
+const every_command: List<Text> =
+  ["init", "add A1 filled 1h", "load", "history A1", "purge", "restored"] + every_report
 
 test "whichever character of the horizon is changed, every command refuses and changes nothing"
     with scenarios {
@@ -1595,5 +1598,69 @@ test "the reports match a model that looks at each tick, and never at an expired
     _ = output("purge")
     garage.expect_reports(none, none, none)
     garage.expect_reports(bay, from, to)
+  })
+}
+
+test "a report moves the horizon on a full disk, even if its time is refused" with scenarios {
+  with_aging_events(() => {
+    main_host().edit_disk((edit disk) => disk.free_bytes = 0)
+    if each(true, false) {
+      _ = output(each(every_report))
+    } else {
+      late = each("bays --at", "stays --from", "use --from")
+      expect run_command("db {late} 2027-03-01T11:00:00Z").exit_code == 2
+    }
+
+    power_loss()
+    move_clock(-90m)
+    expect output("history A1") == live_line
+  })
+}
+
+test "a report names a damaged bucket, and is made from the others" with scenarios {
+  with_stopped_clock(_ => {
+    kept = "A1 filled 3h 2027-03-01T08:00:00Z\nB2 emptied 3h 2027-03-01T08:00:00Z\n"
+    _ = output("load", kept)
+    report = each(every_report)
+    from_others = output(report)
+
+    _ = output("load", "A1 emptied 1h 2027-03-01T08:30:00Z\nC3 filled 1h 2027-03-01T08:30:00Z\n")
+    expect output(report) != from_others
+    write_file("db/buckets/1803895200", "")
+    expect run_command("db {report}") == CommandResult {
+      exit_code: 4,
+      stdout: from_others,
+      stderr: "baystore: the store's file buckets/1803895200 is missing or damaged\nbaystore: events may be missing, so this report may be wrong\n",
+    }
+  })
+}
+
+test "whatever fails, a report that exits with 0 is whole, and what it left out stays gone"
+    with scenarios {
+  with_aging_events(() => {
+    _ = output("add A1 emptied 2m --at 2027-03-01T10:29:00Z")
+    move_clock(2m)
+    done = simulate(except: [:clock_jump], () => run_command("db stays"))
+    if done.exit_code == 0 {
+      expect done.stdout == "A1 2027-03-01T09:00:00.000Z ongoing\n"
+      power_loss()
+      move_clock(-90m)
+      expect output("stays") == done.stdout
+    }
+  })
+}
+
+test "reports that run during a load and a purge see all of the load or none" with scenarios {
+  with_aging_events(() => {
+    reports = ["bays", "stays", "use --from 2027-03-01T08:00:00Z --to 2027-03-01T10:30:00Z"]
+    before = reports.map(report => output(report))
+    commands = reports[..] + ["load", "purge"]
+    printed = simulate(
+      only: [],
+      () => tasks.map_index(commands.size, i => output(commands[i], two_buckets)),
+    )
+    for i, report in reports {
+      expect printed[i] == before[i] or printed[i] == output(report)
+    }
   })
 }

@@ -31,6 +31,10 @@ try_each_command() {
   expect_no_hold_up add A1 filled 9000y
   expect_no_hold_up load
   expect_no_hold_up history A1
+  expect_no_hold_up bays
+  expect_no_hold_up bays --at 9000-01-01T00:00:00Z
+  expect_no_hold_up stays
+  expect_no_hold_up use --from 2020-01-01T00:00:00Z
   expect_no_hold_up purge
   expect_no_hold_up restored
   expect_no_hold_up purge --max-leap 0s
@@ -45,3 +49,4 @@ try_each_command
 # With a bucket lost, there's damage to report.
 rm "db/buckets/$(ls db/buckets | head -n 1)"
 expect_no_hold_up history A1
+expect_no_hold_up bays
