@@ -23,6 +23,11 @@ pub proof fn a_changed_byte_is_noticed(extent: Extent, records: [u8], at: Int, b
 // The bytes that these events are kept as.
 pub spec fn encoded(events: [Event]) -> [u8] { events.flat_map(each => bytes.written(each)) }
 
+// The events of one bay, or all of them if it's none.
+spec fn of_bay(events: [Event], bay: Bay?) -> [Event] {
+  events.filter(each => bay is none or bay == each.bay)
+}
+
 // A file of the store is missing, or isn't what was saved.
 pub data Damaged { file: Text }
 
@@ -96,7 +101,7 @@ fn decode_events(records: [u8], bay: Bay?) -> List<Event>? {
   }
 
   claim every stored: List<Event> {
-    if records == encoded(stored) { result == stored.filter(each => each.is_in(bay)) }
+    if records == encoded(stored) { result == of_bay(stored, bay) }
   }
 
   var events = List<Event>(), at = 0
@@ -106,7 +111,7 @@ fn decode_events(records: [u8], bay: Bay?) -> List<Event>? {
       if records == encoded(stored) {
         count <= stored.size
           and at == encoded(stored[..count]).size
-          and events == stored[..count].filter(each => each.is_in(bay))
+          and events == of_bay(stored[..count], bay)
       }
     }
 
@@ -138,7 +143,7 @@ pub fn events_of(folder: Path, end: Moment, extent: Extent, bay: Bay?) -> List<E
   claim every read_committed(_, _, _) returned records {
     every stored: List<Event> {
       if records == encoded(stored) {
-        succeeds and result == stored.filter(each => each.is_in(bay))
+        succeeds and result == of_bay(stored, bay)
       }
     }
   }
