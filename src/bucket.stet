@@ -142,9 +142,7 @@ pub fn events_of(folder: Path, end: Moment, extent: Extent, bay: Bay?) -> List<E
   claim if succeeds { read_committed(folder, end, extent) returned _ }
   claim every read_committed(_, _, _) returned records {
     every stored: List<Event> {
-      if records == encoded(stored) {
-        succeeds and result == of_bay(stored, bay)
-      }
+      if records == encoded(stored) { succeeds and result == of_bay(stored, bay) }
     }
   }
 

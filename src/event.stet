@@ -55,6 +55,12 @@ pub fn Report.to_event(self, id: Size, horizon: Moment, max_leap: MaxLeap) -> Ev
   Event { id, bay: @bay, state: @state, at, expires: at + @retention }
 }
 
+pub spec fn is_in_time_order(events: [Event]) -> Bool {
+  every i in 0..events.size {
+    every j in i..events.size { events[i].at <= events[j].at }
+  }
+}
+
 // A lookup that names no bay is for all of them.
 pub fn Event.is_in(self, bay: Bay?) -> Bool {
   claim result == (bay is none or bay == @bay)

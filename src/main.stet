@@ -36,6 +36,7 @@ claim never uses horizon.create except [store.create]
 claim never uses horizon.advance except [store.open, Store.add]
 claim never uses horizon.remove_older except [store.open]
 claim never uses bucket.append except [Store.add]
+claim never uses bucket.events_of except [Store.history]
 claim never uses catalog.load except [store.create, store.open]
 claim never uses catalog.save except [store.create, Store.add]
 claim never uses bucket.remove except [Store.purge]
@@ -189,6 +190,26 @@ fn print_report<E>(
   check: fn(Moment) fails E,
   lines_of: fn([Timeline], Moment) -> List<Text>,
 ) {
+  // It's made from the whole of one lookup, and never from an event that has expired.
+  claim Store.history.calls.size <= 1
+  claim before timeline.of_bays(events, horizon) {
+    any Store.history(opened, asked) returned found {
+      asked == bay and events == found.events and horizon == opened.horizon
+    }
+  }
+
+  claim before timeline.of_bays(events, horizon) {
+    any store.open(_, _, _) returned opened {
+      horizon == opened.horizon and every each in events { each.expires > horizon }
+    }
+  }
+
+  // It prints nothing if it's refused, and never passes for whole if a bucket is damaged.
+  claim before Console.print(_) { timeline.of_bays returned _ }
+  claim if succeeds {
+    any Store.history(_, _) returned found { found.damaged.is_empty() }
+  }
+
   (found, now) = in_turn(folder, max_leap, (edit opened) => {
     check(opened.horizon)
     (opened.history(bay), opened.horizon)

@@ -340,6 +340,8 @@ pub fn Store.history(self, bay: Bay?) -> History {
     }
   }
 
+  claim if succeeds { event.is_in_time_order(result.events) }
+
   // A history that lacks a bucket never passes for a whole one.
   claim if succeeds { result.damaged.is_empty() == bucket.events_of never failed }
   claim never uses files except [files.read]

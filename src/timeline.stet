@@ -1,5 +1,5 @@
 // What a bay's events say about it over time. All three reports are made from these timelines.
-import ./event { Bay, Event, State }
+import ./event { Bay, Event, State, is_in_time_order }
 import ./period { Period }
 
 pub type Occupancy = filled | empty | unknown
@@ -19,10 +19,53 @@ table occupancy_between(began: State, next: State?) -> Occupancy {
   :emptied | _              => :empty
 }
 
+// The stretch that one of a bay's events begins, even if it ends at once.
+spec fn begun_by(events: [Event], index: Int) -> Stretch? {
+  first = try events.get(index)
+  occupancy: Occupancy = if first.state is :filled { :filled } else { :empty }
+  next = events.get(index + 1)
+    else return Stretch { start: first.at, end: none, began: first.state, occupancy }
+
+  Stretch {
+    start: first.at,
+    end: next.at,
+    began: first.state,
+    occupancy: if next.state == first.state { :unknown } else { occupancy },
+  }
+}
+
+// The stretches that the first `count` events begin, but for those that end at once.
+spec fn begun_by_first(events: [Event], count: Int) -> [Stretch] {
+  if count <= 0 { return [] }
+  earlier = begun_by_first(events, count - 1)
+  if begun_by(events, count - 1) is some(stretch) and stretch.end != stretch.start {
+    earlier + [stretch]
+  } else {
+    earlier
+  }
+}
+
+// Whether each stretch takes some time and ends as the next begins, and the last ends at `end`.
+pub spec fn run_up_to(stretches: [Stretch], end: Moment?) -> Bool {
+  every i, stretch in stretches {
+    stretch.end == (if i + 1 < stretches.size { some(stretches[i + 1].start) } else { end })
+      and (if stretch.end is some(time) { stretch.start < time })
+      and stretch.occupancy != (if stretch.began is :filled { Occupancy.empty } else { :filled })
+  }
+}
+
 // The events are one bay's, in history's order.
 fn stretches_of(events: [Event]) -> List<Stretch> {
+  proved require is_in_time_order(events)
+  claim result == begun_by_first(events, events.size)
+  claim run_up_to(result, none) and result.is_empty() == events.is_empty()
+
   var stretches = List<Stretch>()
   for index, each in events {
+    invariant stretches == begun_by_first(events, index)
+    invariant run_up_to(stretches, events.get(index)?.at)
+    invariant if index == events.size and index > 0 { not stretches.is_empty() }
+
     next = events.get(index + 1)
     if next?.at == each.at { continue }
     occupancy = occupancy_between(each.state, next?.state)
@@ -33,12 +76,34 @@ fn stretches_of(events: [Event]) -> List<Stretch> {
 }
 
 pub type Timeline { pub readonly bay: Bay, pub readonly stretches: List<Stretch> }
+  // From the bay's first event on, there's no gap and no overlap.
+  claim not @stretches.is_empty() and run_up_to(@stretches, none)
+
+// The stretches that a bay's events up to the horizon begin.
+pub spec fn stretches_for(bay: Bay, events: [Event], horizon: Moment) -> [Stretch] {
+  own = events.filter(each => each.at <= horizon).filter(each => each.bay == bay)
+  begun_by_first(own, own.size)
+}
 
 // Returns a timeline for each bay that has an event at or before the horizon, by name. The events
 // are in history's order.
 pub fn of_bays(events: [Event], horizon: Moment) -> List<Timeline> {
+  proved require is_in_time_order(events)
+  claim every made in result { made.stretches == stretches_for(made.bay, events, horizon) }
+  claim every each in events {
+    each.at > horizon or result.any(made => made.bay == each.bay)
+  }
+
+  claim every i in 1..result.size { result[i - 1].bay < result[i].bay }
+
   by_bay = events.filter(each => each.at <= horizon).group_by(each => each.bay)
-  var timelines = by_bay.map((bay, own) => Timeline { bay, stretches: stretches_of(own) })
+  var timelines = List<Timeline>()
+  for bay, own in by_bay {
+    invariant every made in timelines { made.stretches == stretches_for(made.bay, events, horizon) }
+
+    timelines.push(Timeline { bay, stretches: stretches_of(own) })
+  }
+
   timelines.sort_by(each => each.bay[..])
   timelines
 }
