@@ -5,11 +5,19 @@ import ./timeline { Stretch, Timeline }
 
 data Stay { bay: Bay, stretch: Stretch }
 
-// The timelines are in order of name, and the sort keeps that order for stays that begin together.
 fn beginning_in(timelines: [Timeline], asked: Period) -> List<Stay> {
+  claim is_permutation(result, timelines.flat_map(each => each.stays_in(asked)
+    .map(stretch => Stay { bay: each.bay, stretch })))
+
+  claim every i in 1..result.size {
+    (result[i - 1].stretch.start, result[i - 1].bay) <= (result[i].stretch.start, result[i].bay)
+  }
+
+  claim result.size == timelines.sum(each => each.stays_in(asked).size)
+
   var stays =
     timelines.flat_map(each => each.stays_in(asked).map(stretch => Stay { bay: each.bay, stretch }))
-  stays.sort_by_int(stay => stay.stretch.start.micros())
+  stays.sort_by(stay => (stay.stretch.start, stay.bay[..]))
   stays
 }
 
@@ -21,5 +29,7 @@ fn Stay.line(self) -> Text {
 }
 
 pub fn lines(timelines: [Timeline], asked: Period) -> List<Text> {
+  claim result.size == timelines.sum(each => each.stays_in(asked).size)
+
   beginning_in(timelines, asked).map(stay => stay.line())
 }

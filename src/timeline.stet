@@ -8,6 +8,8 @@ pub type Occupancy = filled | empty | unknown
 pub data Stretch { start: Moment, end: Moment?, began: State, occupancy: Occupancy }
 
 pub fn Stretch.has(self, time: Moment) -> Bool {
+  claim result == (@start <= time and (@end is none or (@end else time) > time))
+
   @start <= time and (if @end is some(end) { time < end } else { true })
 }
 
@@ -54,6 +56,26 @@ pub spec fn run_up_to(stretches: [Stretch], end: Moment?) -> Bool {
   }
 }
 
+proof fn stretches_are_apart(stretches: [Stretch]) {
+  require run_up_to(stretches, none)
+  claim every j in 0..stretches.size {
+    every i in 0..j {
+      stretches[i].end is some(end) and stretches[i].start < end <= stretches[j].start
+    }
+  }
+
+  if stretches.size > 0 { stretches_are_apart(stretches[1..]) }
+}
+
+proof fn stretches_leave_no_gap(stretches: [Stretch], time: Moment) {
+  require run_up_to(stretches, none)
+  claim if stretches.size > 0 and stretches[0].start <= time {
+    any stretch in stretches { stretch.has(time) }
+  }
+
+  if stretches.size > 0 { stretches_leave_no_gap(stretches[1..], time) }
+}
+
 // The events are one bay's, in history's order.
 fn stretches_of(events: [Event]) -> List<Stretch> {
   proved require is_in_time_order(events)
@@ -85,6 +107,12 @@ pub spec fn stretches_for(bay: Bay, events: [Event], horizon: Moment) -> [Stretc
   begun_by_first(own, own.size)
 }
 
+spec fn is_in_name_order(timelines: [Timeline]) -> Bool {
+  every i in 0..timelines.size {
+    every j in 0..i { timelines[j].bay < timelines[i].bay }
+  }
+}
+
 // Returns a timeline for each bay that has an event at or before the horizon, by name. The events
 // are in history's order.
 pub fn of_bays(events: [Event], horizon: Moment) -> List<Timeline> {
@@ -94,7 +122,7 @@ pub fn of_bays(events: [Event], horizon: Moment) -> List<Timeline> {
     each.at > horizon or result.any(made => made.bay == each.bay)
   }
 
-  claim every i in 1..result.size { result[i - 1].bay < result[i].bay }
+  claim is_in_name_order(result)
 
   by_bay = events.filter(each => each.at <= horizon).group_by(each => each.bay)
   var timelines = List<Timeline>()
@@ -110,14 +138,33 @@ pub fn of_bays(events: [Event], horizon: Moment) -> List<Timeline> {
 
 // This is none before the bay's first event.
 pub fn Timeline.stretch_at(self, time: Moment) -> Stretch? {
+  claim (result is none) == (time < @stretches[0].start)
+  claim if result is some(found) { @stretches.has(found) and found.has(time) }
+  claim every stretch in @stretches { stretch.has(time) == (result == stretch) }
+
+  proof stretches_are_apart(@stretches)
+  proof stretches_leave_no_gap(@stretches, time)
   @stretches.first_where(stretch => stretch.has(time))
 }
 
 pub fn Timeline.occupancy_at(self, time: Moment) -> Occupancy {
+  claim if time < @stretches[0].start { result == :unknown }
+  claim every stretch in @stretches {
+    if stretch.has(time) { result == stretch.occupancy }
+  }
+
   @stretch_at(time)?.occupancy else :unknown
 }
 
 // Returns the stays that begin in the period. A stay's occupancy may be unknown.
 pub fn Timeline.stays_in(self, asked: Period) -> List<Stretch> {
+  claim result == @stretches.filter(each => each.began is :filled and asked.has(each.start))
+
   @stretches.filter(stretch => stretch.began == :filled and asked.has(stretch.start))
+}
+
+// So `bays` and `stays` agree: a bay is filled just during its stays, but for the unknown ones.
+pub proof fn a_bay_is_filled_just_during_its_stays(bay: Timeline, time: Moment) {
+  claim (bay.occupancy_at(time) == :filled) == bay.stays_in(Period { from: none, to: none })
+    .any(stay => stay.has(time) and stay.occupancy != :unknown)
 }
