@@ -90,16 +90,33 @@ pub proof fn a_microsecond_is_spent_as_bays_says(bay: Timeline, from: Moment, to
   claim (of_bay(bay, from, to).empty == 1) == (bay.occupancy_at(from) == :empty)
 }
 
+fn of_all(timelines: [Timeline], from: Moment, to: Moment) -> Usage {
+  require from < to
+  claim result.stays == timelines.sum(each => each.stays_in(Period { from, to }).size)
+  claim result.filled == timelines.sum(each => time_spent(each.stretches, :filled, from, to))
+  claim result.empty == timelines.sum(each => time_spent(each.stretches, :empty, from, to))
+  claim result.filled + result.empty + result.unknown
+    == timelines.size * (to.micros() - from.micros())
+
+  var total = Usage {}
+  for index, each in timelines {
+    invariant total.stays == timelines[..index].sum(bay => bay.stays_in(Period { from, to }).size)
+    invariant total.filled
+      == timelines[..index].sum(bay => time_spent(bay.stretches, :filled, from, to))
+    invariant total.empty
+      == timelines[..index].sum(bay => time_spent(bay.stretches, :empty, from, to))
+    invariant total.filled + total.empty + total.unknown == index * (to.micros() - from.micros())
+
+    total = total.plus(of_bay(each, from, to))
+  }
+
+  total
+}
+
 pub fn lines(timelines: [Timeline], from: Moment, to: Moment) -> List<Text> {
   require from < to
 
-  var printed = List<Text>(), total = Usage {}
-  for each in timelines {
-    usage = of_bay(each, from, to)
-    printed.push("{each.bay} {usage.text()}")
-    total = total.plus(usage)
-  }
-
   fullest = peak.find(timelines, from, to)
-  printed + ["all bays: {total.text()}", "peak {fullest.bays} at {fullest.at}"]
+  timelines.map(each => "{each.bay} {of_bay(each, from, to).text()}")
+    + ["all bays: {of_all(timelines, from, to).text()}", "peak {fullest.bays} at {fullest.at}"]
 }
