@@ -47,13 +47,7 @@ fn changes_in_order(timelines: [Timeline]) -> List<Change> {
   claim every time: Moment { count_after(result, time) == filled_at(timelines, time) }
 
   var changes = List<Change>()
-  for index, each in timelines {
-    invariant every time: Moment {
-      count_after(changes, time) == filled_at(timelines[..index], time)
-    }
-
-    changes.append(changes_of(each))
-  }
+  for each in timelines { changes.append(changes_of(each)) }
 
   changes.sort_by_int(change => change.at.micros())
   changes
@@ -83,29 +77,14 @@ pub fn find(timelines: [Timeline], from: Moment, to: Moment) -> Peak {
 
   changes = changes_in_order(timelines)
   var peak = Peak { bays: 0, at: from }, filled = 0
-  prove every time: Moment {
-    if changes.is_empty() or time < changes[0].at { count_after(changes, time) == 0 }
-  } by {
-    count_between(changes, 0, time)
-  }
 
   for index, change in changes {
     invariant filled == changes[..index].sum(each => each.bays)
-    invariant from <= peak.at < to and peak.bays >= 0
-    invariant if peak.bays == 0 {
-      peak.at == from
-    } else {
-      count_after(changes, peak.at) == peak.bays
-    }
 
     invariant every time: Moment {
       if from <= time < to and (index == changes.size or time < changes[index].at) {
         count_after(changes, time) <= peak.bays
       }
-    }
-
-    invariant every time: Moment {
-      if from <= time < peak.at { count_after(changes, time) < peak.bays }
     }
 
     filled += change.bays

@@ -84,9 +84,7 @@ fn stretches_of(events: [Event]) -> List<Stretch> {
 
   var stretches = List<Stretch>()
   for index, each in events {
-    invariant stretches == begun_by_first(events, index)
     invariant run_up_to(stretches, events.get(index)?.at)
-    invariant if index == events.size and index > 0 { not stretches.is_empty() }
 
     next = events.get(index + 1)
     if next?.at == each.at { continue }

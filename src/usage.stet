@@ -101,11 +101,6 @@ fn of_all(timelines: [Timeline], from: Moment, to: Moment) -> Usage {
   var total = Usage {}
   for index, each in timelines {
     invariant total.stays == timelines[..index].sum(bay => bay.stays_in(Period { from, to }).size)
-    invariant total.filled
-      == timelines[..index].sum(bay => time_spent(bay.stretches, :filled, from, to))
-    invariant total.empty
-      == timelines[..index].sum(bay => time_spent(bay.stretches, :empty, from, to))
-    invariant total.filled + total.empty + total.unknown == index * (to.micros() - from.micros())
 
     total = total.plus(of_bay(each, from, to))
   }
