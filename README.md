@@ -7,20 +7,52 @@ Build it with `stet build -o tmp/baystore`, and put that on your PATH.
 
     baystore garage init
     baystore garage add A1 filled 30d
-    baystore garage add A1 emptied 2y --at 2027-01-06T06:00:00Z
-    printf 'B2 filled 90m\nB2 emptied 7d\n' | baystore garage load
+    baystore garage add A1 emptied 30d --at 2027-01-06T06:00:00Z
+    printf 'B2 filled 7d\nB2 emptied 7d\n' | baystore garage load
     baystore garage history A1
+    baystore garage bays
     baystore garage purge
 
 - `add` stores one event, and `load` stores all of its lines (`BAY STATE RETENTION [TIME]`) or none. An event is acknowledged when the command prints `added`. It expires at its time plus its retention, in which `y` is 365 days.
 - `load` refuses input whose last line has no line ending, since that line may have been cut off. A cut exactly between lines can't be noticed, so check the count that it prints.
 - `history` prints a bay's visible events, oldest first.
-- `purge` deletes the buckets whose events have all expired, and frees the space that failed adds took, in buckets and in temporary files. Run it regularly, such as every hour. It works on a full disk, and so do `history` and `restored`.
+- `bays`, `stays` and `use` report which bays are filled, each stay, and use over a period. See "Reports".
+- `purge` deletes the buckets whose events have all expired, and frees the space that failed adds took, in buckets and in temporary files. Run it regularly, such as every hour. It works on a full disk, and so do `history`, the reports and `restored`.
 - `restored` accepts an older catalog, and gives up the adds that it lacks. See "Backups and recovery".
 
 Each of those first moves the **horizon** up to the clock, and makes that durable. An event is visible only if it expires after the horizon. A clock that's more than 7 days ahead of the horizon is refused, since acting on it couldn't be undone. If the store has just been idle, allow the gap once, as in `baystore garage purge --max-leap 30d`.
 
 The exit code is 1 for a disk error or a missing store, 2 for bad input, 3 for a clock leap, 4 for damaged files and 101 if the output couldn't be written. NOTES.md has the finer rules.
+
+## Reports
+A report uses the visible events whose time isn't after the horizon, and lists the bays that have any, ordered by their names' bytes.
+
+In history's order, each event begins a **stretch**, which lasts up to but not including the bay's next event. The last is ongoing, and one that ends when it begins is left out, so a repeated event counts once. During a stretch the bay is filled or empty, as its event says. But if the next event has the same state, something between was lost or has expired, and the state is unknown throughout. It's also unknown before the first event. A **stay** is any stretch that begins with `filled`.
+
+`bays [--at TIME]` prints each bay's state at TIME, by default the horizon, and then the counts:
+
+    A1 filled since 2027-01-06T06:00:00.000Z
+    A2 empty since 2027-01-06T05:00:00.000Z
+    A3 unknown
+    1 filled, 1 empty, 1 unknown
+
+`stays [BAY] [--from TIME] [--to TIME]` prints the stays that begin in the period, by start and then by bay. A bound that's left out sets no limit. Each stay is shown whole, even if it ends after the period:
+
+    A1 2027-01-06T06:00:00.000Z 2027-01-06T07:30:00.000Z 5400s
+    A1 2027-01-06T08:00:00.000Z unknown
+    A1 2027-01-06T09:00:00.000Z ongoing
+
+`use --from TIME [--to TIME]` prints how many stays each bay began in the period, and how long it spent in each state. `--to` is the horizon by default. Then come the sums, and the most bays known to be filled at once, at the earliest such moment:
+
+    A1 stays 1 filled 5400s empty 1800s unknown 0s
+    all bays: stays 1 filled 5400s empty 1800s unknown 0s
+    peak 1 at 2027-01-06T06:00:00.000Z
+
+A period includes `--from` and excludes `--to`. One that doesn't end after it begins is refused with exit code 2, and so is any time after the horizon. If a bucket is damaged, the report is made from the others and exits with 4. Any line of it may then be wrong.
+
+**Other missing events can't be noticed.** If a bay's last `emptied` expires before its `filled`, the bay reads as filled. The other way round, it reads as empty, and if an `emptied` and the next `filled` both go, or were never sent, the time between isn't shown as empty.
+
+To keep expiry from doing that, **give all of a bay's events the same retention,** whether they're `filled` or `emptied`. They then expire oldest first, and the time that they covered just becomes unknown. You can lengthen the retention whenever you like. To shorten it, do so gradually, so that no event expires before an earlier one of its bay. Also make it longer than the longest stay or vacancy, since a bay whose events have all expired isn't listed, even if a car is still in it.
 
 ## The files
 | In the store | What it holds |
@@ -29,7 +61,7 @@ The exit code is 1 for a disk error or a missing store, 2 for bad input, 3 for a
 | `buckets/SECONDS` | The events that expire in the hour up to that time. |
 | `catalog` | Each bucket's committed size and checksum, and the last 100 adds' fingerprints. An add appends to buckets, syncs them, commits by replacing this file, and then renames the horizon. |
 
-Commands take turns, by a lock on the folder. A lookup reads every live bucket, which took 0.6 s for ten million events (400 MB). Loading those at once took 5 s and 2 GB of memory.
+Commands take turns, by a lock on the folder. A lookup reads every live bucket, which took 0.6 s for ten million events (400 MB). Loading those at once took 5 s and 2 GB of memory. A report on all bays holds every visible event in memory, and took 1 to 2 s and 0.5 GB for two million.
 
 A store that an earlier build wrote has just `horizon.MICROSECONDS`. It opens as it is, and its horizon and catalog are believed until a command other than `init` succeeds. From then on they're checked, and earlier builds can't open it.
 
@@ -59,7 +91,10 @@ Proved, for all inputs:
 - **The order of saving (9).** The horizon's name only gets a catalog's count and fingerprint after that catalog has been saved or synced. An add's new catalog passes with the name from before the add too.
 - **Filing (4, 5).** Each report that hasn't expired becomes one event, which expires exactly its retention after its time. It's appended to the bucket for that expiry, just after the committed part, and synced.
 - **Committing (4).** An add saves the catalog only after all of its appends, then renames the horizon, and acknowledges events only after that. The catalog from before the add doesn't pass with the new name. The new catalog lists what was appended, keeps every other live bucket as it was, and drops the spent ones. It reads back as it was saved.
-- **Lookups (1, 2, 4).** A lookup reads every live bucket in the catalog, once. If those hold the events that were written, it prints a line for each of the bay's that expire after the horizon, and for no others, by time and then by the order of adding. An event that's hidden by one horizon is hidden by the next.
+- **Lookups (1, 2, 4).** A lookup reads every live bucket in the catalog, once. If those hold the events that were written, it finds each event of the bay, or of all bays, that expires after the horizon, and no others, by time and then by the order of adding. `history` prints a line for each. An event that's hidden by one horizon is hidden by the next.
+- **Stretches (11).** A report's stretches are made from one lookup's events, none of which has expired. They're just those that "Reports" describes, for each bay that has an event up to the horizon, in order of name. From a bay's first event on, each moment is in exactly one.
+- **Sums (12).** A bay's filled, empty and unknown times are the parts of its stretches that are in the period, with the time before its first event as unknown. They add up to exactly the period. Splitting a period in two changes neither those nor the bay's count of stays. The sums are those of the bays.
+- **Agreement (13).** Given the same stretches, `bays` counts each bay once, and counts it as filled just during its stays that aren't unknown. `use` counts each microsecond as `bays` would, and as many stays as `stays` lists, which is each that begins in the period, once, by start and then by bay. The peak is the highest count of filled bays that `bays` gives for any moment of the period, at the earliest such moment.
 - **Purges (5).** A purge removes every spent bucket that it finds, and removes a bucket only if every expiry that belongs in it is at or before the horizon. It trims the others only to their committed size, and neither removes nor trims a numbered file that isn't a whole hour.
 - **Damage (7).** A catalog or a bucket is used only if it matches its checksum, which a bucket with one changed byte never does. A lookup that couldn't read a live bucket fails.
 
@@ -70,6 +105,7 @@ Only tested:
 - That a purge frees what failed adds left, and that purges and lookups work on a full disk.
 - That a horizon with any one character changed is reported, and that an earlier build's store opens and is then protected.
 - That the catalogs which are refused are just those that lack an acknowledged add. Random sequences of commands, backups and restores are compared with a model.
+- That each report is given the times and defaults that were asked for, refuses the wrong ones, and prints what was worked out. Their whole output on random events is compared with a model, through expiry, a rollback and a purge. A script runs them on two million events.
 - That the default leap is exactly 7 days.
 - That every bucket's file is found, that no older horizon is left, and that a lost horizon or catalog is reported.
 - Parsing the command line and `load`'s input, refusing a last line that was cut off, the text of each printed line, and the exit codes.

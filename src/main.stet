@@ -204,7 +204,7 @@ fn print_report<E>(
     }
   }
 
-  // It prints nothing if it's refused, and never passes for whole if a bucket is damaged.
+  // It prints nothing without that lookup, and never passes for whole if a bucket is damaged.
   claim before Console.print(_) { timeline.of_bays returned _ }
   claim if succeeds {
     any Store.history(_, _) returned found { found.damaged.is_empty() }

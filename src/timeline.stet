@@ -48,6 +48,7 @@ spec fn begun_by_first(events: [Event], count: Int) -> [Stretch] {
 }
 
 // Whether each stretch takes some time and ends as the next begins, and the last ends at `end`.
+// None of them may contradict the event that began it.
 pub spec fn run_up_to(stretches: [Stretch], end: Moment?) -> Bool {
   every i, stretch in stretches {
     stretch.end == (if i + 1 < stretches.size { some(stretches[i + 1].start) } else { end })
