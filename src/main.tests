@@ -1664,3 +1664,28 @@ test "reports that run during a load and a purge see all of the load or none" wi
     }
   })
 }
+
+fn as_printed(lines: [Text]) -> Text { lines.map(line => "{line}\n").join("") }
+
+// With no machine to simulate, this gets through far more inputs than the test above.
+test "the reports' lines match that model" (events: List<Sensed>, one: Tick, other: Tick) {
+  garage = ModelGarage { events, start: Moment.epoch(), horizon: 5 }
+  visible = events
+    .filter(each => each.at + each.retention > garage.horizon)
+    .sorted_by(each => each.at)
+    .map(each => event.Event {
+      id: 0,
+      bay: Bay.of(each.bay.name) else panic("it's one word"),
+      state: each.state,
+      at: garage.time(each.at),
+      expires: garage.time(each.at + each.retention),
+    })
+
+  timelines = timeline.of_bays(visible, garage.time(garage.horizon))
+  (from, to) = (min(one, other), max(one, other) + 1)
+  (start, end) = (garage.time(from), garage.time(to))
+  expect as_printed(bays.lines(timelines, start)) == garage.bays(from)
+  expect as_printed(stays.lines(timelines, Period { from: start, to: end }))
+    == garage.stays(garage.listed(), from, to)
+  expect as_printed(usage.lines(timelines, start, end)) == garage.use(from, to)
+}
