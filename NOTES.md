@@ -1,10 +1,10 @@
 # Notes
 
 ## Open questions about the spec
-None.
+**Should `history --as-of` show an event that covered TIME, but has expired since?** The ticket asks for every event whose retention covers TIME, even a TIME before the horizon. SPEC.md says that an event is visible only if it expires after the horizon, and then stays gone (rules 1 and 2). The ticket doesn't lift that, so those rules win, and the event is left out with no warning. The answer for a past TIME can therefore lack events that were on record then. Showing them would mean giving up both rules, and the answer would still depend on when the last purge ran.
 
 ## Rules that must always hold
-1. A lookup shows me an event only if it expires after the horizon, purged or not.
+1. A lookup shows me an event only if it expires after the horizon, purged or not, whatever time I ask about.
 2. Once a lookup has treated an event as expired, I never see it again, however the clock is set back and whenever the program is killed or the power fails.
 3. The horizon never moves back.
 4. An event that was acknowledged is in its bay's history until it expires, whatever crashes.
@@ -17,6 +17,8 @@ None.
 11. A report (`bays`, `stays` or `use`) tells me nothing of an expired event, purged or not, whatever time I ask about.
 12. A bay's filled, empty and unknown time add up to exactly the period, and splitting a period in two changes no sum.
 13. The three reports never disagree about the same events.
+14. Asking `history` about a TIME, however late, never costs me an event.
+15. `history` without `--as-of` shows all of the bay's visible events. With it, it shows just those of them whose own time is at or before TIME and whose expiry is after it, in the same order.
 
 ## Other rules
 - A bay's name is one word with no ASCII control characters, and is matched exactly, so `a1` isn't `A1`. There's no other limit, so it may have invisible characters, and `add` takes one that isn't UTF-8, though `load` doesn't.
@@ -44,6 +46,9 @@ None.
 - An add that was stored but not acknowledged counts as acknowledged once a later command has opened the store, unless that was `init`.
 - Another store's catalog counts as older. So does one that's 100 or more adds ahead of a horizon that was put back from a backup, and `restored` then gives up nothing.
 - The events that `restored` gives up stay on disk until the next purge, or the next add to their bucket.
+- An event that `--as-of` leaves out because it will have expired by TIME hasn't been treated as expired, so rule 2 doesn't apply to it.
+- `history --as-of` reports a damaged or unreadable bucket even if all of that bucket's events expire before TIME.
+- A TIME that can't be read is refused before the store is opened, so the horizon doesn't move.
 - A report reads the events that are visible now, whatever time it's asked about. So a report on last week changes as last week's events expire.
 - Which bays a report lists doesn't depend on the time that it's asked about. A bay whose events all come after that time is unknown.
 - A stretch that's left out still ends the one before it. So `filled`, and then `emptied` and `filled` at one moment, is two stays.
