@@ -68,6 +68,9 @@ pub fn Event.is_in(self, bay: Bay?) -> Bool {
   if bay is some(name) { name == @bay } else { true }
 }
 
+// Whether the retention period has begun by `time`, and isn't over yet.
+pub fn Event.covers(self, time: Moment) -> Bool { @at <= time < @expires }
+
 pub fn Event.line(self) -> Text { "{@at} {@bay} {@state.name} expires {@expires}" }
 
 pub proof fn an_event_reads_back(event: Event) {

@@ -6,7 +6,7 @@ import ./batch { BadLine }
 import ./bays
 import ./bucket { Damaged }
 import ./catalog { OlderCatalog }
-import ./event { Bay, Report, Retention, State }
+import ./event { Bay, Event, Report, Retention, State }
 import ./expiry { ClockLeap, MaxLeap }
 import ./filing { Refused }
 import ./horizon
@@ -70,8 +70,9 @@ type Command =
   | add(bay: Bay, state: State, retention: Retention, Add)
   // store all or none of the events on standard input, one a line: BAY STATE RETENTION [TIME]
   | load
-  | history(bay: Bay)  // print a bay's events that haven't expired, oldest first
-  | bays(Bays)         // print which bays are filled, and since when
+  // print a bay's events that haven't expired, oldest first
+  | history(bay: Bay, History)
+  | bays(Bays)  // print which bays are filled, and since when
   // print the stays that begin in a period, in one bay or in all
   | stays(bay: Bay?, Stays)
   | use(Use)  // print how each bay spent a period, and how full the garage got
@@ -80,6 +81,10 @@ type Command =
 
 data Add {
   at: Moment?,  // when it happened, if not now, as in 2027-01-06T08:00:00Z
+}
+
+data History {
+  as_of: Moment?,  // print just those whose retention covers this time, as in 2027-01-05T18:00:00Z
 }
 
 data Bays {
@@ -158,18 +163,30 @@ fn load(folder: Path, max_leap: MaxLeap) {
   )
 }
 
-fn history(folder: Path, max_leap: MaxLeap, bay: Bay) {
-  // It prints the whole of that bay's history and nothing else, and fails if any of it is damaged.
+// The events that a history shows: all of them, unless it's asked about a time.
+spec fn shown(events: [Event], as_of: Moment?) -> [Event] {
+  time = as_of else return events
+  events.filter(each => each.at.micros() <= time.micros() and each.expires.micros() > time.micros())
+}
+
+// `as_of` isn't a reading of the clock, so the store never sees it. It only picks among the events
+// that are visible, and so can neither expire one nor bring one back.
+fn history(folder: Path, max_leap: MaxLeap, bay: Bay, as_of: Moment?) {
+  // It prints all that was asked for of that bay's history and nothing else, and fails if any of
+  // the history is damaged.
   claim every Store.history(_, asked) returned found {
     asked == bay
       and succeeds == found.damaged.is_empty()
-      and Console.print.calls.size == found.events.size
-      and every i, call in Console.print.calls { call.args.t == found.events[i].line() }
+      and Console.print.calls.size == shown(found.events, as_of).size
+      and every i, call in Console.print.calls {
+        call.args.t == shown(found.events, as_of)[i].line()
+      }
   }
 
   claim if succeeds { Store.history returned _ }
 
-  found = in_turn(folder, max_leap, (edit opened) => opened.history(bay))
+  var found = in_turn(folder, max_leap, (edit opened) => opened.history(bay))
+  if as_of is some(time) { found.events.retain(each => each.covers(time)) }
   for count, each in found.events {
     invariant Console.print.calls.size == count
     invariant every i, call in Console.print.calls { call.args.t == found.events[i].line() }
@@ -280,7 +297,7 @@ fn run(options: Options) {
     :add(bay, state, retention, Add { at }) =>
       add(folder, max_leap, Report { bay, state, retention, at })
     :load => load(folder, max_leap)
-    :history(bay) => history(folder, max_leap, bay)
+    :history(bay, History { as_of }) => history(folder, max_leap, bay, as_of)
     :bays(Bays { at }) => print_bays(folder, max_leap, at)
     :stays(bay, Stays { from, to }) => print_stays(folder, max_leap, bay, Period { from, to })
     :use(Use { from, to }) => print_use(folder, max_leap, from, to)

@@ -1689,3 +1689,68 @@ test "the reports' lines match that model" (events: List<Sensed>, one: Tick, oth
     == garage.stays(garage.listed(), from, to)
   expect as_printed(usage.lines(timelines, start, end)) == garage.use(from, to)
 }
+
+test "a history as of a time has the events whose retention covers it" with scenarios {
+  with_store(() => {
+    input = """
+      A1 emptied 100y 2020-01-01T07:30:00.000001Z
+      A1 filled 100y 2020-01-01T06:00:00Z
+      A1 emptied 50y 2020-01-01T07:30:00Z
+      A1 filled 100y 2020-01-01T07:30:00Z
+      A10 filled 100y 2020-01-01T06:00:00Z
+      A1 filled 1d 2100-01-01T00:00:00Z
+
+      """
+    expect output("load --max-leap 100y", input)
+      == "added 6 events, and left out 0 that had already expired\n"
+    first = "2020-01-01T06:00:00.000Z A1 filled expires 2119-12-08T06:00:00.000Z\n"
+    shorter = "2020-01-01T07:30:00.000Z A1 emptied expires 2069-12-19T07:30:00.000Z\n"
+    tied = "2020-01-01T07:30:00.000Z A1 filled expires 2119-12-08T07:30:00.000Z\n"
+    just_after = "2020-01-01T07:30:00.000001Z A1 emptied expires 2119-12-08T07:30:00.000001Z\n"
+    future = "2100-01-01T00:00:00.000Z A1 filled expires 2100-01-02T00:00:00.000Z\n"
+
+    for (time, lines) in [
+      ("0000-01-01T00:00:00Z", ""),
+      ("2020-01-01T08:30:00+01:00", first + shorter + tied),
+      ("2069-12-19T07:29:59.999999Z", first + shorter + tied + just_after),
+      ("2069-12-19T07:30:00Z", first + tied + just_after),
+      ("2100-01-01T23:59:59.999999Z", first + tied + just_after + future),
+      ("9999-01-01T00:00:00Z", ""),
+    ] {
+      expect run_command("db history A1 --as-of {time}") == CommandResult { stdout: lines }
+    }
+
+    expect output("history A1") == first + shorter + tied + just_after + future
+  })
+}
+
+test "a history as of a past time doesn't bring back an expired event, purged or not"
+    with scenarios {
+  with_aging_events(() => {
+    // All three events cover this time.
+    lookup = "history A1 --as-of 2027-03-01T09:30:00Z"
+    expect output(lookup) == live_line
+    power_loss()
+    move_clock(-90m)
+    expect output(lookup) == live_line
+    _ = output("purge")
+    expect output(lookup) == live_line
+  })
+}
+
+test "a time that can't be read is refused, and changes nothing" with scenarios {
+  with_aging_events(() => {
+    before = store_contents()
+    time = each("yesterday", "2027-03-01", "2027-03-01T09:30:00", "2027-02-30T09:30:00Z", "")
+    refused = run_command("db history A1 --as-of {time}")
+    expect refused.exit_code == 2 and refused.stdout == "" and refused.stderr.contains("as-of")
+    expect store_contents() == before
+  })
+}
+
+test "the reports don't take --as-of" with scenarios {
+  with_aging_events(() => {
+    refused = run_command("db {each(every_report)} --as-of 2027-03-01T09:30:00Z")
+    expect refused.exit_code == 2 and refused.stdout == "" and refused.stderr.contains("as-of")
+  })
+}
