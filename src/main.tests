@@ -386,8 +386,17 @@ fn store_contents() -> (List<Text>, List<List<u8>?>) {
 
 const every_report: List<Text> = ["bays", "stays", "use --from 2027-03-01T08:00:00Z"]
 
-const every_command: List<Text> =
-  ["init", "add A1 filled 1h", "load", "history A1", "purge", "restored"] + every_report
+const late_history = "history A1 --as-of 9999-12-31T23:59:59.999999Z"
+
+const every_command: List<Text> = [
+  "init",
+  "add A1 filled 1h",
+  "load",
+  "history A1",
+  late_history,
+  "purge",
+  "restored",
+] + every_report
 
 test "whichever character of the horizon is changed, every command refuses and changes nothing"
     with scenarios {
@@ -721,7 +730,7 @@ test "whatever fails during init, running it again makes a store" with scenarios
 }
 
 test "whatever fails, what was seen to expire stays gone and the live event stays" with scenarios {
-  command = each("history A1", "purge", "add B2 filled 1h")
+  command = each("history A1", late_history, "purge", "add B2 filled 1h")
   with_aging_events(() => {
     first = simulate(except: [:clock_jump], () => run_command("db {command}"))
     if first.exit_code == 0 { power_loss() }
@@ -810,9 +819,16 @@ test "two commands at once act as if one ran after the other" with scenarios {
 
 test "adds, purges and a lookup at once lose nothing and bring nothing back" with scenarios {
   with_aging_events(() => {
-    commands = ["add B2 filled 20m", "purge", "history A1", "add B2 emptied 20m", "purge"]
+    commands = [
+      "add B2 filled 20m",
+      "purge",
+      "history A1",
+      "add B2 emptied 20m",
+      "purge",
+      late_history,
+    ]
     printed = simulate(only: [], () => tasks.map_index(commands.size, i => output(commands[i])))
-    expect printed[2] == live_line
+    expect printed[2] == live_line and printed[5] == ""
     expect printed.count(text => text.starts_with("purged 1 bucket ")) == 1
     expect output("history B2").lines().map(line => "added {line}\n").sorted()
       == [printed[0], printed[3]].sorted()
@@ -839,6 +855,7 @@ type Step =
   | add(ModelReport)
   | load(ModelReports)
   | history(ModelBay)
+  | history_as_of(ModelBay, Quarters, Years?)  // TIME is this far from the horizon.
   | purge
   | set_clock(Quarters)
   | power_cut
@@ -911,6 +928,10 @@ fn model_history(events: [ModelEvent], bay: ModelBay, latest: Moment) -> Text {
   visible.sorted_by(each => each.at).map(each => each.line()).join("")
 }
 
+fn model_history_as_of(events: [ModelEvent], bay: ModelBay, latest: Moment, time: Moment) -> Text {
+  model_history(events.filter(each => not (each.at > time or each.expires <= time)), bay, latest)
+}
+
 // After a purge, there's a file for each hour that isn't over and in which a stored event expires.
 fn model_bucket_names(stored: [ModelEvent], latest: Moment) -> Set<Text> {
   ends = stored.map(each => each.expires.micros().ceil_div(3_600_000_000) * 3600)
@@ -924,7 +945,7 @@ test "the store matches a plain list" (steps: List<Step>) with scenarios {
   with_stopped_clock(start => {
     var events = List<ModelEvent>(), stored = List<ModelEvent>(), clock = start, latest = start
     for step in steps + [:history(:a), :history(:b), :purge, :history(:a), :history(:b)] {
-      var reports = List<ModelReport>(), input = ""
+      var reports = List<ModelReport>(), input = "", as_of = latest
       arguments = match step {
         :set_clock(quarters) => {
           move_clock(15m * quarters)
@@ -945,6 +966,10 @@ test "the store matches a plain list" (steps: List<Step>) with scenarios {
           "load"
         }
         :history(bay) => "history {bay.name}"
+        :history_as_of(bay, quarters, years) => {
+          as_of = latest + 15m * quarters + 365 * 24h * (years else 0)
+          "history {bay.name} --as-of {as_of}"
+        }
         :purge => "purge"
       }
 
@@ -967,6 +992,10 @@ test "the store matches a plain list" (steps: List<Step>) with scenarios {
       }
 
       if step is :history(bay) { expect done.stdout == model_history(events, bay, latest) }
+      if step is :history_as_of(bay, _, _) {
+        expect done.stdout == model_history_as_of(events, bay, latest, as_of)
+      }
+
       if step is :purge {
         expect Set.of(names_in("db/buckets")) == model_bucket_names(stored, latest)
       }
@@ -1752,5 +1781,35 @@ test "the reports don't take --as-of" with scenarios {
   with_aging_events(() => {
     refused = run_command("db {each(every_report)} --as-of 2027-03-01T09:30:00Z")
     expect refused.exit_code == 2 and refused.stdout == "" and refused.stderr.contains("as-of")
+  })
+}
+
+test "whatever time is asked about, the horizon moves just to the clock, even on a full disk"
+    with scenarios {
+  with_stopped_clock(start => {
+    added = output("add A1 filled 1h")
+    main_host().edit_disk((edit disk) => disk.free_bytes = 0)
+    shift = each(-1h, 0s, 20m)
+    move_clock(shift)
+    time = each(start - 1us, start + 1h, start + 8 * 24h, event.last_time)
+    expect output("history A1 --as-of {time} {each("", "--max-leap 9000y")}") == ""
+    power_loss()
+    expect short_names() == ["buckets", "catalog", "horizon.{(start + max(shift, 0s)).micros()}"]
+    expect output("purge").starts_with("purged 0 buckets ")
+    expect "added {output("history A1")}" == added
+  })
+}
+
+test "a history as of a time reports a damaged bucket, even one whose hour has passed by then"
+    with scenarios {
+  with_aging_events(() => {
+    later = output("add A1 emptied 1d --at 2027-03-01T10:00:00Z")
+    remove_file("db/buckets/1803898800")  // Its events expire by 11:00.
+    time = each("2027-03-01T10:00:00Z", "2027-03-01T12:00:00Z")
+    expect run_command("db history A1 --as-of {time}") == CommandResult {
+      exit_code: 4,
+      stdout: later.trim_prefix("added "),
+      stderr: "baystore: the store's file buckets/1803898800 is missing or damaged\nbaystore: events may be missing from this history\n",
+    }
   })
 }

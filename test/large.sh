@@ -8,6 +8,13 @@ awk 'BEGIN { for (i = 0; i < 1000000; i++) print "L" i % 2000 " filled " 60 + i 
 grep -q '^added 1,000,000 events' out
 "$PROGRAM" db history L7 > out
 [ "$(wc -l < out)" -eq 500 ]
+
+# Each of those has begun by now, and none lasts to the year 9999. Asking about that loses none.
+"$PROGRAM" db history L7 --as-of "$(date -u +%Y-%m-%dT%H:%M:%S).999999Z" > as-of
+cmp out as-of
+"$PROGRAM" db history L7 --as-of 9999-01-01T00:00:00Z > as-of
+[ ! -s as-of ]
+"$PROGRAM" db history L7 | cmp out -
 "$PROGRAM" db purge | grep -q '^purged 0 buckets'
 
 # A lookup whose reader has stalled doesn't keep other commands out.
