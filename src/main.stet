@@ -185,6 +185,25 @@ fn history(folder: Path, max_leap: MaxLeap, bay: Bay, as_of: Moment?) {
 
   claim if succeeds { Store.history returned _ }
 
+  // However early the time, it prints no event that has expired.
+  claim before Console.print(line) {
+    any store.open(_, _, _) returned opened {
+      any Store.history(_, _) returned found {
+        any each in found.events { line == each.line() and each.expires > opened.horizon }
+      }
+    }
+  }
+
+  // However late the time, it costs no event. Only the horizon changes, and only to the clock.
+  claim never uses files except [
+    files.read,
+    io.lock,
+    io.sync,
+    horizon.advance,
+    horizon.remove_older,
+  ]
+  claim before horizon.advance(_, from, to) { to.time == from.time or Clock.now returned to.time }
+
   var found = in_turn(folder, max_leap, (edit opened) => opened.history(bay))
   if as_of is some(time) { found.events.retain(each => each.covers(time)) }
   for count, each in found.events {
