@@ -15,7 +15,7 @@ Build it with `stet build -o tmp/baystore`, and put that on your PATH.
 
 - `add` stores one event, and `load` stores all of its lines (`BAY STATE RETENTION [TIME]`) or none. An event is acknowledged when the command prints `added`. It expires at its time plus its retention, in which `y` is 365 days.
 - `load` refuses input whose last line has no line ending, since that line may have been cut off. A cut exactly between lines can't be noticed, so check the count that it prints.
-- `history` prints a bay's visible events, oldest first.
+- `history` prints a bay's visible events, oldest first. With `--as-of TIME`, it prints just some of them. See "A history as of a time".
 - `bays`, `stays` and `use` report which bays are filled, each stay, and use over a period. See "Reports".
 - `purge` deletes the buckets whose events have all expired, and frees the space that failed adds took, in buckets and in temporary files. Run it regularly, such as every hour. It works on a full disk, and so do `history`, the reports and `restored`.
 - `restored` accepts an older catalog, and gives up the adds that it lacks. See "Backups and recovery".
@@ -23,6 +23,21 @@ Build it with `stet build -o tmp/baystore`, and put that on your PATH.
 Each of those first moves the **horizon** up to the clock, and makes that durable. An event is visible only if it expires after the horizon. A clock that's more than 7 days ahead of the horizon is refused, since acting on it couldn't be undone. If the store has just been idle, allow the gap once, as in `baystore garage purge --max-leap 30d`.
 
 The exit code is 1 for a disk error or a missing store, 2 for bad input, 3 for a clock leap, 4 for damaged files and 101 if the output couldn't be written. NOTES.md has the finer rules.
+
+## A history as of a time
+`history BAY --as-of TIME` prints the bay's visible events whose retention covers TIME: those whose own time is at or before it, and whose expiry is after it. When an event was added makes no difference. TIME is written as for `add --at`.
+
+    $ baystore garage history A1
+    2027-01-05T17:00:00.000Z A1 filled expires 2027-02-04T17:00:00.000Z
+    2027-01-05T19:00:00.000Z A1 emptied expires 2027-02-04T19:00:00.000Z
+    $ baystore garage history A1 --as-of 2027-01-05T18:00:00Z
+    2027-01-05T17:00:00.000Z A1 filled expires 2027-02-04T17:00:00.000Z
+    $ baystore garage history A1 --as-of 2027-02-04T18:00:00Z
+    2027-01-05T19:00:00.000Z A1 emptied expires 2027-02-04T19:00:00.000Z
+
+TIME may be any distance from the horizon, and needs no `--max-leap`. The horizon moves up to the clock and no further, so asking about a late TIME costs no event.
+
+**An event that has expired stays gone, even if it was on record at TIME.** So the answer for a past TIME loses lines as its events expire, with no warning. If a charge may be disputed, give its events a retention that outlasts the dispute.
 
 ## Reports
 A report uses the visible events whose time isn't after the horizon, and lists the bays that have any, ordered by their names' bytes.
@@ -91,7 +106,8 @@ Proved, for all inputs:
 - **The order of saving (9).** The horizon's name only gets a catalog's count and fingerprint after that catalog has been saved or synced. An add's new catalog passes with the name from before the add too.
 - **Filing (4, 5).** Each report that hasn't expired becomes one event, which expires exactly its retention after its time. It's appended to the bucket for that expiry, just after the committed part, and synced.
 - **Committing (4).** An add saves the catalog only after all of its appends, then renames the horizon, and acknowledges events only after that. The catalog from before the add doesn't pass with the new name. The new catalog lists what was appended, keeps every other live bucket as it was, and drops the spent ones. It reads back as it was saved.
-- **Lookups (1, 2, 4).** A lookup reads every live bucket in the catalog, once. If those hold the events that were written, it finds each event of the bay, or of all bays, that expires after the horizon, and no others, by time and then by the order of adding. `history` prints a line for each. An event that's hidden by one horizon is hidden by the next.
+- **Lookups (1, 2, 4).** A lookup reads every live bucket in the catalog, once. If those hold the events that were written, it finds each event of the bay, or of all bays, that expires after the horizon, and no others, by time and then by the order of adding. `history` prints a line for each, unless it's given a time. An event that's hidden by one horizon is hidden by the next.
+- **A history as of a time (1, 14, 15).** Given a time, `history` prints a line for just those of the lookup's events whose retention covers it, in the same order, and fails if the lookup found damage. Whatever the time, it prints no expired event, changes no bucket or catalog, and moves the horizon only to the clock.
 - **Stretches (11).** A report's stretches are made from one lookup's events, none of which has expired. They're just those that "Reports" describes, for each bay that has an event up to the horizon, in order of name. From a bay's first event on, each moment is in exactly one.
 - **Sums (12).** A bay's filled, empty and unknown times are the parts of its stretches that are in the period, with the time before its first event as unknown. They add up to exactly the period. Splitting a period in two changes neither those nor the bay's count of stays. The sums are those of the bays.
 - **Agreement (13).** Given the same stretches, `bays` counts each bay once, and counts it as filled just during its stays that aren't unknown. `use` counts each microsecond as `bays` would, and as many stays as `stays` lists, which is each that begins in the period, once, by start and then by bay. The peak is the highest count of filled bays that `bays` gives for any moment of the period, at the earliest such moment.
@@ -106,6 +122,7 @@ Only tested:
 - That a horizon with any one character changed is reported, and that an earlier build's store opens and is then protected.
 - That the catalogs which are refused are just those that lack an acknowledged add. Random sequences of commands, backups and restores are compared with a model.
 - That each report is given the times and defaults that were asked for, refuses the wrong ones, and prints what was worked out. Their whole output on random events is compared with a model, through expiry, a rollback and a purge. A script runs them on two million events.
+- That `history` is given the time that `--as-of` names. Its output is compared with the plain list too.
 - That the default leap is exactly 7 days.
 - That every bucket's file is found, that no older horizon is left, and that a lost horizon or catalog is reported.
 - Parsing the command line and `load`'s input, refusing a last line that was cut off, the text of each printed line, and the exit codes.
