@@ -98,20 +98,22 @@ If the catalog is missing or damaged, copy a backup over the store, and then run
 ## What's proved, and what's tested
 Each proof is about one command or one of its steps. It says what's read, written or printed if the disk's calls succeed, and what's never attempted. None models a crash or a second process. The numbers are those of the rules in NOTES.md.
 
+**It isn't proved that the catalog is the right one.** Lookups and purges trust any catalog that the store opens with, and one that lacks an acknowledged add can get through (bug 1 in REVIEWS.md). Its missing events are then left out with no warning, and a purge erases them.
+
 Proved, for all inputs:
 - **The horizon (2, 3, 6).** A command reads the latest horizon in the folder, after it has taken an exclusive lock on that folder. Its own is the later of that and the clock. The store doesn't open until the rename or sync that saves it has succeeded, and only then are older horizons removed. A clock that's more than `--max-leap` ahead is refused, and doesn't move it.
 - **Init (3, 4).** It takes a horizon from the clock only if it found none, and saves a catalog only if it found no catalog and no buckets.
-- **The horizon's name (7, 8).** It reads back as it was saved, and no other name passes for it.
-- **An older catalog (8, 10).** No command but `restored` opens a store whose catalog has fewer events than the horizon's name counts, or lacks the fingerprint in it. If there are several horizons, that's proved of the one with the most restores and then events. A command that's refused doesn't move the horizon, and `init` doesn't succeed either. `restored` picks its horizon as every command does.
+- **The horizon's name (7, 8).** It reads back as it was saved, and no two names read the same. A name in an earlier build's form, `horizon.MICROSECONDS`, has no checksum, and is believed in any store.
+- **An older catalog (8, 10).** No command but `restored` opens a store whose catalog has fewer events than the horizon's name counts, or lacks the fingerprint in it. If there are several horizons, that's proved of the one with the most restores and then events. Refusing such a catalog doesn't move the horizon, and `init` fails on it too. `restored` picks its horizon as every command does.
 - **The order of saving (9).** The horizon's name only gets a catalog's count and fingerprint after that catalog has been saved or synced. An add's new catalog passes with the name from before the add too.
-- **Filing (4, 5).** Each report that hasn't expired becomes one event, which expires exactly its retention after its time. It's appended to the bucket for that expiry, just after the committed part, and synced.
+- **Filing (4, 5).** Each event that's given to an add is stored once, unless it has already expired, and expires exactly its retention after its time. It's appended to the bucket for that expiry, just after the committed part, and synced.
 - **Committing (4).** An add saves the catalog only after all of its appends, then renames the horizon, and acknowledges events only after that. The catalog from before the add doesn't pass with the new name. The new catalog lists what was appended, keeps every other live bucket as it was, and drops the spent ones. It reads back as it was saved.
-- **Lookups (1, 2, 4).** A lookup reads every live bucket in the catalog, once. If those hold the events that were written, it finds each event of the bay, or of all bays, that expires after the horizon, and no others, by time and then by the order of adding. `history` prints a line for each, unless it's given a time. An event that's hidden by one horizon is hidden by the next.
+- **Lookups (1, 2, 4).** A lookup reads every live bucket in the catalog, once. If those hold the events that were written, it finds each event of the bay, or of all bays, that expires after the horizon, and no others, by time and then by the order of adding. Without `--as-of`, `history` prints a line for each. An event that's hidden by one horizon is hidden by the next.
 - **A history as of a time (1, 14, 15).** Given a time, `history` prints a line for just those of the lookup's events whose retention covers it, in the same order, and fails if the lookup found damage. Whatever the time, it prints no expired event, changes no bucket or catalog, and moves the horizon only to the clock.
 - **Stretches (11).** A report's stretches are made from one lookup's events, none of which has expired. They're just those that "Reports" describes, for each bay that has an event up to the horizon, in order of name. From a bay's first event on, each moment is in exactly one.
 - **Sums (12).** A bay's filled, empty and unknown times are the parts of its stretches that are in the period, with the time before its first event as unknown. They add up to exactly the period. Splitting a period in two changes neither those nor the bay's count of stays. The sums are those of the bays.
-- **Agreement (13).** Given the same stretches, `bays` counts each bay once, and counts it as filled just during its stays that aren't unknown. `use` counts each microsecond as `bays` would, and as many stays as `stays` lists, which is each that begins in the period, once, by start and then by bay. The peak is the highest count of filled bays that `bays` gives for any moment of the period, at the earliest such moment.
-- **Purges (5).** A purge removes every spent bucket that it finds, and removes a bucket only if every expiry that belongs in it is at or before the horizon. It trims the others only to their committed size, and neither removes nor trims a numbered file that isn't a whole hour.
+- **Agreement (13).** The stretches give a bay one state at each moment, which is filled just during its stays that aren't unknown. `use` adds up the time in those states, and counts as many stays as `stays` lists. That's each stay that begins in the period, once, by start and then by bay. The peak is the most bays that are filled at any moment of the period, at the earliest such moment. That `bays` lists and counts those same states is only tested.
+- **Purges (5).** A purge removes every spent bucket that it finds, and removes a bucket only if every expiry that belongs in it is at or before the horizon. It trims the others only to the size that the catalog gives, which is 0 if they aren't listed. It neither removes nor trims a numbered file that isn't a whole hour.
 - **Damage (7).** A catalog or a bucket is used only if it matches its checksum, which a bucket with one changed byte never does. A lookup that couldn't read a live bucket fails.
 
 Only tested:
@@ -120,11 +122,11 @@ Only tested:
 - That a command whose output isn't being read holds no other up.
 - That a purge frees what failed adds left, and that purges and lookups work on a full disk.
 - That a horizon with any one character changed is reported, and that an earlier build's store opens and is then protected.
-- That the catalogs which are refused are just those that lack an acknowledged add. Random sequences of commands, backups and restores are compared with a model.
+- Which catalogs are refused. It should be just those that lack an acknowledged add. Random sequences of commands, backups and restores are compared with a model, but they miss the bug above.
 - That each report is given the times and defaults that were asked for, refuses the wrong ones, and prints what was worked out. Their whole output on random events is compared with a model, through expiry, a rollback and a purge. A script runs them on two million events.
 - That `history` is given the time that `--as-of` names. Its output is compared with the plain list too.
 - That the default leap is exactly 7 days.
 - That every bucket's file is found, that no older horizon is left, and that a lost horizon or catalog is reported.
 - Parsing the command line and `load`'s input, refusing a last line that was cut off, the text of each printed line, and the exit codes.
 
-Checked at run time: the checksums of the horizon's name, the catalog and each bucket, whenever they're read. They and the fingerprints are 32 bits, so about one in four billion random changes would pass a checksum, and one in forty million unrelated catalogs would have the right fingerprint.
+Checked at run time: the checksums of the horizon's name, the catalog and each bucket, whenever they're read. They're 32 bits, so about one in four billion random changes would pass. The fingerprints are weaker: two catalogs that hold different events can have the same one if their last add was the same.
