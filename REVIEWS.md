@@ -53,3 +53,64 @@ I saw each of these happen. All but the last are named in README.md or NOTES.md,
 7. **A copy made by hard links damages the original.** A purge in the copy cut off the original's latest add, which made that whole bucket unreadable.
 8. **A name with an invisible character is another bay.** `A1` with a zero-width space is listed as a second `A1`, and `history A1` leaves its events out.
 9. **README.md's backup command only works once.** If `backup` exists, `cp -a garage backup` writes to `backup/garage`, and `backup` itself still holds the first backup.
+
+## 2027-01-06, a second review, at 4ef90d9
+I ran the built program, and looked where the review above didn't. Its two bugs are still open, since no code has changed. I didn't try a power cut or a disk that's really full.
+
+These gave no wrong answer:
+- 10,000 adds, histories and purges against a model, with the clock that the program reads set back and ahead: to 1970, 2038 and 2255, and to a microsecond either side of an expiry, an hour and the 7-day leap.
+- 2,739 runs with a kill, `EIO` or `ENOSPC` injected at each file call of `init`, `load`, `history`, `purge` and `restored`, on new stores and ones that an earlier build wrote. The store was sound after each. The only panic was from failing the runtime's own check of the standard streams, which no disk can do.
+- 1,000 adds, 300 at once, a 2.3 GB bucket, signals during `load`'s input, and stores and bays that are named like commands.
+
+### Bug 3: adds that have to wait are dated late and out of order, so an empty bay is reported as filled
+A car comes and goes while a backup or a long `load` has the store. Here `sleep` stands for the copy in README.md's backup command.
+
+    baystore garage init
+    flock garage sleep 5 &
+    sleep 0.5; baystore garage add A1 filled 30d &
+    sleep 4;   baystore garage add A1 emptied 30d
+    wait
+    baystore garage bays
+
+**The right answer:** A1 is empty, after a stay of 4 s. An add with no `--at` is for an event that happens now, the clock was right, and `emptied` was sent four seconds after `filled`.
+
+**What it did:** `bays` called A1 filled in 17 of 20 runs, with no warning. Both events get a time just after the wait ended, usually with `emptied` first. With a `load` into 20,000 buckets in place of `flock`, and the adds 3 s apart, that happened in 8 of 10 runs, and `stays` showed the stay as `ongoing`. The other two gave it as `0.008038s` and `0.014633s`. Neither README.md nor NOTES.md says that waiting changes an event's time.
+
+### Bug 4: an earlier build's store accepts another store's catalog after it should be protected, and a purge erases its events
+`oldstore` is this program built at 3fd4735, before the horizon had a checksum.
+
+    oldstore garage init
+    oldstore garage add A1 filled 30d
+    baystore garage purge           # succeeds, and gives the horizon its checked name
+    baystore annex init
+    baystore annex add B1 filled 7d
+    cp annex/catalog garage/
+    baystore garage purge
+
+**The right answer:** the last purge exits with 4 and erases nothing, as it does if `baystore` made the first add. README.md says that such a store is checked once "a command other than `init` succeeds", and NOTES.md that "another store's catalog counts as older". See also rule 8.
+
+**What it did:** it printed `purged 0 buckets`, exited with 0, and cut A1's bucket to 0 bytes. The right catalog was then refused when I put it back. With `cp -a annex/. garage` as the copy, `history A1` printed nothing and exited with 0. Unlike bug 1, this needs no restore and no add in common. A store that had had one add by today's build refused such a copy.
+
+### Bug 5: joining two files that each load correctly files an event under the wrong bay
+The first file ends in a space after its last line ending, and the second begins with a byte-order mark.
+
+    printf '\357\273\277A1 filled 30d 2027-01-05T06:00:00Z\r\n ' > mon
+    printf '\357\273\277A1 emptied 30d 2027-01-05T07:00:00Z\r\n' > tue
+    baystore garage init
+    cat mon tue | baystore garage load
+    baystore garage history A1
+    baystore garage bays
+
+**The right answer:** A1 has both events and is empty, as when the files are loaded in turn. NOTES.md allows a last line of white space with no ending, and says that byte-order marks are skipped "so files can be joined".
+
+**What it did:** `load` printed `added 2 events`, but `history A1` shows only `filled`. `bays` calls A1 filled, and lists an empty second bay that looks the same, whose name begins with U+FEFF. Nothing warns.
+
+### More for the owner to decide
+I saw each of these happen. The first three are named in NOTES.md.
+
+10. **The advice for a lost horizon loses events with no warning.** After a backup was copied over such a store, `history` lacked the later add and exited with 0, and `restored` said "nothing to accept". Making a horizon by hand, with the name that README.md gives for a damaged one, kept every event.
+11. **A clock that's 6 days ahead is believed.** One purge deleted a new `5d` event for good, and exited with 0. So the default leap doesn't protect retentions of under a week.
+12. **A first `init` on a wrong clock spoils the store.** After one that was ten years ahead, a `30d` event with today's time wasn't stored, as "already expired". The command warned, but exited with 0, so a script wouldn't notice.
+13. **README.md's backup command copies nothing if `garage` is a symbolic link.** `backup` is then just another link to the live store, so a lookup in it works, and it passes for a backup.
+14. **`load` gives all lines with no time the same one, after its input ends.** A `filled`, and an `emptied` piped in 3 s later, left no stay in `stays`. README.md's own `load` example has such a pair.
+15. **`restored` doesn't sync the buckets that were just copied in,** only the catalog, the horizon and their folder, and README.md's steps have no `sync`. I saw that in its system calls. I didn't test whether a power cut then damages them.
