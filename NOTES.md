@@ -1,7 +1,7 @@
 # Notes
 
 ## Open questions about the spec
-**Should `history --as-of` show an event that covered TIME, but has expired since?** The ticket asks for every event whose retention covers TIME, even a TIME before the horizon. SPEC.md says that an event is visible only if it expires after the horizon, and then stays gone (rules 1 and 2). The ticket doesn't lift that, so those rules win, and the event is left out with no warning. The answer for a past TIME can therefore lack events that were on record then. Showing them would mean giving up both rules, and the answer would still depend on when the last purge ran.
+None.
 
 ## Rules that must always hold
 1. A lookup shows me an event only if it expires after the horizon, purged or not, whatever time I ask about.
@@ -46,6 +46,7 @@
 - An add that was stored but not acknowledged counts as acknowledged once a later command has opened the store, unless that was `init`.
 - Another store's catalog counts as older. So does one that's 100 or more adds ahead of a horizon that was put back from a backup, and `restored` then gives up nothing.
 - The events that `restored` gives up stay on disk until the next purge, or the next add to their bucket.
+- `--as-of` never shows an event that has expired since TIME, and gives no warning that it left one out.
 - An event that `--as-of` leaves out because it will have expired by TIME hasn't been treated as expired, so rule 2 doesn't apply to it.
 - `history --as-of` reports a damaged or unreadable bucket even if all of that bucket's events expire before TIME.
 - A TIME that can't be read is refused before the store is opened, so the horizon doesn't move.
