@@ -609,6 +609,13 @@ test "a load stores each line, but for those that have already expired" with sce
   })
 }
 
+test "a load's count can be compared with a count of its lines" with scenarios {
+  with_store(() => {
+    input = "B filled 1d\n".repeat(1000) + "B emptied 1d 2020-01-01T06:00:00Z\n"
+    expect output("load", input) == "added 1000 events, and left out 1 that had already expired\n"
+  })
+}
+
 test "two files that begin with byte-order marks can be loaded together" with scenarios {
   with_store(() => {
     _ = output("load", "\u{feff}A1 filled 1d\r\n\u{feff}A1 emptied 1d\r\n")
