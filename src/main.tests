@@ -616,6 +616,26 @@ test "a load's count can be compared with a count of its lines" with scenarios {
   })
 }
 
+test "every count is written in plain digits, whatever its size" with scenarios {
+  set_time_limit(120s)
+  with_stopped_clock(start => {
+    (count, s) = each((0, "s"), (1, ""), (2, "s"), (1200, "s"))
+
+    // Each event that's kept has a bay and a bucket of its own.
+    lines = List.filled_by(count, i => "L{i} filled {i + 2}h\nL{i} emptied 1h {start - 1h}\n")
+    expect output("load", lines.join(""))
+      == "added {count} event{s}, and left out {count} that had already expired\n"
+    move_clock(1s)
+    expect output("bays").ends_with("{count} filled, 0 empty, 0 unknown\n")
+    expect output("use --from {start}").ends_with(
+      "all bays: stays {count} filled {count}s empty 0s unknown 0s\npeak {count} at {start}\n"
+    )
+    move_clock(1200 * 24h)
+    expect run_command("db purge").stderr.ends_with(" pass --max-leap 1201d\n")
+    expect output("purge --max-leap 1201d").starts_with("purged {count} bucket{s} up to ")
+  })
+}
+
 test "two files that begin with byte-order marks can be loaded together" with scenarios {
   with_store(() => {
     _ = output("load", "\u{feff}A1 filled 1d\r\n\u{feff}A1 emptied 1d\r\n")
