@@ -14,7 +14,7 @@ Build it with `stet build -o tmp/baystore`, and put that on your PATH.
     baystore garage purge
 
 - `add` stores one event, and `load` stores all of its lines (`BAY STATE RETENTION [TIME]`) or none. An event is acknowledged when the command prints `added`. It expires at its time plus its retention, in which `y` is 365 days.
-- `load` refuses input whose last line has no line ending, since that line may have been cut off. A cut exactly between lines can't be noticed, so check the count that it prints.
+- `load` refuses input whose last line has no line ending, since that line may have been cut off. A cut exactly between lines can't be noticed, so check the counts that it prints. Every count is written in plain digits, as in `added 12345 events`.
 - `history` prints a bay's visible events, oldest first. With `--as-of TIME`, it prints just some of them. See "A history as of a time".
 - `bays`, `stays` and `use` report which bays are filled, each stay, and use over a period. See "Reports".
 - `purge` deletes the buckets whose events have all expired, and frees the space that failed adds took, in buckets and in temporary files. Run it regularly, such as every hour. It works on a full disk, and so do `history`, the reports and `restored`.

@@ -137,6 +137,9 @@ fn add(folder: Path, max_leap: MaxLeap, report: Report) {
   }
 }
 
+// Scripts read these counts, so they can't have the commas that `with_noun` writes.
+fn counted(count: Size, noun: Str) -> Text { "{count} {noun}{if count == 1 { "" } else { "s" }}" }
+
 // The input is read first, so that a slow writer holds nobody up.
 fn load(folder: Path, max_leap: MaxLeap) {
   claim before Console.print(_) { Store.add returned _ }
@@ -159,7 +162,7 @@ fn load(folder: Path, max_leap: MaxLeap) {
 
   expired = input.reports.size - stored.size
   Console.print(
-    "added {stored.size.with_noun("event", "events")}, and left out {expired} that had already expired"
+    "added {counted(stored.size, "event")}, and left out {expired} that had already expired"
   )
 }
 
@@ -288,7 +291,7 @@ fn print_use(folder: Path, max_leap: MaxLeap, from: Moment, to: Moment?) {
 
 fn purge(folder: Path, max_leap: MaxLeap) {
   (count, up_to) = in_turn(folder, max_leap, (edit opened) => (opened.purge(), opened.horizon))
-  Console.print("purged {count.with_noun("bucket", "buckets")} up to {up_to}")
+  Console.print("purged {counted(count, "bucket")} up to {up_to}")
 }
 
 fn restored(folder: Path, max_leap: MaxLeap) {

@@ -5,7 +5,7 @@ set -eu
 "$PROGRAM" db init
 awk 'BEGIN { for (i = 0; i < 1000000; i++) print "L" i % 2000 " filled " 60 + i % 43201 "m" }' |
   "$PROGRAM" db load > out
-grep -q '^added 1,000,000 events' out
+grep -q '^added 1000000 events' out
 "$PROGRAM" db history L7 > out
 [ "$(wc -l < out)" -eq 500 ]
 

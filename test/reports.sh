@@ -21,7 +21,7 @@ BEGIN {
     print "L" bay " emptied 100y " time(hour, bay + 1800)
   }
 }' | "$PROGRAM" db load > out
-grep -q '^added 2,000,000 events' out
+grep -q '^added 2000000 events' out
 
 report bays --at 2020-01-25T00:10:00Z
 expect_equal "$(tail -n 1 out)" "601 filled, 1399 empty, 0 unknown"
