@@ -643,6 +643,50 @@ test "two files that begin with byte-order marks can be loaded together" with sc
   })
 }
 
+test "white space and byte-order marks are skipped at the start of a line, and not in a name"
+    with scenarios {
+  with_store(() => {
+    lines = [
+      "\u{feff}A1 filled 100y 2020-01-01T06:00:00Z\r",
+      " \u{feff}A1 emptied 100y 2020-01-01T07:00:00Z\r",
+      "\u{feff}\t\u{feff} \u{feff}\u{feff} A1 filled 100y 2020-01-01T08:00:00Z",
+      "\r\u{feff}A1 emptied 100y 2020-01-01T10:00:00Z",
+      " \u{feff}A\u{feff}1 filled 100y 2020-01-01T09:00:00Z",
+      " \u{feff} ",
+    ]
+    expect output("load", lines.join("\n"))
+      == "added 5 events, and left out 0 that had already expired\n"
+
+    for (rest, number) in [
+      (" \u{feff} filled 100y 2020-01-01T12:00:00Z\n", 2),
+      (" \u{feff}\n \u{feff}A1 emptied 100y", 3),
+    ] {
+      refused = run_command("db load", input: "A1 filled 100y 2020-01-01T11:00:00Z\n{rest}")
+      expect refused.exit_code == 2 and refused.stdout == ""
+      expect refused.stderr.starts_with("baystore: line {number}: ")
+    }
+
+    expect output("history A1").lines() == [
+      "2020-01-01T06:00:00.000Z A1 filled expires 2119-12-08T06:00:00.000Z",
+      "2020-01-01T07:00:00.000Z A1 emptied expires 2119-12-08T07:00:00.000Z",
+      "2020-01-01T08:00:00.000Z A1 filled expires 2119-12-08T08:00:00.000Z",
+      "2020-01-01T10:00:00.000Z A1 emptied expires 2119-12-08T10:00:00.000Z",
+    ]
+    expect output("bays").lines() == [
+      "A1 empty since 2020-01-01T10:00:00.000Z",
+      "A\u{feff}1 filled since 2020-01-01T09:00:00.000Z",
+      "1 filled, 1 empty, 0 unknown",
+    ]
+  })
+}
+
+test "a stored event keeps a name that begins with a byte-order mark" with scenarios {
+  with_store(() => {
+    added = output("add \u{feff}A1 filled 1d")
+    expect "added {output("history \u{feff}A1")}" == added and output("history A1") == ""
+  })
+}
+
 test "one bad line stops a whole load" with scenarios {
   with_store(() => {
     bad_line = each("A1 parked 1h", "A1 filled 1h 2099-01-01T00:00:00Z")
