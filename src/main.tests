@@ -939,15 +939,27 @@ fn ModelReport.words(self, latest: Moment, before_time: Str) -> Text {
   "{@bay.name} {@state.name} {@retention().seconds()}s {at}"
 }
 
-data InputFile { has_mark: Bool, has_crlf: Bool, starts_blank: Bool, reports: ModelReports }
+table Filler      | text: Str {
+  mark            | "\u{feff}"
+  space           | " "
+  tab             | "\t"
+  form_feed       | "\u{c}"
+  carriage_return | "\r"
+  line_feed       | "\n"
+}
+
+type Padding = List<Filler> where it.size <= 4
+
+fn written(padding: Padding) -> Text { padding.map(filler => filler.text).join("") }
+
+// `before` begins each report's line, and `after` follows the last line ending.
+data InputFile { before: Padding, has_crlf: Bool, reports: ModelReports, after: Padding }
 type InputFiles = List<InputFile> where it.size <= 3
 
 fn InputFile.contents(self, now: Moment) -> Text {
   line_end = if @has_crlf { "\r\n" } else { "\n" }
-  var text = if @has_mark { "\u{feff}" } else { "" }
-  if @starts_blank { text.add(line_end) }
-  for report in @reports { text.add("{report.words(now, "")}{line_end}") }
-  text
+  lines = @reports.map(report => "{written(@before)}{report.words(now, "")}{line_end}")
+  lines.join("") + written(@after)
 }
 
 test "loading files joined together stores what loading each in turn does" (files: InputFiles)
@@ -960,6 +972,9 @@ test "loading files joined together stores what loading each in turn does" (file
     for bay in ModelBay.all {
       expect run_command("joined history {bay.name}").stdout == output("history {bay.name}")
     }
+
+    // Neither way makes a bay that only looks like one of those.
+    expect run_command("joined bays").stdout == output("bays") and output("bays").is_ascii()
   })
 }
 
