@@ -19,10 +19,11 @@ None.
 13. The three reports never disagree about the same events.
 14. Asking `history` about a TIME, however late, never costs me an event.
 15. `history` without `--as-of` shows all of the bay's visible events. With it, it shows just those of them whose own time is at or before TIME and whose expiry is after it, in the same order.
+16. Files that each load give the same events when they're joined.
 
 ## Other rules
 - A bay's name is one word with no ASCII control characters, and is matched exactly, so `a1` isn't `A1`. There's no other limit, so it may have invisible characters, and `add` takes one that isn't UTF-8, though `load` doesn't.
-- `load` skips blank lines, and byte-order marks at the start of a line, so files can be joined. A line of just white space and byte-order marks is blank, and needs no line ending.
+- `load` skips any mix of ASCII white space and byte-order marks at the start of a line. A line of nothing else is blank, and needs no line ending. A mark further into a name is part of it, and so is one that begins a name that's stored or given to `add`.
 - `load` stops at the first line that it can't read, so a cut-off last line is only named if those before it are sound.
 - A retention is longer than 0s, and an event's time and expiry are in the years 0 to 9999.
 - While the clock is behind the horizon, an event with no time takes the horizon's. So it's kept longer than its retention, by up to that gap.

@@ -31,21 +31,19 @@ pub fn read_stdin() -> Batch {
     }
 
     if not has_line { return input }
-    input.add_line(without_byte_order_marks(lines.line_with_ending()))
+    input.add_line(lines.line_with_ending())
   }
 }
 
-// In files that were joined, each one's mark is at the start of a line, and an empty file's is
-// followed by the next one's.
-fn without_byte_order_marks(line: [u8]) -> [u8] {
-  var rest = line
-  while rest.strip_prefix("\u{feff}") is some(after) { rest = after }
+// In files that were joined, a line can begin with the white space that ended one file, and then
+// the next one's byte-order mark, any number of times over.
+fn without_padding(line: [u8]) -> [u8] {
+  var rest = line.trim_start()
+  while rest.strip_prefix("\u{feff}") is some(after) { rest = after.trim_start() }
   rest
 }
 
-fn is_blank(line: [u8]) -> Bool {
-  line.words().all(word => without_byte_order_marks(word).is_empty())
-}
+fn is_blank(line: [u8]) -> Bool { without_padding(line).is_empty() }
 
 // The line comes with its ending, if it has one. A blank line is skipped.
 fn Batch.add_line(edit self, line: [u8]) {
@@ -72,7 +70,7 @@ fn Batch.add_line(edit self, line: [u8]) {
 pub fn Batch.line_number_of(self, index: Size) -> Size { @report_lines[index] }
 
 fn parse_report(line: [u8]) -> Report {
-  text = line.utf8() else fail Problem.not_utf8
+  text = without_padding(line).utf8() else fail Problem.not_utf8
   words = text.words().list()
   if words.size is not 3 | 4 { fail Problem.wrong_shape }
   bay = Bay.of(words[0]) else fail Problem.bad_bay
