@@ -2,8 +2,9 @@
 import codec
 import tasks
 import server/scenarios {
-  CommandResult, check_all_or_nothing, check_concurrent, count_files_containing, main_host,
-  move_clock, power_loss, read_file_bytes, remove_file, run_command, write_file,
+  CommandResult, HostProcess, check_all_or_nothing, check_concurrent, count_files_containing,
+  main_host, move_clock, power_loss, read_file_bytes, remove_file, run_command, start_command, wait,
+  write_file,
 }
 
 fn with_store(scene: fn()) {
@@ -903,6 +904,35 @@ test "adds, purges and a lookup at once lose nothing and bring nothing back" wit
     expect printed.count(text => text.starts_with("purged 1 bucket ")) == 1
     expect output("history B2").lines().map(line => "added {line}\n").sorted()
       == [printed[0], printed[3]].sorted()
+  })
+}
+
+// Holds the store during the scene, as a backup does.
+fn while_held<T>(scene: fn() -> T) -> T {
+  main_host().run_function(() => {
+    _lock = io.lock("db/")
+    scene()
+  })
+}
+
+fn result_of(command: HostProcess) -> CommandResult {
+  exit_code = command.wait_for_exit(1m) else panic("nothing holds the store any more")
+  CommandResult { exit_code, stdout: command.stdout(), stderr: command.stderr() }
+}
+
+test "adds that wait for a backup keep their times, and give no warning" with scenarios {
+  with_store(() => {
+    adds = while_held(() => {
+      filled = start_command("db add A1 filled 30d")
+      wait(4s)
+      emptied = start_command("db add A1 emptied 30d")
+      wait(each(1s, 1m))
+      [filled, emptied]
+    })
+
+    warnings = adds.map(add => result_of(add).stderr)
+    expect in_seconds(output("stays")) == "A1 2027-03-01T09:00:00Z 2027-03-01T09:00:04Z 4s\n"
+    expect warnings == ["", ""]
   })
 }
 

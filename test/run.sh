@@ -24,6 +24,16 @@ for i in $(seq 20); do "$PROGRAM" db add B2 filled 30d > /dev/null & done
 wait
 expect_equal "$(count B2)" 20
 
+# Adds that wait for a backup are dated when they were sent.
+exec 3< db
+flock 3
+"$PROGRAM" db add D4 filled 30d > /dev/null &
+sleep 3
+"$PROGRAM" db add D4 emptied 30d > /dev/null &
+flock -u 3
+wait
+"$PROGRAM" db stays D4 | grep -q 'Z [1-9][0-9.]*s$'
+
 # A load that's killed stores all of its events or none, and all if it was acknowledged.
 awk 'BEGIN { for (i = 0; i < 2000; i++) print "C3-killed filled " 24 + i % 50 "h" }' > batch
 before=0
