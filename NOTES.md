@@ -20,15 +20,18 @@ None.
 14. Asking `history` about a TIME, however late, never costs me an event.
 15. `history` without `--as-of` shows all of the bay's visible events. With it, it shows just those of them whose own time is at or before TIME and whose expiry is after it, in the same order.
 16. Files that each load give the same events when they're joined.
+17. With a right clock, waiting for the store never changes an event's time, and causes no warning.
+18. An event with no time is never dated after the horizon, and putting a wrong clock right while it waits doesn't cost me the event.
 
 ## Other rules
 - A bay's name is one word with no ASCII control characters, and is matched exactly, so `a1` isn't `A1`. There's no other limit, so it may have invisible characters, and `add` takes one that isn't UTF-8, though `load` doesn't.
 - `load` skips any mix of ASCII white space and byte-order marks at the start of a line. A line of nothing else is blank, and needs no line ending. A mark further into a name is part of it, and so is one that begins a name that's stored or given to `add`.
 - `load` stops at the first line that it can't read, so a cut-off last line is only named if those before it are sound.
 - A retention is longer than 0s, and an event's time and expiry are in the years 0 to 9999.
-- While the clock is behind the horizon, an event with no time takes the horizon's. So it's kept longer than its retention, by up to that gap.
+- If the clock is set by more than 0.1 s while a command waits, an event with no time is dated by the new setting, less the time that it waited. Suspending the machine during the wait may count as setting the clock forward.
+- If the clock is behind the horizon when its turn comes, an event with no time takes the horizon's. So it's kept longer than its retention, by up to that gap and its wait.
 - The default leap is 7 days. A clock that's ahead by less is believed, and what that expires is gone for good.
-- An event that has already expired when it arrives isn't stored. The command says so, and exits with 0.
+- An event that has already expired when its turn comes isn't stored. The command says so, and exits with 0.
 - An event whose own time is more than `--max-leap` ahead of the horizon is refused, with exit code 2.
 - Events are kept as they're reported. Repeats aren't merged, and those at the same time are listed in the order they were added.
 - An add that was killed, failed on a disk error or couldn't print may still have been stored whole. Sending it again then stores it twice.

@@ -8,12 +8,13 @@ Build it with `stet build -o tmp/baystore`, and put that on your PATH.
     baystore garage init
     baystore garage add A1 filled 30d
     baystore garage add A1 emptied 30d --at 2027-01-06T06:00:00Z
-    printf 'B2 filled 7d\nB2 emptied 7d\n' | baystore garage load
+    printf 'B2 filled 7d\nC3 emptied 7d\n' | baystore garage load
     baystore garage history A1
     baystore garage bays
     baystore garage purge
 
 - `add` stores one event, and `load` stores all of its lines (`BAY STATE RETENTION [TIME]`) or none. An event is acknowledged when the command prints `added`. It expires at its time plus its retention, in which `y` is 365 days.
+- An event with no time is dated when its `add` started, or its `load`'s input ended, however long the command then waits for the store. **All of a load's lines with no time share one,** so to fill and empty a bay in one load, give each line its time.
 - `load` refuses input whose last line has no line ending, since that line may have been cut off. A cut exactly between lines can't be noticed, so check the counts that it prints. Every count is written in plain digits, as in `added 12345 events`.
 - `history` prints a bay's visible events, oldest first. With `--as-of TIME`, it prints just some of them. See "A history as of a time".
 - `bays`, `stays` and `use` report which bays are filled, each stay, and use over a period. See "Reports".

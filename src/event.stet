@@ -7,7 +7,7 @@ pub type Bay = Text where is_word(it), "has to be one word, with no control char
 pub type State = filled | emptied
 pub type Retention = Duration where it > 0s, "has to be longer than 0s"
 
-// A report with no time of its own is taken to have happened now.
+// A report with no time of its own is taken to have happened when it was sent.
 pub data Report { bay: Bay, state: State, retention: Retention, at: Moment? = none }
 
 // Ids rise in the order that events are added, which settles the order of those at the same time.
@@ -29,8 +29,8 @@ fn is_word(text: Str) -> Bool {
 }
 
 // A sensor's clock can leap too, and its event would then be kept for as much too long.
-pub fn Report.to_event(self, id: Size, horizon: Moment, max_leap: MaxLeap) -> Event {
-  spec happened = (@at else horizon).micros()
+pub fn Report.to_event(self, id: Size, sent: Moment, horizon: Moment, max_leap: MaxLeap) -> Event {
+  spec happened = (@at else sent).micros()
   claim fails
     == (happened - horizon.micros() > max_leap.micros()
       or happened < first_time.micros()
@@ -43,13 +43,16 @@ pub fn Report.to_event(self, id: Size, horizon: Moment, max_leap: MaxLeap) -> Ev
       and result.expires.micros() == happened + @retention.micros()
   }
 
-  // An event that happens now is never lost on arrival, and no event can be kept indefinitely.
-  claim if succeeds and @at is none { expiry.is_visible(result.expires, horizon) }
+  // An event that was only just sent is never lost on arrival, and none can be kept indefinitely.
+  claim if succeeds and @at is none and sent == horizon {
+    expiry.is_visible(result.expires, horizon)
+  }
+
   claim if succeeds {
     result.expires.micros() <= horizon.micros() + max_leap.micros() + @retention.micros()
   }
 
-  at = @at else horizon
+  at = @at else sent
   if expiry.is_leap(horizon, at, max_leap) { fail Refusal.far_ahead }
   if at < first_time or @retention > last_time - at { fail Refusal.unwritable_time }
   Event { id, bay: @bay, state: @state, at, expires: at + @retention }

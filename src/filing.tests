@@ -6,7 +6,7 @@ fn filled(retention: event.Retention, at: Moment? = none) -> Report {
 
 test "events are numbered in order, and those that expire in one hour share a bucket" {
   reports = [filled(1h), filled(1h + 1us), filled(1h, noon - 1h), filled(1us)]
-  filed = file_reports(reports, 7, noon, 24h)
+  filed = file_reports(reports, 7, noon, noon, 24h)
   expect filed.events.map(each => each.id) == [7, 8, 9]
   [first, second, third] =
     filed.events.map(each => bytes.encode(each)) else panic("three were kept")
@@ -15,5 +15,5 @@ test "events are numbered in order, and those that expire in one hour share a bu
 
 test "a refusal gives the report's position, counting those that were left out" {
   reports = [filled(1h, noon - 1h), filled(1h), filled(1h, noon + 25h)]
-  expect file_reports(reports, 0, noon, 24h) fails Refused { index: 2, reason: :far_ahead }
+  expect file_reports(reports, 0, noon, noon, 24h) fails Refused { index: 2, reason: :far_ahead }
 }

@@ -6,6 +6,7 @@ import ./batch { BadLine }
 import ./bays
 import ./bucket { Damaged }
 import ./catalog { OlderCatalog }
+import ./dating
 import ./event { Bay, Event, Report, Retention, State }
 import ./expiry { ClockLeap, MaxLeap }
 import ./filing { Refused }
@@ -117,7 +118,7 @@ fn in_turn<T, E>(folder: Path, max_leap: MaxLeap, act: fn(edit Store) -> T fails
 }
 
 fn end_turn(take opened: Store) {
-  (clock, now) = (opened.clock, opened.horizon)
+  (clock, now) = (opened.clock.time, opened.horizon)
   _ = take opened
   if clock < now {
     Log.line("baystore: the clock is behind the horizon, so the time is taken to be {now}")
@@ -126,10 +127,15 @@ fn end_turn(take opened: Store) {
 
 fn add(folder: Path, max_leap: MaxLeap, report: Report) {
   claim before Console.print(_) {
-    any Store.add(_, reports) returned _ { reports == [report] }
+    any Store.add(_, reports, _) returned _ { reports == [report] }
   }
 
-  stored = in_turn(folder, max_leap, (edit opened) => opened.add([report]))
+  // It's dated by a reading from before it began to wait.
+  claim before Store.add(_, _, sent) { dating.read_clock.calls[0].result == sent }
+  claim before store.open(_, _, _) { dating.read_clock returned _ }
+
+  sent = dating.read_clock()
+  stored = in_turn(folder, max_leap, (edit opened) => opened.add([report], sent))
   if stored is [added] {
     Console.print("added {added.line()}")
   } else {
@@ -144,15 +150,21 @@ fn counted(count: Size, noun: Str) -> Text { "{count} {noun}{if count == 1 { "" 
 fn load(folder: Path, max_leap: MaxLeap) {
   claim before Console.print(_) { Store.add returned _ }
   claim Store.add.calls.size <= 1
-  claim before Store.add(_, reports) {
+  claim before Store.add(_, reports, _) {
     any batch.read_stdin() returned input { reports == input.reports }
   }
 
+  // It's dated by a reading from after its input ended, and before it began to wait.
+  claim before dating.read_clock() { batch.read_stdin returned _ }
+  claim before Store.add(_, _, sent) { dating.read_clock.calls[0].result == sent }
+  claim before store.open(_, _, _) { dating.read_clock returned _ }
+
   input = batch.read_stdin()
+  sent = dating.read_clock()
   stored = in_turn(
     folder,
     max_leap,
-    (edit opened) => opened.add(input.reports),
+    (edit opened) => opened.add(input.reports, sent),
   ) catch Refused(refused) {
     fail BadLine {
       line_number: input.line_number_of(refused.index),

@@ -2,6 +2,7 @@
 import io
 import ./bucket { Damaged }
 import ./catalog { Catalog, OlderCatalog }
+import ./dating { Reading }
 import ./event { Bay, Event, Report }
 import ./expiry { MaxLeap }
 import ./filing { Filed }
@@ -18,7 +19,7 @@ pub type Store {
   lock: io.Lock,
   max_leap: MaxLeap,
   pub readonly horizon: Moment,
-  pub readonly clock: Moment,
+  pub readonly clock: Reading,  // as it was when the turn began
   pub readonly accepted_older: Bool,
   mark: Mark,
   listed: Catalog?,  // This is none if the catalog is damaged.
@@ -30,6 +31,9 @@ pub type Store {
 
 // The slash has the folder itself locked, and no file made in its place.
 fn lock_path(folder: Path) -> Path { "{folder}/" }
+
+// This is 31 years. With `forever` itself, `io.lock` would print a warning after 10 s of waiting.
+const lock_wait = forever - 1s
 
 // Returns the horizon's marks, or none if no store has been finished here. A store that has lost a
 // file mustn't pass for a new one, which would bring back its expired events or erase the others.
@@ -100,7 +104,7 @@ pub fn create(folder: Path) {
   }
 
   io.make_folders(folder)
-  _lock = io.lock(lock_path(folder))
+  _lock = io.lock(lock_path(folder), lock_wait)
   if saved_horizon(folder) is some(marks) {
     if catalog_if_sound(folder) is some(listed) and horizon.is_older_catalog(listed, marks) {
       fail OlderCatalog {}
@@ -126,14 +130,15 @@ pub fn open(folder: Path, max_leap: MaxLeap, is_restore: Bool) -> Store {
   claim if succeeds {
     identical(result.folder, folder)
       and result.max_leap == max_leap
-      and Clock.now returned result.clock
+      and Clock.now returned result.clock.time
+      and Clock.monotonic returned result.clock.monotonic
   }
 
   claim if succeeds {
     any saved_horizon(read_from) returned some(marks) {
       identical(read_from, folder)
-        and result.horizon == max(horizon.latest(marks).time, result.clock)
-        and result.clock - horizon.latest(marks).time <= max_leap
+        and result.horizon == max(horizon.latest(marks).time, result.clock.time)
+        and result.clock.time - horizon.latest(marks).time <= max_leap
         and result.mark.time == result.horizon
         and horizon.advance(folder, horizon.latest(marks), result.mark) returned _
     }
@@ -184,7 +189,7 @@ pub fn open(folder: Path, max_leap: MaxLeap, is_restore: Bool) -> Store {
   }
 
   if not io.exists(folder) { fail NoStore {} }
-  lock = io.lock(lock_path(folder))
+  lock = io.lock(lock_path(folder), lock_wait)
   marks = saved_horizon(folder) else fail NoStore {}
   listed = catalog_if_sound(folder)
   is_older = listed is some(sound) and horizon.is_older_catalog(sound, marks)
@@ -192,8 +197,8 @@ pub fn open(folder: Path, max_leap: MaxLeap, is_restore: Bool) -> Store {
   if listed is none and is_restore { fail catalog.damaged() }
 
   saved = horizon.latest(marks)
-  clock = Clock.now()
-  time = expiry.next_horizon(saved.time, clock, max_leap)
+  clock = dating.read_clock()
+  time = expiry.next_horizon(saved.time, clock.time, max_leap)
 
   // The receipt is behind after an add that was killed, and in a store that an earlier build wrote.
   owed = horizon.most_advanced(marks)
@@ -223,7 +228,7 @@ spec fn is_carried_over(
 
 // Stores all of the reports or none, and returns their events once they're durable. Those that
 // have already expired are left out.
-pub fn Store.add(edit self, reports: [Report]) -> List<Event> {
+pub fn Store.add(edit self, reports: [Report], sent: Reading) -> List<Event> {
   claim before catalog.save(_, _) { bucket.append never failed }
   claim before bucket.append(_, _, _, _) { catalog.save never called }
   claim if succeeds and not result.is_empty() { catalog.save(@folder, _) returned _ }
@@ -245,9 +250,10 @@ pub fn Store.add(edit self, reports: [Report]) -> List<Event> {
   // What it returns is what was filed, from these reports and with ids that haven't been used.
   claim if succeeds {
     old @listed is some(was)
-      and any filing.file_reports(given, first_id, at, max_leap) returned filed {
+      and any filing.file_reports(given, first_id, dated, at, max_leap) returned filed {
         given == reports
           and first_id == was.next_id
+          and dated == dating.time_sent(sent, @clock, @horizon)
           and at == @horizon
           and max_leap == @max_leap
           and result == filed.events
@@ -264,7 +270,7 @@ pub fn Store.add(edit self, reports: [Report]) -> List<Event> {
   }
 
   claim before catalog.save(_, saved) {
-    old @listed is some(was) and any filing.file_reports(_, _, _, _) returned filed {
+    old @listed is some(was) and any filing.file_reports(_, _, _, _, _) returned filed {
       saved.next_id == was.next_id + filed.events.size and every end: Moment {
         if end <= old @horizon {
           not saved.buckets.has(end)
@@ -276,7 +282,9 @@ pub fn Store.add(edit self, reports: [Report]) -> List<Event> {
   }
 
   var listed = @listed else fail catalog.damaged()
-  Filed { events, records } = filing.file_reports(reports, listed.next_id, @horizon, @max_leap)
+  time_sent = dating.time_sent(sent, @clock, @horizon)
+  Filed { events, records } =
+    filing.file_reports(reports, listed.next_id, time_sent, @horizon, @max_leap)
   if events.is_empty() { return events }
 
   bucket.make_folder(@folder)  // It may have been lost, or left out of a copy while it was empty.
