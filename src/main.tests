@@ -1327,6 +1327,57 @@ test "another store's catalog is refused, however many events it has" with scena
   })
 }
 
+fn copy_catalog_of(store: Str) {
+  write_file("db/catalog", read_file_bytes("{store}/catalog") else panic("init saves a catalog"))
+}
+
+fn expect_catalog_refused() {
+  before = store_contents()
+  for command in every_command.filter(each => each != "restored") {
+    expect is_older_catalog(run_command("db {command}", input: two_buckets))
+  }
+
+  expect store_contents() == before
+}
+
+test "a backup from before a restore is refused, though its last add was sent again"
+    with scenarios {
+  with_store(() => {
+    _ = output("add A1 filled 100y --at 2027-01-05T06:10:00Z")
+    early = back_up([], Map())
+    given_up = output("add B1 filled 100y --at 2027-01-05T08:00:00Z")
+    _ = output("add A1 emptied 100y --at 2027-01-05T06:40:00Z")
+    late = back_up([], Map())
+    early.put_back(true)
+    _ = output("restored")
+    added = output("add C7 filled 100y --at 2027-01-05T09:00:00Z")
+    _ = output("add A1 emptied 100y --at 2027-01-05T06:40:00Z")
+    right = saved_catalog()
+
+    late.put_back(each(true, false))
+    expect_catalog_refused()
+    if each(true, false) {
+      write_file("db/catalog", right)
+      expect "added {output("history C7")}" == added
+    } else {
+      expect output("restored") == "accepted the older catalog\n"
+      expect output("history C7") == "" and "added {output("history B1")}" == given_up
+    }
+  })
+}
+
+test "an earlier build's store refuses another store's catalog of as many events" with scenarios {
+  with_old_store(() => {
+    _ = output("purge")
+    expect run_command("other init").exit_code == 0
+    expect run_command("other load", input: two_buckets).exit_code == 0
+    copy_catalog_of("other")
+    expect_catalog_refused()
+    write_file("db/catalog", bytes_of(second_old_catalog))
+    expect output("history A1") == old_history
+  })
+}
+
 test "a backup's horizon stands in for a lost one for 99 adds, and never hinders the store's own"
     with scenarios {
   with_store(() => {
