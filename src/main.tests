@@ -1,5 +1,7 @@
 // These tests run the real main on a simulated machine, whose clock starts at 2027-03-01T09:00:00Z.
+import bytes { Bytes }
 import codec
+import crc
 import tasks
 import server/scenarios {
   CommandResult, HostProcess, check_all_or_nothing, check_concurrent, count_files_containing,
@@ -1583,6 +1585,119 @@ test "whatever is put back, a command works just when the catalog has every ackn
 
       if step is not :init { owed = listed }
     }
+  })
+}
+
+// The first build had no checksum in the horizon's name, and no fingerprints. The second had a CRC
+// of the catalog after each add.
+type Build = first | second | current
+
+data FirstCatalog { next_id: Size, buckets: Map<Moment, bucket.Extent> }
+data SecondCatalog { next_id: Size, buckets: Map<Moment, bucket.Extent>, recent_adds: List<u32> }
+
+FirstCatalog is Bytes
+SecondCatalog is Bytes
+
+// There are so few of these that two stores often have the same.
+data Sent { is_b: Bool, lasts_longer: Bool, is_twice: Bool }
+type Sents = List<Sent> where it.size <= 3
+
+// Makes a store by these adds, and leaves its files as each add's build would have.
+fn make_store(store: Str, adds: [(Build, Sent)], last_used_by: Build, now: Moment) {
+  expect run_command("{store} init").exit_code == 0
+  var recent_adds = List<u32>()
+  for (build, sent) in adds {
+    line = "{if sent.is_b { "b" } else { "a" }} filled {if sent.lasts_longer { 2 } else { 1 }}d\n"
+    input = if sent.is_twice { line + line } else { line }
+    expect run_command("{store} load", input: input).exit_code == 0
+    if build is :current { continue }
+
+    catalog.Catalog { next_id, buckets, .. } =
+      main_host().run_function(() => catalog.load("./{store}"))
+    var body = bytes.encode(FirstCatalog { next_id, buckets })
+    if build is :second {
+      fingerprint = crc.crc32c(0, bytes.encode(SecondCatalog { next_id, buckets, recent_adds }))
+      recent_adds.push(fingerprint)
+      body = bytes.encode(SecondCatalog { next_id, buckets, recent_adds })
+    }
+
+    write_file("{store}/catalog", concat([crc.crc32c(0, body).le_bytes(), body]))
+    var name = "horizon.{now.micros()}"
+    if last_used_by is not :first {
+      name = "{name}.0.{next_id}.{recent_adds.last() else 0}"
+      name = "{name}.crc-{Int(crc.crc32c(0, name)).hex(8)}.mark"
+    }
+
+    [_, _, replaced] = names_in("./{store}") else panic("a command leaves one horizon")
+    remove_file("{store}/{replaced}")
+    write_file("{store}/{name}", "")
+  }
+}
+
+type Few = Int where 0 <= it <= 4
+
+// Says how many of a store's adds the first build made, and then how many the second did.
+data Upgrades { first: Few, second: Few }
+
+fn Upgrades.of(self, adds: [Sent]) -> List<(Build, Sent)> {
+  List.filled_by(adds.size, i => {
+    build: Build = if i < @first {
+      :first
+    } else if i < @first + @second {
+      :second
+    } else {
+      :current
+    }
+
+    (build, adds[i])
+  })
+}
+
+test "whichever adds it shares, and whichever builds made them, a catalog that lacks one is refused" (
+  before: Sents,
+  ours: Sents,
+  theirs: Sents,
+  after: Sents,
+  upgrades: Upgrades,
+  their_upgrades: Upgrades?,
+) with scenarios {
+  set_time_limit(120s)
+  with_stopped_clock(start => {
+    our_adds = upgrades.of(before + ours + after)
+    their_adds = (their_upgrades else upgrades).of(before + theirs + after)
+    make_store("db", our_adds, if upgrades.second > 0 { :second } else { :first }, start)
+    make_store("other", their_adds, :second, start)
+
+    // One lookup on a full disk is enough to protect the store.
+    main_host().edit_disk((edit disk) => disk.free_bytes = 0)
+    (whole, right) = (output("history a"), saved_catalog())
+    expect whole.is_empty() == our_adds.all(((_, sent)) => sent.is_b)
+    main_host().edit_disk((edit disk) => disk.free_bytes = 1_000_000)
+
+    copy_catalog_of("other")
+    is_made_from_ours = their_adds.first_items(our_adds.size) == our_adds
+      and their_adds[our_adds.size..].all(((build, _)) => build is :current)
+    if our_adds.is_empty() or is_made_from_ours {
+      expect output("restored") == "nothing to accept\n"
+    } else {
+      expect_catalog_refused()
+      write_file("db/catalog", right)
+      expect output("history a") == whole
+    }
+  })
+}
+
+test "a horizon that only counts events refuses a catalog that a later build filled"
+    with scenarios {
+  with_stopped_clock(start => {
+    sent = Sent { is_b: false, lasts_longer: false, is_twice: false }
+    make_store("db", [(:first, sent)], :second, start)
+    make_store("other", [(each(:second, :current), Sent { ..sent, is_b: true })], :second, start)
+    right = saved_catalog()
+    copy_catalog_of("other")
+    expect_catalog_refused()
+    write_file("db/catalog", right)
+    expect output("history a") == "{start} a filled expires {start + 24h}\n"
   })
 }
 
