@@ -3,6 +3,7 @@ import bytes { Bytes }
 import crc
 import file_changes
 import io
+import sha256
 import ./bucket { Damaged, Extent }
 import ./expiry
 
@@ -10,42 +11,63 @@ import ./expiry
 pub data Catalog {
   next_id: Size = 0,
   buckets: Map<Moment, Extent> = Map(),
-  recent_adds: List<u32> = [],  // a fingerprint of each of the latest adds, oldest first
+  // the fingerprint from before each of the latest adds, oldest first
+  recent_adds: List<Size> = [],
 }
 
 pub Catalog is Bytes { is_saved = true }
 
 // A crash leaves the receipt at most one add behind. The rest are for a receipt from a backup.
-const remembered_adds = 100
+const remembered_adds = 99
+
+// This is worked out from the whole catalog, so one that an earlier build wrote has it too, without
+// being saved again. A CRC wouldn't do, since it cancels out the CRCs that it's taken over.
+fn Catalog.fingerprint(self) -> Size {
+  var fields = "{@next_id}"
+  for end, extent in @buckets {
+    fields.add(" {end.seconds()}:{extent.size}:{extent.checksum}")
+  }
+
+  for earlier in @recent_adds { fields.add(" {earlier}") }
+  first_bytes = sha256.sha256(fields).be64(0) else panic("a digest has 32 bytes")
+  Int(first_bytes >> 8) + 1  // A receipt has 0 for no fingerprint.
+}
 
 // What's kept outside the catalog, in the horizon's name, to tell if it's swapped for another. A
-// count alone would pass a catalog that has as many events, but not the same ones. `last_add` is 0
-// if there's no fingerprint, as in a catalog that an earlier build wrote.
-pub data Receipt { events: Size = 0, last_add: u32 = 0 }
+// count alone would pass a catalog that has as many events, but not the same ones. An earlier
+// build's fingerprint is the last of `recent_adds`, or 0 if there were none.
+pub data Receipt { events: Size = 0, fingerprint: Size = 0 }
 
 pub fn Catalog.receipt(self) -> Receipt {
   claim result.events == @next_id and @honors(result)
 
-  Receipt { events: @next_id, last_add: @recent_adds.last() else 0 }
+  // Whichever build wrote the catalog, no other passes for it by its count of events alone.
+  claim result.fingerprint != 0
+
+  Receipt { events: @next_id, fingerprint: @fingerprint() }
 }
 
 // Whether this is the catalog that gave the receipt, or one that later adds made from it.
 pub fn Catalog.honors(self, receipt: Receipt) -> Bool {
-  receipt.events <= @next_id and (receipt.last_add == 0 or @recent_adds.has(receipt.last_add))
+  if receipt.events == 0 { return true }
+
+  // Each add that's remembered came after such a receipt, and brought an event or more.
+  if receipt.fingerprint == 0 { return receipt.events + @recent_adds.size <= @next_id }
+  receipt.events <= @next_id
+    and (receipt.fingerprint == @fingerprint() or @recent_adds.has(receipt.fingerprint))
 }
 
-// Call this once the add's buckets are listed, so that the fingerprint covers their checksums.
+// Call this before the add changes any bucket's entry, while the fingerprint is still the old one.
 pub fn Catalog.count_add(edit self, events: Size) {
   claim @next_id == old @next_id + events and identical(@buckets, old @buckets)
 
   // An add that's killed before its receipt is saved doesn't make the catalog look wrong, and once
   // it's saved, the catalog from before the add is refused.
-  claim @honors((old self).receipt())
+  claim @recent_adds.has((old self).receipt().fingerprint) and @honors((old self).receipt())
   claim if events > 0 { not (old self).honors(@receipt()) }
 
+  @recent_adds = @recent_adds.last_items(remembered_adds - 1) + [@fingerprint()]
   @next_id += events
-  fingerprint = crc.crc32c(0, bytes.encode(self))
-  @recent_adds = @recent_adds.last_items(remembered_adds - 1) + [fingerprint]
 }
 
 // The catalog is sound, but lacks an add that was acknowledged.

@@ -1,5 +1,5 @@
 // Keeps the horizon on disk, with the catalog's receipt, as the name of an empty file:
-// horizon.MICROSECONDS.RESTORES.EVENTS.LAST_ADD.crc-CHECKSUM.mark.
+// horizon.MICROSECONDS.RESTORES.EVENTS.FINGERPRINT.crc-CHECKSUM.mark.
 //
 // A rename moves it in one step, which can't be torn and needs no free space. So a purge, which has
 // to move the horizon before it can delete anything, still works on a full disk.
@@ -24,7 +24,7 @@ pub fn Mark.was_added_to(self) -> Bool { @restores > 0 or @receipt.events > 0 }
 const prefix = "horizon."
 
 fn numbers(mark: Mark) -> Text {
-  "{prefix}{mark.time.micros()}.{mark.restores}.{mark.receipt.events}.{mark.receipt.last_add}"
+  "{prefix}{mark.time.micros()}.{mark.restores}.{mark.receipt.events}.{mark.receipt.fingerprint}"
 }
 
 fn ending(mark: Mark) -> Text { "crc-{Int(crc.crc32c(0, numbers(mark))).hex(8)}.mark" }
@@ -48,7 +48,7 @@ fn first_number(fields: Str) -> (Int?, Str) {
 proof fn a_checked_name_lists_its_numbers(mark: Mark) {
   require mark.is_checked
 
-  spec fourth = "{mark.receipt.last_add}.{ending(mark)}"
+  spec fourth = "{mark.receipt.fingerprint}.{ending(mark)}"
   spec third = "{mark.receipt.events}.{fourth}"
   spec second = "{mark.restores}.{third}"
   spec first = "{mark.time.micros()}.{second}"
@@ -56,7 +56,7 @@ proof fn a_checked_name_lists_its_numbers(mark: Mark) {
   claim first_number(first).0 == mark.time.micros() and first_number(first).1 == second
   claim first_number(second).0 == mark.restores and first_number(second).1 == third
   claim first_number(third).0 == mark.receipt.events and first_number(third).1 == fourth
-  claim first_number(fourth).0 == Int(mark.receipt.last_add)
+  claim first_number(fourth).0 == mark.receipt.fingerprint
 }
 
 fn parse_file_name(name: Str) -> Mark? {
@@ -65,13 +65,13 @@ fn parse_file_name(name: Str) -> Mark? {
   (micros, after_time) = first_number(try name.strip_prefix(prefix))
   (restores, after_restores) = first_number(after_time)
   (events, after_events) = first_number(after_restores)
-  (last_add, _) = first_number(after_events)
+  (fingerprint, _) = first_number(after_events)
   prove every mark: Mark {
     if mark.is_checked and name == file_name(mark) {
       micros == mark.time.micros()
         and restores == mark.restores
         and events == mark.receipt.events
-        and last_add == Int(mark.receipt.last_add)
+        and fingerprint == mark.receipt.fingerprint
     }
   } by {
     a_checked_name_lists_its_numbers(mark)
@@ -79,7 +79,7 @@ fn parse_file_name(name: Str) -> Mark? {
 
   time = try Moment.checked_from_micros(try micros)
   mark = if restores is some(count) {
-    receipt = Receipt { events: try Size.of(try events), last_add: try u32.of(try last_add) }
+    receipt = Receipt { events: try Size.of(try events), fingerprint: try Size.of(try fingerprint) }
     Mark { time, restores: try Size.of(count), receipt }
   } else {
     Mark { time, is_checked: false }
@@ -139,8 +139,9 @@ pub fn Mark.supersedes(self, other: Mark) -> Bool {
 
 pub fn is_older_catalog(listed: Catalog, marks: Marks) -> Bool {
   spec owed = most_advanced(marks).receipt
-  claim if not result {
-    owed.events <= listed.next_id and (owed.last_add == 0 or listed.recent_adds.has(owed.last_add))
+  claim if not result { owed.events <= listed.next_id }
+  claim if not result and owed.events > 0 and owed.fingerprint != 0 {
+    owed.fingerprint == listed.receipt().fingerprint or listed.recent_adds.has(owed.fingerprint)
   }
 
   claim if marks.all(mark => listed.honors(mark.receipt)) { not result }
@@ -157,12 +158,12 @@ pub fn is_older_catalog(listed: Catalog, marks: Marks) -> Bool {
   )
 }
 
-pub fn create(folder: Path, time: Moment) {
-  claim if succeeds { io.save_new(path(folder, Mark { time }), _, _) returned _ }
+pub fn create(folder: Path, mark: Mark) {
+  claim if succeeds { io.save_new(path(folder, mark), _, _) returned _ }
   claim io.save_new.calls.size <= 1
   claim never uses files except [io.save_new]
 
-  io.save_new(path(folder, Mark { time }), [])
+  io.save_new(path(folder, mark), [])
 }
 
 // When this returns, `to` survives a power cut.

@@ -4,7 +4,7 @@ test "a mark is read back from its file's name" (mark: Mark) {
 
 test "the name counts microseconds, and has just one spelling" {
   time = Moment.from_seconds(2) + 1us
-  expect file_name(Mark { time, restores: 1, receipt: Receipt { events: 3, last_add: 45 } })
+  expect file_name(Mark { time, restores: 1, receipt: Receipt { events: 3, fingerprint: 45 } })
     == "horizon.2000001.1.3.45.crc-64c2b630.mark"
   expect file_name(Mark { time, is_checked: false }) == "horizon.2000001"
   name = each("horizon.", "horizon.+5", "horizon.05", "horizon.-0", "horizon.5.bak", ".horizon.5")

@@ -341,7 +341,10 @@ fn run(options: Options) {
 }
 
 fn report_damage(damage: Damaged) -> u8 {
-  io.report(4, "baystore: the store's file {damage.file} is missing or damaged")
+  io.report(
+    4,
+    "baystore: the store's file {system.unquoted_line(damage.file)} is missing or damaged",
+  )
 }
 
 fn report_leap(leap: ClockLeap) -> u8 {

@@ -1222,6 +1222,16 @@ fn bytes_of(hex: Str) -> List<u8> { codec.from_hex(hex) else panic("it's hex") }
 const first_old_catalog = "39c841e482c5020b3c621e00f49faa3bcf108287abfcfa1b9d4003cd182201"
 const second_old_catalog = "b9b32e8b82c5020b3c641e00f49faa3bcf108287abfcfa1b9d4003cd18221e009833813ccf108287abfcfa1bdd00b203182202"
 
+// The next build wrote this one, by the same adds.
+const crc_catalog = "ee47c85183c5020b3c74ea641e00f49faa3bcf108287abfcfa1b9d4003cd18221e009833813ccf108287abfcfa1bdd00b203182202ea027734a178d1126ab8"
+
+// Each horizon is at 09:00. In the second, the next build has opened the first one's store.
+const old_stores: List<(Text, Text)> = [
+  ("horizon.1803891600000000", second_old_catalog),
+  ("horizon.1803891600000000.0.2.0.crc-f5e9e3dd.mark", second_old_catalog),
+  ("horizon.1803891600000000.0.2.3093959377.crc-27f28840.mark", crc_catalog),
+]
+
 const old_history = """
   2020-01-01T05:00:00.000Z A1 filled expires 2119-12-08T05:00:00.000Z
   2020-01-01T06:00:00.000Z A1 emptied expires 2119-12-08T06:00:00.000Z
@@ -1230,8 +1240,9 @@ const old_history = """
 
 fn with_old_store(scene: fn()) {
   scenarios.run(main, autostart: false, () => {
-    write_file("db/horizon.1803891600000000", "")  // 09:00
-    write_file("db/catalog", bytes_of(second_old_catalog))
+    (mark, listed) = each(old_stores)
+    write_file("db/{mark}", "")
+    write_file("db/catalog", bytes_of(listed))
     write_file(
       "db/buckets/4731454800",
       bytes_of("855803ad42c74ad85d0df94241311e0074dcf20c9b05c08c87001e00f49faa3bcf10"),
@@ -1252,10 +1263,20 @@ test "an earlier build's store opens on a full disk, and is then protected" with
     power_loss()
     main_host().edit_disk((edit disk) => disk.free_bytes = 1_000_000)
 
+    right = saved_catalog()
     write_file("db/catalog", bytes_of(first_old_catalog))
     expect is_older_catalog(run_command("db purge"))
-    write_file("db/catalog", bytes_of(second_old_catalog))
+    write_file("db/catalog", right)
     expect output("history A1") == old_history
+  })
+}
+
+test "an earlier build's horizon still stands in for a lost one after an add" with scenarios {
+  with_old_store(() => {
+    backed_up = horizon_name()
+    added = output("add B2 filled 1h")
+    rename(horizon_name(), backed_up)
+    expect output("history A1") == old_history and "added {output("history B2")}" == added
   })
 }
 
@@ -1373,9 +1394,10 @@ test "an earlier build's store refuses another store's catalog of as many events
     _ = output("purge")
     expect run_command("other init").exit_code == 0
     expect run_command("other load", input: two_buckets).exit_code == 0
+    right = saved_catalog()
     copy_catalog_of("other")
     expect_catalog_refused()
-    write_file("db/catalog", bytes_of(second_old_catalog))
+    write_file("db/catalog", right)
     expect output("history A1") == old_history
   })
 }

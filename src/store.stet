@@ -116,7 +116,10 @@ pub fn create(folder: Path) {
 
   // The catalog comes last, since it's what marks the store as finished.
   bucket.make_folder(folder)
-  if horizon.load(folder).is_empty() { horizon.create(folder, Clock.now()) }
+  if horizon.load(folder).is_empty() {
+    horizon.create(folder, Mark { time: Clock.now(), receipt: Catalog {}.receipt() })
+  }
+
   catalog.save(folder, Catalog {})
 }
 
@@ -290,6 +293,7 @@ pub fn Store.add(edit self, reports: [Report], sent: Reading) -> List<Event> {
   bucket.make_folder(@folder)  // It may have been lost, or left out of a copy while it was empty.
   spec was = listed
   spec filed = Filed { events, records }
+  listed.count_add(events.size)
   for end, encoded in records {
     invariant every other: Moment {
       if _rest.has(other) {
@@ -304,7 +308,6 @@ pub fn Store.add(edit self, reports: [Report], sent: Reading) -> List<Event> {
   }
 
   listed.drop_spent(@horizon)
-  listed.count_add(events.size)
   catalog.save(@folder, listed)
   mark = Mark { ..@mark, receipt: listed.receipt() }
   horizon.advance(@folder, @mark, mark)
