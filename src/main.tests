@@ -1723,6 +1723,33 @@ test "a horizon that only counts events refuses a catalog that a later build fil
   })
 }
 
+// Does what `cp -a FROM/. TO` would.
+fn copy_store(from: Str, to: Str) {
+  names = names_in("./{from}").filter(name => name != "buckets")
+    + names_in("./{from}/buckets").map(name => "buckets/{name}")
+  for name in names {
+    write_file("{to}/{name}", read_file_bytes("{from}/{name}") else panic("it was just listed"))
+  }
+}
+
+test "a larger store that's copied over this one, horizon and all, costs no event" with scenarios {
+  with_store(() => {
+    added = output("add A1 filled 30d")
+    right = saved_catalog()
+    expect run_command("other init").exit_code == 0
+    expect run_command("other load", input: two_buckets).exit_code == 0
+    copy_store("other", "db")
+    expect_catalog_refused()
+
+    // The other store's horizon asks for its events until they're given up.
+    write_file("db/catalog", right)
+    expect_catalog_refused()
+    _ = output("restored")
+    _ = output("purge")
+    expect "added {output("history A1")}" == added
+  })
+}
+
 const garage_events = """
   a1 emptied 100y 2020-01-01T09:00:00Z
   A2 emptied 100y 2020-01-01T11:00:00Z
