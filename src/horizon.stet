@@ -1,5 +1,5 @@
 // Keeps the horizon on disk, with the catalog's receipt, as the name of an empty file:
-// horizon.MICROSECONDS.RESTORES.EVENTS.FINGERPRINT.crc-CHECKSUM.mark.
+// horizon.MICROSECONDS.RESTORES.EVENTS.FINGERPRINT.ORIGIN.crc-CHECKSUM.mark.
 //
 // A rename moves it in one step, which can't be torn and needs no free space. So a purge, which has
 // to move the horizon before it can delete anything, still works on a full disk.
@@ -8,13 +8,23 @@ import io
 import ./bucket { Damaged }
 import ./catalog { Catalog, Receipt }
 
-// What the file's name says. Earlier builds wrote just horizon.MICROSECONDS, which is unchecked.
+// What the file's name says. Earlier builds wrote no origin, and the first wrote just
+// horizon.MICROSECONDS, which is unchecked.
 pub data Mark {
   time: Moment,
   restores: Size = 0,  // how often an older catalog has been accepted
   receipt: Receipt = Receipt {},
+  origin: FolderId? = none,  // where that receipt was given
   is_checked: Bool = true,
-} where is_checked or (restores == 0 and receipt == Receipt {})
+} where is_checked or (restores == 0 and receipt == Receipt {} and origin is none)
+
+// Tells a store from its copies, as nothing that's kept in its files could.
+pub type FolderId = Size
+
+pub fn folder_id(folder: Path) -> FolderId {
+  found = io.stat(folder) else fail io.error(folder, :missing)
+  crc.crc32c(0, "{found.device} {found.inode}")
+}
 
 // This rises with each add and each restore, though a restore lowers the count of events.
 fn Mark.progress(self) -> (Size, Size) { (@restores, @receipt.events) }
@@ -27,7 +37,12 @@ fn numbers(mark: Mark) -> Text {
   "{prefix}{mark.time.micros()}.{mark.restores}.{mark.receipt.events}.{mark.receipt.fingerprint}"
 }
 
-fn ending(mark: Mark) -> Text { "crc-{Int(crc.crc32c(0, numbers(mark))).hex(8)}.mark" }
+fn checksum(text: Str) -> Text { "crc-{Int(crc.crc32c(0, text)).hex(8)}.mark" }
+
+fn ending(mark: Mark) -> Text {
+  origin = mark.origin else return checksum(numbers(mark))
+  "{origin}.{checksum("{numbers(mark)}.{origin}")}"
+}
 
 fn file_name(mark: Mark) -> Text {
   if mark.is_checked { "{numbers(mark)}.{ending(mark)}" } else { "{prefix}{mark.time.micros()}" }
@@ -57,6 +72,8 @@ proof fn a_checked_name_lists_its_numbers(mark: Mark) {
   claim first_number(second).0 == mark.restores and first_number(second).1 == third
   claim first_number(third).0 == mark.receipt.events and first_number(third).1 == fourth
   claim first_number(fourth).0 == mark.receipt.fingerprint
+    and first_number(fourth).1 == ending(mark)
+  claim first_number(ending(mark)).0 == mark.origin
 }
 
 fn parse_file_name(name: Str) -> Mark? {
@@ -65,13 +82,15 @@ fn parse_file_name(name: Str) -> Mark? {
   (micros, after_time) = first_number(try name.strip_prefix(prefix))
   (restores, after_restores) = first_number(after_time)
   (events, after_events) = first_number(after_restores)
-  (fingerprint, _) = first_number(after_events)
+  (fingerprint, after_fingerprint) = first_number(after_events)
+  (origin, _) = first_number(after_fingerprint)
   prove every mark: Mark {
     if mark.is_checked and name == file_name(mark) {
       micros == mark.time.micros()
         and restores == mark.restores
         and events == mark.receipt.events
         and fingerprint == mark.receipt.fingerprint
+        and origin == mark.origin
     }
   } by {
     a_checked_name_lists_its_numbers(mark)
@@ -80,7 +99,12 @@ fn parse_file_name(name: Str) -> Mark? {
   time = try Moment.checked_from_micros(try micros)
   mark = if restores is some(count) {
     receipt = Receipt { events: try Size.of(try events), fingerprint: try Size.of(try fingerprint) }
-    Mark { time, restores: try Size.of(count), receipt }
+    Mark {
+      time,
+      restores: try Size.of(count),
+      receipt,
+      origin: if origin is some(id) { FolderId.of(id) } else { none },
+    }
   } else {
     Mark { time, is_checked: false }
   }
@@ -132,12 +156,15 @@ pub fn most_advanced(marks: Marks) -> Mark {
 }
 
 // Whether this has moved on from the other mark, whose add the catalog may then have forgotten or
-// given up.
-pub fn Mark.supersedes(self, other: Mark) -> Bool {
-  @time >= other.time and @progress() > other.progress()
+// given up. A mark that was copied in says nothing of the adds in any folder but its own, however
+// many events or restores it counts.
+pub fn Mark.supersedes(self, other: Mark, here: FolderId) -> Bool {
+  @time >= other.time
+    and @progress() > other.progress()
+    and (@origin == here or @origin == other.origin or other.origin is none)
 }
 
-pub fn is_older_catalog(listed: Catalog, marks: Marks) -> Bool {
+pub fn is_older_catalog(listed: Catalog, marks: Marks, here: FolderId) -> Bool {
   spec owed = most_advanced(marks).receipt
   claim if not result { owed.events <= listed.next_id }
   claim if not result and owed.events > 0 and owed.fingerprint != 0 {
@@ -153,9 +180,27 @@ pub fn is_older_catalog(listed: Catalog, marks: Marks) -> Bool {
     }
   }
 
-  marks.any(
-    mark => not listed.honors(mark.receipt) and not marks.any(other => other.supersedes(mark))
-  )
+  // Nothing that's copied in from elsewhere can give up an add that was acknowledged here.
+  claim every own in marks {
+    if own.origin == here and not listed.honors(own.receipt) {
+      result or marks.any(other => other != own and other.origin == here)
+    }
+  }
+
+  newest = most_advanced(marks)
+  marks.any(mark => not listed.honors(mark.receipt) and not newest.supersedes(mark, here))
+}
+
+// Returns the mark to go on with, once this catalog has been accepted. The receipt is behind after
+// an add that was killed, and in a store that an earlier build wrote.
+pub fn accepting(listed: Catalog, marks: Marks, here: FolderId, time: Moment) -> Mark {
+  (owed, receipt) = (most_advanced(marks), listed.receipt())
+  if is_older_catalog(listed, marks, here) {
+    return Mark { time, restores: owed.restores + 1, receipt, origin: here }
+  }
+
+  origin = if receipt == owed.receipt { owed.origin } else { here }
+  Mark { time, restores: owed.restores, receipt, origin }
 }
 
 pub fn create(folder: Path, mark: Mark) {

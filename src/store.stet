@@ -6,7 +6,7 @@ import ./dating { Reading }
 import ./event { Bay, Event, Report }
 import ./expiry { MaxLeap }
 import ./filing { Filed }
-import ./horizon { Mark, Marks }
+import ./horizon { FolderId, Mark, Marks }
 
 pub data NoStore {}
 
@@ -16,6 +16,7 @@ pub data History { events: List<Event>, damaged: List<Damaged> }
 // One command's turn at a store. Its horizon is already durable, so it's safe to act on.
 pub type Store {
   folder: Path,
+  here: FolderId,
   lock: io.Lock,
   max_leap: MaxLeap,
   pub readonly horizon: Moment,
@@ -98,15 +99,18 @@ pub fn create(folder: Path) {
   claim if succeeds {
     saved_horizon(folder) returned none or any saved_horizon(_) returned some(marks) {
       any catalog_if_sound(_) returned found {
-        if found is some(listed) { not horizon.is_older_catalog(listed, marks) }
+        any horizon.folder_id(_) returned here {
+          if found is some(listed) { not horizon.is_older_catalog(listed, marks, here) }
+        }
       }
     }
   }
 
   io.make_folders(folder)
   _lock = io.lock(lock_path(folder), lock_wait)
+  here = horizon.folder_id(folder)
   if saved_horizon(folder) is some(marks) {
-    if catalog_if_sound(folder) is some(listed) and horizon.is_older_catalog(listed, marks) {
+    if catalog_if_sound(folder) is some(listed) and horizon.is_older_catalog(listed, marks, here) {
       fail OlderCatalog {}
     }
 
@@ -117,7 +121,7 @@ pub fn create(folder: Path) {
   // The catalog comes last, since it's what marks the store as finished.
   bucket.make_folder(folder)
   if horizon.load(folder).is_empty() {
-    horizon.create(folder, Mark { time: Clock.now(), receipt: Catalog {}.receipt() })
+    horizon.create(folder, Mark { time: Clock.now(), receipt: Catalog {}.receipt(), origin: here })
   }
 
   catalog.save(folder, Catalog {})
@@ -132,6 +136,7 @@ pub fn open(folder: Path, max_leap: MaxLeap, is_restore: Bool) -> Store {
   claim horizon.advance.calls.size <= 1
   claim if succeeds {
     identical(result.folder, folder)
+      and horizon.folder_id(folder) returned result.here
       and result.max_leap == max_leap
       and Clock.now returned result.clock.time
       and Clock.monotonic returned result.clock.monotonic
@@ -160,27 +165,31 @@ pub fn open(folder: Path, max_leap: MaxLeap, is_restore: Bool) -> Store {
 
   claim if succeeds and result.listed is some(listed) {
     result.mark.receipt == listed.receipt() and any saved_horizon(_) returned some(marks) {
-      result.accepted_older == horizon.is_older_catalog(listed, marks)
+      result.accepted_older == horizon.is_older_catalog(listed, marks, result.here)
     }
   }
 
+  // While the catalog is damaged, every mark's receipt is kept for the one that takes its place.
   claim if succeeds and result.listed is none {
-    any saved_horizon(_) returned some(marks) {
-      result.mark.receipt == horizon.most_advanced(marks).receipt
+    horizon.remove_older never called and any saved_horizon(_) returned some(marks) {
+      result.mark.receipt == horizon.latest(marks).receipt
     }
   }
 
   // A mark that a crash leaves beside the new one can't make the catalog look older.
   claim if succeeds and result.listed is some(listed) {
     any saved_horizon(_) returned some(marks) {
-      every left in marks { listed.honors(left.receipt) or result.mark.supersedes(left) }
+      every left in marks {
+        listed.honors(left.receipt) or result.mark.supersedes(left, result.here)
+      }
     }
   }
 
   // A power cut mustn't leave a mark that asks for more than the catalog has.
-  claim before horizon.advance(_, _, next) {
+  claim before horizon.advance(_, from, next) {
     catalog.sync(folder) returned _ or any saved_horizon(_) returned some(marks) {
       next.receipt == horizon.most_advanced(marks).receipt
+        or next == Mark { ..from, time: next.time, is_checked: true }
     }
   }
 
@@ -195,7 +204,8 @@ pub fn open(folder: Path, max_leap: MaxLeap, is_restore: Bool) -> Store {
   lock = io.lock(lock_path(folder), lock_wait)
   marks = saved_horizon(folder) else fail NoStore {}
   listed = catalog_if_sound(folder)
-  is_older = listed is some(sound) and horizon.is_older_catalog(sound, marks)
+  here = horizon.folder_id(folder)
+  is_older = listed is some(sound) and horizon.is_older_catalog(sound, marks, here)
   if is_older and not is_restore { fail OlderCatalog {} }
   if listed is none and is_restore { fail catalog.damaged() }
 
@@ -203,14 +213,25 @@ pub fn open(folder: Path, max_leap: MaxLeap, is_restore: Bool) -> Store {
   clock = dating.read_clock()
   time = expiry.next_horizon(saved.time, clock.time, max_leap)
 
-  // The receipt is behind after an add that was killed, and in a store that an earlier build wrote.
-  owed = horizon.most_advanced(marks)
-  restores = if is_older { owed.restores + 1 } else { owed.restores }
-  mark = Mark { time, restores, receipt: listed?.receipt() else owed.receipt }
-  if mark.receipt != owed.receipt { catalog.sync(folder) }
+  var mark = Mark { ..saved, time, is_checked: true }
+  if listed is some(sound) {
+    mark = horizon.accepting(sound, marks, here, time)
+    if mark.receipt != horizon.most_advanced(marks).receipt { catalog.sync(folder) }
+  }
+
   horizon.advance(folder, saved, mark)
-  horizon.remove_older(folder, mark)
-  Store { folder, lock, max_leap, horizon: time, clock, accepted_older: is_older, mark, listed }
+  if listed is not none { horizon.remove_older(folder, mark) }
+  Store {
+    folder,
+    here,
+    lock,
+    max_leap,
+    horizon: time,
+    clock,
+    accepted_older: is_older,
+    mark,
+    listed,
+  }
 }
 
 // Whether a new catalog commits what was filed for a bucket, or else lists it just as it was.
@@ -309,7 +330,7 @@ pub fn Store.add(edit self, reports: [Report], sent: Reading) -> List<Event> {
 
   listed.drop_spent(@horizon)
   catalog.save(@folder, listed)
-  mark = Mark { ..@mark, receipt: listed.receipt() }
+  mark = Mark { ..@mark, receipt: listed.receipt(), origin: @here }
   horizon.advance(@folder, @mark, mark)
   @mark = mark
   @listed = listed
