@@ -1796,6 +1796,24 @@ test "however another store or a copy was used, copying it over this one gives u
   })
 }
 
+test "a backup of this folder's own past gives up no add, even if it was read since"
+    with scenarios {
+  with_store(() => {
+    _ = output("add A1 filled 30d")
+    copy_store("db", "early")
+    _ = output("load", two_buckets)
+    copy_store("db", "late")
+
+    // Nothing knows of this restore, so the later backup counts more events and as many restores.
+    remove_file("db/{horizon_name()}")
+    copy_store("early", "db")
+    _ = output("add C7 filled 31d")
+    if each(false, true) { expect run_command("late bays").exit_code == 0 }
+    copy_store("late", "db")
+    expect_catalog_refused()
+  })
+}
+
 test "a copy that's only read can be brought up to date, however far the store has gone on"
     with scenarios {
   with_store(() => {
