@@ -14,16 +14,37 @@ pub data Mark {
   time: Moment,
   restores: Size = 0,  // how often an older catalog has been accepted
   receipt: Receipt = Receipt {},
-  origin: FolderId? = none,  // where that receipt was given
+  origin: Origin? = none,
   is_checked: Bool = true,
 } where is_checked or (restores == 0 and receipt == Receipt {} and origin is none)
 
 // Tells a store from its copies, as nothing that's kept in its files could.
-pub type FolderId = Size
+pub type FolderId = u32
 
 pub fn folder_id(folder: Path) -> FolderId {
   found = io.stat(folder) else fail io.error(folder, :missing)
   crc.crc32c(0, "{found.device} {found.inode}")
+}
+
+// The folder in which a mark's receipt was given. A copy's mark was last moved in another.
+pub data Origin { folder: FolderId, is_copy: Bool = false }
+
+fn Origin.number(self) -> Int {
+  2 * Int(@folder) + if @is_copy { 1 } else { 0 }
+}
+
+fn origin_of(number: Int?) -> Origin? {
+  claim every origin: Origin {
+    if number == origin.number() { result == origin }
+  }
+
+  given = try number
+  Origin { folder: try u32.of(given / 2), is_copy: given % 2 == 1 }
+}
+
+pub fn Mark.moved_to(self, time: Moment, here: FolderId) -> Mark {
+  origin = @origin.map(was => Origin { folder: was.folder, is_copy: was.folder != here })
+  Mark { ..self, time, origin, is_checked: true }
 }
 
 // This rises with each add and each restore, though a restore lowers the count of events.
@@ -40,7 +61,7 @@ fn numbers(mark: Mark) -> Text {
 fn checksum(text: Str) -> Text { "crc-{Int(crc.crc32c(0, text)).hex(8)}.mark" }
 
 fn ending(mark: Mark) -> Text {
-  origin = mark.origin else return checksum(numbers(mark))
+  origin = mark.origin?.number() else return checksum(numbers(mark))
   "{origin}.{checksum("{numbers(mark)}.{origin}")}"
 }
 
@@ -73,7 +94,7 @@ proof fn a_checked_name_lists_its_numbers(mark: Mark) {
   claim first_number(third).0 == mark.receipt.events and first_number(third).1 == fourth
   claim first_number(fourth).0 == mark.receipt.fingerprint
     and first_number(fourth).1 == ending(mark)
-  claim first_number(ending(mark)).0 == mark.origin
+  claim first_number(ending(mark)).0 == mark.origin?.number()
 }
 
 fn parse_file_name(name: Str) -> Mark? {
@@ -90,7 +111,7 @@ fn parse_file_name(name: Str) -> Mark? {
         and restores == mark.restores
         and events == mark.receipt.events
         and fingerprint == mark.receipt.fingerprint
-        and origin == mark.origin
+        and origin == mark.origin?.number()
     }
   } by {
     a_checked_name_lists_its_numbers(mark)
@@ -99,12 +120,7 @@ fn parse_file_name(name: Str) -> Mark? {
   time = try Moment.checked_from_micros(try micros)
   mark = if restores is some(count) {
     receipt = Receipt { events: try Size.of(try events), fingerprint: try Size.of(try fingerprint) }
-    Mark {
-      time,
-      restores: try Size.of(count),
-      receipt,
-      origin: if origin is some(id) { FolderId.of(id) } else { none },
-    }
+    Mark { time, restores: try Size.of(count), receipt, origin: origin_of(origin) }
   } else {
     Mark { time, is_checked: false }
   }
@@ -156,12 +172,13 @@ pub fn most_advanced(marks: Marks) -> Mark {
 }
 
 // Whether this has moved on from the other mark, whose add the catalog may then have forgotten or
-// given up. A mark that was copied in says nothing of the adds in any folder but its own, however
-// many events or restores it counts.
+// given up. However many events or restores it counts, a mark that was copied in says nothing of
+// the adds that were made here, or in any folder but its own.
 pub fn Mark.supersedes(self, other: Mark, here: FolderId) -> Bool {
-  @time >= other.time
-    and @progress() > other.progress()
-    and (@origin == here or @origin == other.origin or other.origin is none)
+  speaks_for_other = @origin == Origin { folder: here }
+    or other.origin is none
+    or (other.origin?.folder != here and other.origin?.folder == @origin?.folder)
+  speaks_for_other and @time >= other.time and @progress() > other.progress()
 }
 
 pub fn is_older_catalog(listed: Catalog, marks: Marks, here: FolderId) -> Bool {
@@ -182,8 +199,8 @@ pub fn is_older_catalog(listed: Catalog, marks: Marks, here: FolderId) -> Bool {
 
   // Nothing that's copied in from elsewhere can give up an add that was acknowledged here.
   claim every own in marks {
-    if own.origin == here and not listed.honors(own.receipt) {
-      result or marks.any(other => other != own and other.origin == here)
+    if own.origin?.folder == here and not listed.honors(own.receipt) {
+      result or marks.any(other => other != own and other.origin == Origin { folder: here })
     }
   }
 
@@ -194,12 +211,12 @@ pub fn is_older_catalog(listed: Catalog, marks: Marks, here: FolderId) -> Bool {
 // Returns the mark to go on with, once this catalog has been accepted. The receipt is behind after
 // an add that was killed, and in a store that an earlier build wrote.
 pub fn accepting(listed: Catalog, marks: Marks, here: FolderId, time: Moment) -> Mark {
-  (owed, receipt) = (most_advanced(marks), listed.receipt())
+  (owed, receipt, origin) = (most_advanced(marks), listed.receipt(), Origin { folder: here })
   if is_older_catalog(listed, marks, here) {
-    return Mark { time, restores: owed.restores + 1, receipt, origin: here }
+    return Mark { time, restores: owed.restores + 1, receipt, origin }
   }
 
-  origin = if receipt == owed.receipt { owed.origin } else { here }
+  if receipt == owed.receipt { return owed.moved_to(time, here) }
   Mark { time, restores: owed.restores, receipt, origin }
 }
 

@@ -6,7 +6,7 @@ import ./dating { Reading }
 import ./event { Bay, Event, Report }
 import ./expiry { MaxLeap }
 import ./filing { Filed }
-import ./horizon { FolderId, Mark, Marks }
+import ./horizon { FolderId, Mark, Marks, Origin }
 
 pub data NoStore {}
 
@@ -121,7 +121,11 @@ pub fn create(folder: Path) {
   // The catalog comes last, since it's what marks the store as finished.
   bucket.make_folder(folder)
   if horizon.load(folder).is_empty() {
-    horizon.create(folder, Mark { time: Clock.now(), receipt: Catalog {}.receipt(), origin: here })
+    horizon.create(folder, Mark {
+      time: Clock.now(),
+      receipt: Catalog {}.receipt(),
+      origin: Origin { folder: here },
+    })
   }
 
   catalog.save(folder, Catalog {})
@@ -189,7 +193,7 @@ pub fn open(folder: Path, max_leap: MaxLeap, is_restore: Bool) -> Store {
   claim before horizon.advance(_, from, next) {
     catalog.sync(folder) returned _ or any saved_horizon(_) returned some(marks) {
       next.receipt == horizon.most_advanced(marks).receipt
-        or next == Mark { ..from, time: next.time, is_checked: true }
+        or (next.receipt == from.receipt and next.restores == from.restores)
     }
   }
 
@@ -213,7 +217,7 @@ pub fn open(folder: Path, max_leap: MaxLeap, is_restore: Bool) -> Store {
   clock = dating.read_clock()
   time = expiry.next_horizon(saved.time, clock.time, max_leap)
 
-  var mark = Mark { ..saved, time, is_checked: true }
+  var mark = saved.moved_to(time, here)
   if listed is some(sound) {
     mark = horizon.accepting(sound, marks, here, time)
     if mark.receipt != horizon.most_advanced(marks).receipt { catalog.sync(folder) }
@@ -266,6 +270,7 @@ pub fn Store.add(edit self, reports: [Report], sent: Reading) -> List<Event> {
     identical(folder, old @folder)
       and from == old @mark
       and to.time == from.time
+      and to.origin == Origin { folder: old @here }
       and any catalog.save(_, saved) returned _ { to.receipt == saved.receipt() }
   }
 
@@ -330,7 +335,7 @@ pub fn Store.add(edit self, reports: [Report], sent: Reading) -> List<Event> {
 
   listed.drop_spent(@horizon)
   catalog.save(@folder, listed)
-  mark = Mark { ..@mark, receipt: listed.receipt(), origin: @here }
+  mark = Mark { ..@mark, receipt: listed.receipt(), origin: Origin { folder: @here } }
   horizon.advance(@folder, @mark, mark)
   @mark = mark
   @listed = listed

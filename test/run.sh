@@ -68,6 +68,16 @@ expect_equal "$status" 4
 expect_equal "$("$PROGRAM" db restored)" "accepted the older catalog"
 expect_equal "added $("$PROGRAM" db history A1)" "$kept"
 
+# So is a larger store that's copied over it, though that was used last and has as many restores.
+cp -a db annex
+"$PROGRAM" db add A1 filled 30d > /dev/null
+"$PROGRAM" annex load < batch > /dev/null
+cp -a annex/. db
+status=0
+"$PROGRAM" db purge || status=$?
+expect_equal "$status" 4
+expect_equal "$("$PROGRAM" db restored)" "accepted the older catalog"
+
 # A flipped top bit leaves a name that isn't UTF-8. The older horizon beside it isn't used instead.
 name=$(cd db && echo horizon.*)
 mv "db/$name" "db/horizon.$(printf '\261')${name#horizon.?}"
