@@ -11,7 +11,7 @@ None.
 5. A purge never deletes an event that I could still look up.
 6. A clock that leaps far ahead doesn't wipe out my events unless I say that it's right.
 7. If the files are damaged I'm told so, and never given a wrong history as if it were whole.
-8. A changed horizon or an older catalog is reported, and never costs me an unexpired event unless I run `restored`.
+8. A changed horizon, or an older catalog (any that lacks an acknowledged add), is reported, and never costs me an unexpired event unless I run `restored`.
 9. No kill, power cut or failed disk call makes a sound store look damaged, even during `restored` or an old store's first command.
 10. `restored` never moves the horizon back, or brings back an expired event.
 11. A report (`bays`, `stays` or `use`) tells me nothing of an expired event, purged or not, whatever time I ask about.
@@ -48,7 +48,9 @@ None.
 - A changed horizon is reported even if it's the older of two. A file such as `horizon.bak`, or the horizon's name with something added at the end, is ignored.
 - A changed horizon or an older catalog is reported before the clock is looked at, and the command changes nothing. That holds even if the missing events have all expired.
 - An add that was stored but not acknowledged counts as acknowledged once a later command has opened the store, unless that was `init`.
-- Another store's catalog counts as older. So does one that's 100 or more adds ahead of a horizon that was put back from a backup, and `restored` then gives up nothing.
+- Another store's catalog counts as older, unless this store has had no add, or the other has had all the same ones first. That holds even if its horizon is copied in with it, and for a copy of this store that has had other adds.
+- A catalog that can't be traced back to the horizon's counts as older too, and `restored` then gives up nothing. That's one that's 100 or more adds ahead of a horizon that was put back from a backup (99 if an earlier build wrote that), or one that an earlier build took further than the backup that's now in use.
+- A copy that has only been read can be brought up to date by copying the store over it. A folder is known by its device and inode, so if the store's have changed, that may need `restored`.
 - The events that `restored` gives up stay on disk until the next purge, or the next add to their bucket.
 - `--as-of` never shows an event that has expired since TIME, and gives no warning that it left one out.
 - An event that `--as-of` leaves out because it will have expired by TIME hasn't been treated as expired, so rule 2 doesn't apply to it.

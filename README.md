@@ -73,25 +73,25 @@ To keep expiry from doing that, **give all of a bay's events the same retention,
 ## The files
 | In the store | What it holds |
 |-|-|
-| `horizon.MICROSECONDS.….mark` | Nothing. Its name has the horizon, the counts of restores and events, the last add's fingerprint and a checksum, so a rename changes them all atomically. |
+| `horizon.MICROSECONDS.….mark` | Nothing. Its name has the horizon, the counts of restores and events, the catalog's fingerprint, the folder that last changed it and a checksum, so a rename changes them all atomically. |
 | `buckets/SECONDS` | The events that expire in the hour up to that time. |
-| `catalog` | Each bucket's committed size and checksum, and the last 100 adds' fingerprints. An add appends to buckets, syncs them, commits by replacing this file, and then renames the horizon. |
+| `catalog` | Each bucket's committed size and checksum, and the catalog's fingerprint from before each of the last 99 adds. An add appends to buckets, syncs them, commits by replacing this file, and then renames the horizon. |
 
 Commands take turns, by a lock on the folder. A lookup reads every live bucket, which took 0.6 s for ten million events (400 MB). Loading those at once took 5 s and 2 GB of memory. A report on all bays holds every visible event in memory, and took 1 to 2 s and 0.5 GB for two million.
 
-A store that an earlier build wrote has just `horizon.MICROSECONDS`. It opens as it is, and its horizon and catalog are believed until a command other than `init` succeeds. From then on they're checked, and earlier builds can't open it.
+A store or a backup that any earlier build wrote opens as it is. Until a command other than `init` succeeds on it, it has only that build's checks, which can pass a wrong catalog, and a name that's just `horizon.MICROSECONDS` has none. So **after an upgrade, run one lookup.** That needs no free space. From then on the store is fully checked, and earlier builds can't open it.
 
 ## Backups and recovery
 To back a store up, copy all of it under that lock, as in `flock garage cp -a garage backup`, and restore all of it too. Don't copy it by hard links (`cp -l`). Buckets are changed in place, so an add or a purge in one copy would damage the other.
 
-**A whole backup that's copied to an empty folder opens with no warning,** since nothing there knows of the later adds or the later horizon. So set the clock right first, or expired events can come back. And don't go on using two copies: if the one that was used last has more events or restores, copying all of it over the other gives no warning either.
+**A whole backup that's copied to an empty folder opens with no warning,** since nothing there knows of the later adds or the later horizon. So set the clock right first, or expired events can come back.
 
 **If the horizon is reported as damaged,** the message names the file. Don't delete it, or an older horizon beside it would be used.
 1. If you know what changed, rename it back. Nothing is lost.
 2. Otherwise make sure that the clock is right, and run `mv garage/THAT_NAME garage/horizon.$(date +%s)000000`, and then `baystore garage history A1`, with any bay. The horizon then rests on the clock, and the catalog that's there is believed.
 
-**If the catalog lacks events that were added,** it has been replaced by an older one.
-1. If you have the right catalog, put it back. Nothing is lost. If a whole backup was copied over the store, put back the buckets that it overwrote too.
+**If the catalog lacks events that were added,** it has been replaced by an older one, or by another store's.
+1. If you have the right catalog, put it back. Nothing is lost. If a whole backup was copied over the store, put back the buckets that it overwrote too. If the right catalog is still refused, a horizon that was copied in is asking for its own store's events. Run `restored`, which then gives up only those.
 2. Otherwise, or if you meant to restore a backup, run `baystore garage restored`. The later adds are given up, and the horizon stays, so what has expired stays gone.
 
 If the catalog is missing or damaged, copy a backup over the store, and then run `restored`.
@@ -99,14 +99,15 @@ If the catalog is missing or damaged, copy a backup over the store, and then run
 ## What's proved, and what's tested
 Each proof is about one command or one of its steps. It says what's read, written or printed if the disk's calls succeed, and what's never attempted. None models a crash or a second process. The numbers are those of the rules in NOTES.md.
 
-**It isn't proved that the catalog is the right one.** Lookups and purges trust any catalog that the store opens with, and one that lacks an acknowledged add can get through (bug 1 in REVIEWS.md). Its missing events are then left out with no warning, and a purge erases them.
+**It isn't proved that the catalog is the right one.** Lookups and purges trust any catalog that the store opens with. That one which lacks an add has another fingerprint rests on SHA-256, and is only tested.
 
 Proved, for all inputs:
 - **The horizon (2, 3, 6).** A command reads the latest horizon in the folder, after it has taken an exclusive lock on that folder. Its own is the later of that and the clock. The store doesn't open until the rename or sync that saves it has succeeded, and only then are older horizons removed. A clock that's more than `--max-leap` ahead is refused, and doesn't move it.
 - **Init (3, 4).** It takes a horizon from the clock only if it found none, and saves a catalog only if it found no catalog and no buckets.
 - **The horizon's name (7, 8).** It reads back as it was saved, and no two names read the same. A name in an earlier build's form, `horizon.MICROSECONDS`, has no checksum, and is believed in any store.
-- **An older catalog (8, 10).** No command but `restored` opens a store whose catalog has fewer events than the horizon's name counts, or lacks the fingerprint in it. If there are several horizons, that's proved of the one with the most restores and then events. Refusing such a catalog doesn't move the horizon, and `init` fails on it too. `restored` picks its horizon as every command does.
+- **An older catalog (8, 10).** No command but `restored` opens a store whose catalog has fewer events than the horizon's name counts, or, if that name has events and a fingerprint, neither has that fingerprint nor remembers it. If there are several horizons, that's proved of the one with the most restores and then events. One that names this folder is never overruled by one that names another, or is marked as a copy's. Refusing such a catalog doesn't move the horizon, and `init` fails on it too. `restored` picks its horizon as every command does.
 - **The order of saving (9).** The horizon's name only gets a catalog's count and fingerprint after that catalog has been saved or synced. An add's new catalog passes with the name from before the add too.
+- **Dating (17, 18).** `add` reads the clock before it waits for the store, and so does `load`, once its input has ended. An event with no time gets exactly that reading if the clock hasn't gone back past it, was set by no more than 0.1 s meanwhile, and isn't behind the horizon when its turn comes. If it's behind, the event gets the horizon's time. Whatever the clock does, the time is never after the horizon, or before it by more than the wait and 0.1 s.
 - **Filing (4, 5).** Each event that's given to an add is stored once, unless it has already expired, and expires exactly its retention after its time. It's appended to the bucket for that expiry, just after the committed part, and synced.
 - **Committing (4).** An add saves the catalog only after all of its appends, then renames the horizon, and acknowledges events only after that. The catalog from before the add doesn't pass with the new name. The new catalog lists what was appended, keeps every other live bucket as it was, and drops the spent ones. It reads back as it was saved.
 - **Lookups (1, 2, 4).** A lookup reads every live bucket in the catalog, once. If those hold the events that were written, it finds each event of the bay, or of all bays, that expires after the horizon, and no others, by time and then by the order of adding. Without `--as-of`, `history` prints a line for each. An event that's hidden by one horizon is hidden by the next.
@@ -123,11 +124,12 @@ Only tested:
 - That a command whose output isn't being read holds no other up.
 - That a purge frees what failed adds left, and that purges and lookups work on a full disk.
 - That a horizon with any one character changed is reported, and that an earlier build's store opens and is then protected.
-- Which catalogs are refused. It should be just those that lack an acknowledged add. Random sequences of commands, backups and restores are compared with a model, but they miss the bug above.
+- Which catalogs are refused: those that lack an acknowledged add, and the few others that NOTES.md names. Random sequences of commands, backups and restores are compared with a model. So are pairs of stores that share adds, made by any builds, and stores that are copied over one another.
+- That waiting for the store causes no warning (17), and that joined files load as they do in turn (16).
 - That each report is given the times and defaults that were asked for, refuses the wrong ones, and prints what was worked out. Their whole output on random events is compared with a model, through expiry, a rollback and a purge. A script runs them on two million events.
 - That `history` is given the time that `--as-of` names. Its output is compared with the plain list too.
 - That the default leap is exactly 7 days.
 - That every bucket's file is found, that no older horizon is left, and that a lost horizon or catalog is reported.
 - Parsing the command line and `load`'s input, refusing a last line that was cut off, the text of each printed line, and the exit codes.
 
-Checked at run time: the checksums of the horizon's name, the catalog and each bucket, whenever they're read. They're 32 bits, so about one in four billion random changes would pass. The fingerprints are weaker: two catalogs that hold different events can have the same one if their last add was the same.
+Checked at run time: the checksums of the horizon's name, the catalog and each bucket, whenever they're read. They're 32 bits, so about one in four billion random changes would pass. The catalog's fingerprint is checked by every command. It's 56 bits of a SHA-256, and covers the events through their buckets' checksums.
