@@ -23,12 +23,16 @@ const remembered_adds = 99
 // This is worked out from the whole catalog, so one that an earlier build wrote has it too, without
 // being saved again. A CRC wouldn't do, since it cancels out the CRCs that it's taken over.
 fn Catalog.fingerprint(self) -> Size {
-  var fields = "{@next_id}"
+  var fields = List<u8>()
+  fields.put_le64(u64(@next_id))
+  fields.put_le64(u64(@buckets.size))
   for end, extent in @buckets {
-    fields.add(" {end.seconds()}:{extent.size}:{extent.checksum}")
+    fields.put_le64(u64.wrap(end.micros()))  // A time before 1970 is negative.
+    fields.put_le64(u64(extent.size))
+    fields.put_le32(extent.checksum)
   }
 
-  for earlier in @recent_adds { fields.add(" {earlier}") }
+  for earlier in @recent_adds { fields.put_le64(u64(earlier)) }
   first_bytes = sha256.sha256(fields).be64(0) else panic("a digest has 32 bytes")
   Int(first_bytes >> 8) + 1  // A receipt has 0 for no fingerprint.
 }
