@@ -4,24 +4,17 @@
 None.
 
 ## Rules that must always hold
-1. A lookup shows me an event only if it expires after the horizon, purged or not, whatever time I ask about.
-2. Once a lookup has treated an event as expired, I never see it again, however the clock is set back and whenever the program is killed or the power fails.
-3. The horizon never moves back.
-4. An event that was acknowledged is in its bay's history until it expires, whatever crashes.
-5. A purge never deletes an event that I could still look up.
-6. A clock that leaps far ahead doesn't wipe out my events unless I say that it's right.
-7. If the files are damaged I'm told so, and never given a wrong history as if it were whole.
-8. A changed horizon, or an older catalog (any that lacks an acknowledged add), is reported, and never costs me an unexpired event unless I run `restored`.
-9. No kill, power cut or failed disk call makes a sound store look damaged, even during `restored` or an old store's first command.
-10. `restored` never moves the horizon back, or brings back an expired event.
-11. A report (`bays`, `stays` or `use`) tells me nothing of an expired event, purged or not, whatever time I ask about.
-12. A bay's filled, empty and unknown time add up to exactly the period, and splitting a period in two changes no sum.
-13. The three reports never disagree about the same events.
-14. Asking `history` about a TIME, however late, never costs me an event.
-15. `history` without `--as-of` shows all of the bay's visible events. With it, it shows just those of them whose own time is at or before TIME and whose expiry is after it, in the same order.
-16. Files that each load give the same events when they're joined.
-17. With a right clock, waiting for the store never changes an event's time, and causes no warning.
-18. An event with no time is never dated after the horizon, and putting a wrong clock right while it waits doesn't cost me the event.
+1. A lookup (`history`, `bays`, `stays` or `use`) tells me of an event only if it expires after the horizon, purged or not, whatever time I ask about.
+2. The horizon never moves back, so once a lookup has treated an event as expired, I never see it again. That holds however the clock is set back, whenever the program is killed or the power fails, and after `restored`.
+3. An event that was acknowledged is in its bay's history until it expires, whatever crashes. No purge, and no question about a time, however late, costs me an event that I could still look up.
+4. A clock that leaps far ahead doesn't wipe out my events unless I say that it's right.
+5. If the files are damaged I'm told so, and never given a wrong history as if it were whole. That includes a changed horizon and a catalog that lacks an acknowledged add, and neither costs me an unexpired event unless I run `restored`.
+6. No kill, power cut or failed disk call makes a sound store look damaged, even during `restored` or an old store's first command.
+7. `history --as-of TIME` shows just those of the bay's visible events whose own time is at or before TIME and whose expiry is after it, in the history's order.
+8. A bay's filled, empty and unknown time add up to exactly the period, and splitting a period in two changes no sum.
+9. The three reports never disagree about the same events.
+10. Files that each load give the same events when they're joined.
+11. An event with no time is never dated after the horizon. With a right clock, waiting for the store never changes its time, and causes no warning. Putting a wrong clock right while it waits doesn't cost me the event.
 
 ## Other rules
 - A bay's name is one word with no ASCII control characters, and is matched exactly, so `a1` isn't `A1`. There's no other limit, so it may have invisible characters, and `add` takes one that isn't UTF-8, though `load` doesn't.

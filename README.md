@@ -102,21 +102,21 @@ Each proof is about one command or one of its steps. It says what's read, writte
 **It isn't proved that the catalog is the right one.** Lookups and purges trust any catalog that the store opens with. That one which lacks an add has another fingerprint rests on SHA-256, and is only tested.
 
 Proved, for all inputs:
-- **The horizon (2, 3, 6).** A command reads the latest horizon in the folder, after it has taken an exclusive lock on that folder. Its own is the later of that and the clock. The store doesn't open until the rename or sync that saves it has succeeded, and only then are older horizons removed. A clock that's more than `--max-leap` ahead is refused, and doesn't move it.
-- **Init (3, 4).** It takes a horizon from the clock only if it found none, and saves a catalog only if it found no catalog and no buckets.
-- **The horizon's name (7, 8).** It reads back as it was saved, and no two names read the same. A name in an earlier build's form, `horizon.MICROSECONDS`, has no checksum, and is believed in any store.
-- **An older catalog (8, 10).** No command but `restored` opens a store whose catalog has fewer events than the horizon's name counts, or, if that name has events and a fingerprint, neither has that fingerprint nor remembers it. If there are several horizons, that's proved of the one with the most restores and then events. One that names this folder is never overruled by one that names another, or is marked as a copy's. Refusing such a catalog doesn't move the horizon, and `init` fails on it too. `restored` picks its horizon as every command does.
-- **The order of saving (9).** The horizon's name only gets a catalog's count and fingerprint after that catalog has been saved or synced. An add's new catalog passes with the name from before the add too.
-- **Dating (17, 18).** `add` reads the clock before it waits for the store, and so does `load`, once its input has ended. An event with no time gets exactly that reading if the clock hasn't gone back past it, was set by no more than 0.1 s meanwhile, and isn't behind the horizon when its turn comes. If it's behind, the event gets the horizon's time. Whatever the clock does, the time is never after the horizon, or before it by more than the wait and 0.1 s.
-- **Filing (4, 5).** Each event that's given to an add is stored once, unless it has already expired, and expires exactly its retention after its time. It's appended to the bucket for that expiry, just after the committed part, and synced.
-- **Committing (4).** An add saves the catalog only after all of its appends, then renames the horizon, and acknowledges events only after that. The catalog from before the add doesn't pass with the new name. The new catalog lists what was appended, keeps every other live bucket as it was, and drops the spent ones. It reads back as it was saved.
-- **Lookups (1, 2, 4).** A lookup reads every live bucket in the catalog, once. If those hold the events that were written, it finds each event of the bay, or of all bays, that expires after the horizon, and no others, by time and then by the order of adding. Without `--as-of`, `history` prints a line for each. An event that's hidden by one horizon is hidden by the next.
-- **A history as of a time (1, 14, 15).** Given a time, `history` prints a line for just those of the lookup's events whose retention covers it, in the same order, and fails if the lookup found damage. Whatever the time, it prints no expired event, changes no bucket or catalog, and moves the horizon only to the clock.
-- **Stretches (11).** A report's stretches are made from one lookup's events, none of which has expired. They're just those that "Reports" describes, for each bay that has an event up to the horizon, in order of name. From a bay's first event on, each moment is in exactly one.
-- **Sums (12).** A bay's filled, empty and unknown times are the parts of its stretches that are in the period, with the time before its first event as unknown. They add up to exactly the period. Splitting a period in two changes neither those nor the bay's count of stays. The sums are those of the bays.
-- **Agreement (13).** The stretches give a bay one state at each moment, which is filled just during its stays that aren't unknown. `use` adds up the time in those states, and counts as many stays as `stays` lists. That's each stay that begins in the period, once, by start and then by bay. The peak is the most bays that are filled at any moment of the period, at the earliest such moment. That `bays` lists and counts those same states is only tested.
-- **Purges (5).** A purge removes every spent bucket that it finds, and removes a bucket only if every expiry that belongs in it is at or before the horizon. It trims the others only to the size that the catalog gives, which is 0 if they aren't listed. It neither removes nor trims a numbered file that isn't a whole hour.
-- **Damage (7).** A catalog or a bucket is used only if it matches its checksum, which a bucket with one changed byte never does. A lookup that couldn't read a live bucket fails.
+- **The horizon (2, 4).** A command reads the latest horizon in the folder, after it has taken an exclusive lock on that folder. Its own is the later of that and the clock. The store doesn't open until the rename or sync that saves it has succeeded, and only then are older horizons removed. A clock that's more than `--max-leap` ahead is refused, and doesn't move it.
+- **Init (2, 3).** It takes a horizon from the clock only if it found none, and saves a catalog only if it found no catalog and no buckets.
+- **The horizon's name (5).** It reads back as it was saved, and no two names read the same. A name in an earlier build's form, `horizon.MICROSECONDS`, has no checksum, and is believed in any store.
+- **An older catalog (2, 5).** No command but `restored` opens a store whose catalog has fewer events than the horizon's name counts, or, if that name has events and a fingerprint, neither has that fingerprint nor remembers it. If there are several horizons, that's proved of the one with the most restores and then events. One that names this folder is never overruled by one that names another, or is marked as a copy's. Refusing such a catalog doesn't move the horizon, and `init` fails on it too. `restored` picks its horizon as every command does.
+- **The order of saving (6).** The horizon's name only gets a catalog's count and fingerprint after that catalog has been saved or synced. An add's new catalog passes with the name from before the add too.
+- **Dating (11).** `add` reads the clock before it waits for the store, and so does `load`, once its input has ended. An event with no time gets exactly that reading if the clock hasn't gone back past it, was set by no more than 0.1 s meanwhile, and isn't behind the horizon when its turn comes. If it's behind, the event gets the horizon's time. Whatever the clock does, the time is never after the horizon, or before it by more than the wait and 0.1 s.
+- **Filing (3).** Each event that's given to an add is stored once, unless it has already expired, and expires exactly its retention after its time. It's appended to the bucket for that expiry, just after the committed part, and synced.
+- **Committing (3).** An add saves the catalog only after all of its appends, then renames the horizon, and acknowledges events only after that. The catalog from before the add doesn't pass with the new name. The new catalog lists what was appended, keeps every other live bucket as it was, and drops the spent ones. It reads back as it was saved.
+- **Lookups (1, 2, 3).** A lookup reads every live bucket in the catalog, once. If those hold the events that were written, it finds each event of the bay, or of all bays, that expires after the horizon, and no others, by time and then by the order of adding. Without `--as-of`, `history` prints a line for each. An event that's hidden by one horizon is hidden by the next.
+- **A history as of a time (1, 3, 7).** Given a time, `history` prints a line for just those of the lookup's events whose retention covers it, in the same order, and fails if the lookup found damage. Whatever the time, it prints no expired event, changes no bucket or catalog, and moves the horizon only to the clock.
+- **Stretches (1).** A report's stretches are made from one lookup's events, none of which has expired. They're just those that "Reports" describes, for each bay that has an event up to the horizon, in order of name. From a bay's first event on, each moment is in exactly one.
+- **Sums (8).** A bay's filled, empty and unknown times are the parts of its stretches that are in the period, with the time before its first event as unknown. They add up to exactly the period. Splitting a period in two changes neither those nor the bay's count of stays. The sums are those of the bays.
+- **Agreement (9).** The stretches give a bay one state at each moment, which is filled just during its stays that aren't unknown. `use` adds up the time in those states, and counts as many stays as `stays` lists. That's each stay that begins in the period, once, by start and then by bay. The peak is the most bays that are filled at any moment of the period, at the earliest such moment. That `bays` lists and counts those same states is only tested.
+- **Purges (3).** A purge removes every spent bucket that it finds, and removes a bucket only if every expiry that belongs in it is at or before the horizon. It trims the others only to the size that the catalog gives, which is 0 if they aren't listed. It neither removes nor trims a numbered file that isn't a whole hour.
+- **Damage (5).** A catalog or a bucket is used only if it matches its checksum, which a bucket with one changed byte never does. A lookup that couldn't read a live bucket fails.
 
 Only tested:
 - That those steps add up over many commands, so that a bucket still holds what earlier adds wrote, and valid commands succeed. Random sequences of commands and clock changes, with retentions of up to thousands of years, are compared with a plain list.
@@ -125,7 +125,7 @@ Only tested:
 - That a purge frees what failed adds left, and that purges and lookups work on a full disk.
 - That a horizon with any one character changed is reported, and that an earlier build's store opens and is then protected.
 - Which catalogs are refused: those that lack an acknowledged add, and the few others that NOTES.md names. Random sequences of commands, backups and restores are compared with a model. So are pairs of stores that share adds, made by any builds, and stores that are copied over one another.
-- That waiting for the store causes no warning (17), and that joined files load as they do in turn (16).
+- That waiting for the store causes no warning (11), and that joined files load as they do in turn (10).
 - That each report is given the times and defaults that were asked for, refuses the wrong ones, and prints what was worked out. Their whole output on random events is compared with a model, through expiry, a rollback and a purge. A script runs them on two million events.
 - That `history` is given the time that `--as-of` names. Its output is compared with the plain list too.
 - That the default leap is exactly 7 days.
