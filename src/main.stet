@@ -355,7 +355,7 @@ fn report_leap(leap: ClockLeap) -> u8 {
   )
 }
 
-fn main() -> u8 {
+pub fn main() -> u8 {
   options = cli.read<Options>("baystore") catch e { return cli.report(e) }
   run(options) catch e {
     return match e {

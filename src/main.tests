@@ -8,35 +8,15 @@ import server/scenarios {
   main_host, move_clock, power_loss, read_file_bytes, remove_file, run_command, start_command, wait,
   write_file,
 }
-
-fn with_store(scene: fn()) {
-  scenarios.run(main, autostart: false, () => {
-    expect run_command("db init") == CommandResult {}
-    scene()
-  })
+import ./scenes/helpers/commands { every_command, every_report, in_seconds, late_history, output }
+import ./scenes/helpers/disk {
+  copy_catalog_of, copy_store, horizon_name, names_in, remove_tree, rename, saved_catalog,
+  short_names, store_contents, stray_names,
 }
-
-// Runs a command that has to succeed, and returns what it printed.
-fn output(arguments: Str, input: Str = "") -> Text {
-  done = run_command("db {arguments}", input: input)
-  expect done.exit_code == 0
-  done.stdout
-}
-
-// Commands take a few simulated milliseconds, so this cuts the times in a text to whole seconds.
-fn in_seconds(text: Str) -> Text {
-  var kept = "", is_fraction = false
-  for at, byte in text.bytes {
-    is_fraction = if byte == '.' {
-      at > 0 and text[at - 1].is_digit()
-    } else {
-      is_fraction and byte.is_digit()
-    }
-
-    if not is_fraction { kept.push_char(Char(byte)) }
-  }
-
-  kept
+import ./scenes/helpers/generated { ModelBay, ModelReport, ModelReports, Quarters, Years }
+import ./scenes/helpers/refusals { expect_catalog_refused, is_older_catalog }
+import ./scenes/helpers/stores {
+  live_line, two_buckets, with_aging_events, with_empty_disk, with_stopped_clock, with_store,
 }
 
 test "the horizon stays put through a rollback, a power cut and a second init" with scenarios {
@@ -75,17 +55,6 @@ test "a leap is refused until the operator allows it" with scenarios {
       == "baystore: the clock (2027-03-31T09:00:00Z) is too far ahead of the horizon (2027-03-01T09:00:00Z). If it's right, pass --max-leap 31d\n"
     expect in_seconds(output("purge --max-leap 31d"))
       == "purged 0 buckets up to 2027-03-31T09:00:00Z\n"
-  })
-}
-
-// Commands take no time here, so the clock can stand exactly on a limit. The scene is given the
-// store's first horizon.
-fn with_stopped_clock(scene: fn(Moment)) {
-  scenarios.run(main, autostart: false, () => {
-    main_host().set_clock_speed(0)
-    _ = output("init")
-    [mark] = main_host().run_function(() => horizon.load("db")) else panic("init saves a horizon")
-    scene(mark.time)
   })
 }
 
@@ -155,7 +124,7 @@ test "whatever marks it finds, a command leaves only the latest horizon" (others
 }
 
 test "a store is the same however its path is spelled" with scenarios {
-  scenarios.run(main, autostart: false, () => {
+  with_empty_disk(() => {
     folder = each("db/.", "db/", "db//", "./db", "./db/./", "db/./.", "db/buckets/..")
     _ = output("init")
     expect run_command("{folder} init") == CommandResult {}
@@ -351,20 +320,6 @@ test "a store that has lost its horizon or its catalog isn't taken for a new one
   })
 }
 
-fn remove_tree(path: Path) { main_host().run_function(() => io.remove_tree(path)) }
-
-fn rename(from: Str, to: Str) {
-  main_host().run_function(() => io.rename("db/{from}", "db/{to}"))
-}
-
-fn horizon_name() -> Text {
-  [name] = names_in("db").filter(name => name.starts_with("horizon.")) else {
-    panic("a command leaves one horizon")
-  }
-
-  name
-}
-
 test "a horizon whose first digit was changed doesn't cost an event" with scenarios {
   with_store(() => {
     added = output("add A1 filled 30d")
@@ -380,26 +335,6 @@ test "a horizon whose first digit was changed doesn't cost an event" with scenar
     expect "added {output("history A1")}" == added
   })
 }
-
-// The names in the store's folder, and the bytes of its catalog and buckets.
-fn store_contents() -> (List<Text>, List<List<u8>?>) {
-  files = ["catalog"] + names_in("db/buckets").map(name => "buckets/{name}")
-  (names_in("db") + files, files.map(name => read_file_bytes("db/{name}")))
-}
-
-const every_report: List<Text> = ["bays", "stays", "use --from 2027-03-01T08:00:00Z"]
-
-const late_history = "history A1 --as-of 9999-12-31T23:59:59.999999Z"
-
-const every_command: List<Text> = [
-  "init",
-  "add A1 filled 1h",
-  "load",
-  "history A1",
-  late_history,
-  "purge",
-  "restored",
-] + every_report
 
 test "whichever character of the horizon is changed, every command refuses and changes nothing"
     with scenarios {
@@ -448,16 +383,6 @@ test "a horizon that an earlier build saved is checked from its first command on
     power_loss()
     expect horizon_name() == checked
   })
-}
-
-fn saved_catalog() -> List<u8> {
-  read_file_bytes("db/catalog") else panic("init saves a catalog")
-}
-
-fn is_older_catalog(done: CommandResult) -> Bool {
-  done.exit_code == 4
-    and done.stdout == ""
-    and done.stderr.starts_with("baystore: the store's file catalog lacks events that were added")
 }
 
 test "an older catalog doesn't hide or erase the later events" with scenarios {
@@ -723,45 +648,10 @@ test "spaces and byte-order marks alone are blank, and need no line ending" with
   })
 }
 
-// Adds events that will be purged, hidden and live at 10:30, and then moves the clock there.
-fn with_aging_events(scene: fn()) {
-  with_store(() => {
-    _ = output(
-      "load",
-      """
-        A1 filled 1h 2027-03-01T09:00:00Z
-        A1 emptied 61m 2027-03-01T09:00:00Z
-        A1 filled 2h 2027-03-01T09:00:00Z
-
-        """,
-    )
-    move_clock(90m)
-    scene()
-  })
-}
-
-const live_line = "2027-03-01T09:00:00.000Z A1 filled expires 2027-03-01T11:00:00.000Z\n"
-
-// One event goes in a bucket that's there, and one in a new bucket.
-const two_buckets = "A1 emptied 1h 2027-03-01T10:00:00Z\nA1 filled 1d 2027-03-01T10:10:00Z\n"
-
 test "whatever fails, a load stores all of its events or none" with scenarios {
   with_aging_events(() => check_all_or_nothing("db load", input: two_buckets, reads: [
     "db history A1",
   ]))
-}
-
-fn names_in(folder: Path) -> List<Text> { main_host().run_function(() => io.list_names(folder)) }
-
-// The names in the store's folder, with a horizon's cut off after its time.
-fn short_names() -> List<Text> {
-  names_in("db").map(name => name.split('.').list().first_items(2).join("."))
-}
-
-// Returns the names in the store's folder, apart from those that every store has.
-fn stray_names() -> List<Text> {
-  names_in("db")
-    .filter(name => name is not "buckets" | "catalog" and not name.starts_with("horizon."))
 }
 
 test "whatever fails during a load, a purge frees what it left behind" with scenarios {
@@ -789,7 +679,7 @@ test "an init that was cut short keeps its horizon, wherever the clock has gone"
 }
 
 test "whatever fails during init, a purge frees what it left behind" with scenarios {
-  scenarios.run(main, autostart: false, () => {
+  with_empty_disk(() => {
     _ = simulate(except: [:clock_jump], () => run_command("db init"))
     _ = output("init")
     _ = output("purge")
@@ -798,9 +688,7 @@ test "whatever fails during init, a purge frees what it left behind" with scenar
 }
 
 test "whatever fails during init, running it again makes a store" with scenarios {
-  scenarios.run(main, autostart: false, () => check_all_or_nothing("db init", reads: [
-    "db history A1",
-  ]))
+  with_empty_disk(() => check_all_or_nothing("db init", reads: ["db history A1"]))
 }
 
 test "whatever fails, what was seen to expire stays gone and the live event stays" with scenarios {
@@ -1033,22 +921,6 @@ test "whatever happens while it waits, an event is dated when it was sent" (step
   })
 }
 
-type Quarters = Int where -12 <= it <= 12  // quarters of an hour
-type PositiveQuarters = Quarters where it > 0
-type ModelBay = a | b
-
-// The retention is a number of years more than its quarters.
-data ModelReport {
-  bay: ModelBay,
-  state: State,
-  quarters: PositiveQuarters,
-  years: Years?,
-  offset: Quarters?,
-}
-
-type Years = Int where 1 <= it <= 5000
-type ModelReports = List<ModelReport> where it.size <= 4
-
 type Step =
   | add(ModelReport)
   | load(ModelReports)
@@ -1057,14 +929,6 @@ type Step =
   | purge
   | set_clock(Quarters)
   | power_cut
-
-fn ModelReport.retention(self) -> Duration { 15m * @quarters + 365 * 24h * (@years else 0) }
-
-// Returns the words that `add` and `load` take. An offset counts from `latest`.
-fn ModelReport.words(self, latest: Moment, before_time: Str) -> Text {
-  at = @offset.map(quarters => "{before_time}{latest + 15m * quarters}") else ""
-  "{@bay.name} {@state.name} {@retention().seconds()}s {at}"
-}
 
 table Filler      | text: Str {
   mark            | "\u{feff}"
@@ -1239,7 +1103,7 @@ const old_history = """
   """
 
 fn with_old_store(scene: fn()) {
-  scenarios.run(main, autostart: false, () => {
+  with_empty_disk(() => {
     (mark, listed) = each(old_stores)
     write_file("db/{mark}", "")
     write_file("db/catalog", bytes_of(listed))
@@ -1348,19 +1212,6 @@ test "another store's catalog is refused, however many events it has" with scena
     write_file("db/catalog", right)
     expect "added {output("history A1")}" == added
   })
-}
-
-fn copy_catalog_of(store: Str) {
-  write_file("db/catalog", read_file_bytes("{store}/catalog") else panic("init saves a catalog"))
-}
-
-fn expect_catalog_refused() {
-  before = store_contents()
-  for command in every_command.filter(each => each != "restored") {
-    expect is_older_catalog(run_command("db {command}", input: two_buckets))
-  }
-
-  expect store_contents() == before
 }
 
 test "a backup from before a restore is refused, though its last add was sent again"
@@ -1476,7 +1327,7 @@ test "a restore that meets a leap accepts nothing" with scenarios {
 }
 
 test "a restore minds the horizon that an unfinished init saved" with scenarios {
-  scenarios.run(main, autostart: false, () => {
+  with_empty_disk(() => {
     write_file("db/horizon.1577836800000000", "")
     expect output("init") == ""
     refused = run_command("db restored")
@@ -1721,15 +1572,6 @@ test "a horizon that only counts events refuses a catalog that a later build fil
     write_file("db/catalog", right)
     expect output("history a") == "{start} a filled expires {start + 24h}\n"
   })
-}
-
-// Does what `cp -a FROM/. TO` would.
-fn copy_store(from: Str, to: Str) {
-  names = names_in("./{from}").filter(name => name != "buckets")
-    + names_in("./{from}/buckets").map(name => "buckets/{name}")
-  for name in names {
-    write_file("{to}/{name}", read_file_bytes("{from}/{name}") else panic("it was just listed"))
-  }
 }
 
 test "a larger store that's copied over this one, horizon and all, costs no event" with scenarios {
