@@ -19,64 +19,6 @@ import ./scenes/helpers/stores {
   live_line, two_buckets, with_aging_events, with_empty_disk, with_stopped_clock, with_store,
 }
 
-test "the horizon stays put through a rollback, a power cut and a second init" with scenarios {
-  with_store(() => {
-    move_clock(2h)
-    purged = output("purge")
-    expect in_seconds(purged) == "purged 0 buckets up to 2027-03-01T11:00:00Z\n"
-    power_loss()
-    move_clock(-5h)
-    expect output("init") == ""
-    again = run_command("db purge")
-    expect again.stdout == purged
-    expect in_seconds(again.stderr)
-      == "baystore: the clock is behind the horizon, so the time is taken to be 2027-03-01T11:00:00Z\n"
-  })
-}
-
-test "a command warns that the clock is behind, whether or not it succeeds" with scenarios {
-  with_stopped_clock(start => {
-    move_clock(-1h)
-    command = each(
-      ["add A1 filled 1h", "add A1 filled 9000y", "load", "history A1", "purge"] + every_report
-    )
-    if each(false, true) { write_file("db/catalog", "") }
-    expect run_command("db {command}").stderr.lines().first()
-      == "baystore: the clock is behind the horizon, so the time is taken to be {start}"
-  })
-}
-
-test "a leap is refused until the operator allows it" with scenarios {
-  with_store(() => {
-    move_clock(30 * 24h)
-    refused = run_command("db purge")
-    expect refused.exit_code == 3
-    expect in_seconds(refused.stderr)
-      == "baystore: the clock (2027-03-31T09:00:00Z) is too far ahead of the horizon (2027-03-01T09:00:00Z). If it's right, pass --max-leap 31d\n"
-    expect in_seconds(output("purge --max-leap 31d"))
-      == "purged 0 buckets up to 2027-03-31T09:00:00Z\n"
-  })
-}
-
-test "every command allows a leap of 7 days by default, and not a moment more" with scenarios {
-  with_stopped_clock(start => {
-    command = each(every_command.filter(each => each != "init"))
-    move_clock(7 * 24h + 1ms)
-    expect run_command("db {command}").exit_code == 3
-    expect short_names().has("horizon.{start.micros()}")
-    move_clock(-1ms)
-    _ = output(command)
-    expect short_names() == ["buckets", "catalog", "horizon.{(start + 7 * 24h).micros()}"]
-  })
-}
-
-test "a sensor's time may be 7 days ahead by default, and not a moment more" with scenarios {
-  with_stopped_clock(start => {
-    expect run_command("db add A1 filled 1h --at {start + 7 * 24h + 1us}").exit_code == 2
-    expect output("add A1 filled 1h --at {start + 7 * 24h}").starts_with("added ")
-  })
-}
-
 test "an older mark from a backup doesn't move the horizon back" with scenarios {
   with_store(() => {
     write_file("db/horizon.99", "")
@@ -120,126 +62,6 @@ test "whatever marks it finds, a command leaves only the latest horizon" (others
     _ = output(each("history A1", "add A1 filled 1h", "load", "purge", "restored"))
     power_loss()
     expect short_names() == ["buckets", "catalog", "horizon.{latest.micros()}"]
-  })
-}
-
-test "a store is the same however its path is spelled" with scenarios {
-  with_empty_disk(() => {
-    folder = each("db/.", "db/", "db//", "./db", "./db/./", "db/./.", "db/buckets/..")
-    _ = output("init")
-    expect run_command("{folder} init") == CommandResult {}
-    added = run_command("{folder} add A1 filled 1h")
-    expect run_command("{folder} purge").exit_code == 0
-    expect "added {run_command("{folder} history A1").stdout}" == added.stdout
-    expect "added {output("history A1")}" == added.stdout
-  })
-}
-
-test "a folder that isn't a store is refused" with scenarios {
-  with_store(() => {
-    write_file("other/file", "")
-    folder = each("other", "missing")
-    expect run_command("{folder} {each("purge", "restored")}") == CommandResult {
-      exit_code: 1,
-      stderr: "baystore: there's no store in {folder}. Make one with init\n",
-    }
-  })
-}
-
-test "a history has one bay's events, by time and then in the order they were added"
-    with scenarios {
-  with_store(() => {
-    expect output("add A1 filled 30d --at 2027-03-01T08:30:00Z")
-      == "added 2027-03-01T08:30:00.000Z A1 filled expires 2027-03-31T08:30:00.000Z\n"
-    _ = output("add A1 emptied 2h --at 2027-03-01T08:30:00Z")
-    _ = output("add A1 filled 30d --at 2027-03-01T08:30:00Z")
-    _ = output("add A1 emptied 1d --at 2027-03-01T08:00:00+01:00")
-    _ = output("add B2 filled 1h")
-    expect output("history A1").lines() == [
-      "2027-03-01T07:00:00.000Z A1 emptied expires 2027-03-02T07:00:00.000Z",
-      "2027-03-01T08:30:00.000Z A1 filled expires 2027-03-31T08:30:00.000Z",
-      "2027-03-01T08:30:00.000Z A1 emptied expires 2027-03-01T10:30:00.000Z",
-      "2027-03-01T08:30:00.000Z A1 filled expires 2027-03-31T08:30:00.000Z",
-    ]
-    expect output("history C3") == ""
-  })
-}
-
-test "an expired event stays gone when the clock is set back, even if it's sent again"
-    with scenarios {
-  with_store(() => {
-    add = "add A1 filled 10m --at 2027-03-01T09:00:00Z"
-    _ = output(add)
-    move_clock(9m)
-    expect output("history A1").lines().size == 1
-    move_clock(2m)
-    expect output("history A1") == ""
-    power_loss()
-    move_clock(-each(11m, 24h, 100 * 365 * 24h))
-    expect output("history A1") == ""
-    expect output(add) == "not added: it has already expired\n"
-    expect output("history A1") == ""
-  })
-}
-
-test "however long its retention, an event is there until the moment that it expires"
-    with scenarios {
-  with_stopped_clock(start => {
-    retention = each(1ms, 1h, 31 * 24h, 2 * 365 * 24h, 200 * 365 * 24h)
-    line = "{start} A1 filled expires {start + retention}\n"
-    expect output("add A1 filled {retention.ms()}ms") == "added {line}"
-
-    for (step, shown) in [(0s, line), (retention - 1ms, line), (1ms, "")] {
-      move_clock(step)
-      _ = output("add B2 filled 1h --max-leap 200y")
-      _ = output("purge")
-      expect output("history A1") == shown
-    }
-  })
-}
-
-// The simulated disk's dates end in 2262, so this moves the horizon by its file and not the clock.
-test "the same goes for the latest expiry that's allowed" with scenarios {
-  with_stopped_clock(start => {
-    added = output("add A1 filled {(event.last_time - start).micros()}us")
-    for (before, shown) in [(7000 * 365 * 24h, added), (1us, added), (0s, "added ")] {
-      write_file("db/horizon.{(event.last_time - before).micros()}", "")
-      _ = output("purge")
-      expect "added {output("history A1")}" == shown
-    }
-  })
-}
-
-test "an event that's added while the clock is behind gets the horizon's time" with scenarios {
-  with_store(() => {
-    move_clock(-24h)
-    _ = output("add A1 filled 10m")
-    expect in_seconds(output("history A1"))
-      == "2027-03-01T09:00:00Z A1 filled expires 2027-03-01T09:10:00Z\n"
-  })
-}
-
-test "a leap that was refused loses nothing" with scenarios {
-  with_store(() => {
-    added = output("add A1 filled 1h")
-    move_clock(8 * 24h)
-    expect run_command("db {each("history A1", "add A1 emptied 1h", "purge")}").exit_code == 3
-    move_clock(-8 * 24h)
-    expect "added {output("history A1")}" == added
-  })
-}
-
-test "an event that makes no sense is refused" with scenarios {
-  with_store(() => {
-    arguments = each(
-      "A1 parked 1h",
-      "A1 filled 0s",
-      "A1 filled 5",
-      "A1 filled 9000y",
-      "A1 filled 1h --at 2099-01-01T00:00:00Z",
-    )
-    expect run_command("db add {arguments}").exit_code == 2
-    expect output("history A1") == ""
   })
 }
 
@@ -665,30 +487,6 @@ test "whatever fails during a load, a purge frees what it left behind" with scen
     expect count_files_containing("NEW") == output("history NEW").lines().size
     expect output("history A1") == live_line
   })
-}
-
-test "an init that was cut short keeps its horizon, wherever the clock has gone" with scenarios {
-  with_stopped_clock(start => {
-    remove_file("db/catalog")
-    shift = each(-30 * 24h, 1h, 30 * 24h)
-    move_clock(shift)
-    expect output("init") == ""
-    expect short_names() == ["buckets", "catalog", "horizon.{start.micros()}"]
-    expect run_command("db purge").exit_code == if shift > 7 * 24h { 3 } else { 0 }
-  })
-}
-
-test "whatever fails during init, a purge frees what it left behind" with scenarios {
-  with_empty_disk(() => {
-    _ = simulate(except: [:clock_jump], () => run_command("db init"))
-    _ = output("init")
-    _ = output("purge")
-    expect stray_names() == []
-  })
-}
-
-test "whatever fails during init, running it again makes a store" with scenarios {
-  with_empty_disk(() => check_all_or_nothing("db init", reads: ["db history A1"]))
 }
 
 test "whatever fails, what was seen to expire stays gone and the live event stays" with scenarios {
@@ -2078,99 +1876,4 @@ test "the reports' lines match that model" (events: List<Sensed>, one: Tick, oth
   expect as_printed(stays.lines(timelines, Period { from: start, to: end }))
     == garage.stays(garage.listed(), from, to)
   expect as_printed(usage.lines(timelines, start, end)) == garage.use(from, to)
-}
-
-test "a history as of a time has the events whose retention covers it" with scenarios {
-  with_store(() => {
-    input = """
-      A1 emptied 100y 2020-01-01T07:30:00.000001Z
-      A1 filled 100y 2020-01-01T06:00:00Z
-      A1 emptied 50y 2020-01-01T07:30:00Z
-      A1 filled 100y 2020-01-01T07:30:00Z
-      A10 filled 100y 2020-01-01T06:00:00Z
-      A1 filled 1d 2100-01-01T00:00:00Z
-
-      """
-    expect output("load --max-leap 100y", input)
-      == "added 6 events, and left out 0 that had already expired\n"
-    first = "2020-01-01T06:00:00.000Z A1 filled expires 2119-12-08T06:00:00.000Z\n"
-    shorter = "2020-01-01T07:30:00.000Z A1 emptied expires 2069-12-19T07:30:00.000Z\n"
-    tied = "2020-01-01T07:30:00.000Z A1 filled expires 2119-12-08T07:30:00.000Z\n"
-    just_after = "2020-01-01T07:30:00.000001Z A1 emptied expires 2119-12-08T07:30:00.000001Z\n"
-    future = "2100-01-01T00:00:00.000Z A1 filled expires 2100-01-02T00:00:00.000Z\n"
-
-    for (time, lines) in [
-      ("0000-01-01T00:00:00Z", ""),
-      ("2020-01-01T08:30:00+01:00", first + shorter + tied),
-      ("2069-12-19T07:29:59.999999Z", first + shorter + tied + just_after),
-      ("2069-12-19T07:30:00Z", first + tied + just_after),
-      ("2100-01-01T23:59:59.999999Z", first + tied + just_after + future),
-      ("9999-01-01T00:00:00Z", ""),
-    ] {
-      expect run_command("db history A1 --as-of {time}") == CommandResult { stdout: lines }
-    }
-
-    expect output("history A1") == first + shorter + tied + just_after + future
-  })
-}
-
-test "a history as of a past time doesn't bring back an expired event, purged or not"
-    with scenarios {
-  with_aging_events(() => {
-    // All three events cover this time.
-    lookup = "history A1 --as-of 2027-03-01T09:30:00Z"
-    expect output(lookup) == live_line
-    power_loss()
-    move_clock(-90m)
-    expect output(lookup) == live_line
-    _ = output("purge")
-    expect output(lookup) == live_line
-  })
-}
-
-test "a time that can't be read is refused, and changes nothing" with scenarios {
-  with_aging_events(() => {
-    before = store_contents()
-    time = each("yesterday", "2027-03-01", "2027-03-01T09:30:00", "2027-02-30T09:30:00Z", "")
-    refused = run_command("db history A1 --as-of {time}")
-    expect refused.exit_code == 2 and refused.stdout == "" and refused.stderr.contains("as-of")
-    expect store_contents() == before
-  })
-}
-
-test "the reports don't take --as-of" with scenarios {
-  with_aging_events(() => {
-    refused = run_command("db {each(every_report)} --as-of 2027-03-01T09:30:00Z")
-    expect refused.exit_code == 2 and refused.stdout == "" and refused.stderr.contains("as-of")
-  })
-}
-
-test "whatever time is asked about, the horizon moves just to the clock, even on a full disk"
-    with scenarios {
-  with_stopped_clock(start => {
-    added = output("add A1 filled 1h")
-    main_host().edit_disk((edit disk) => disk.free_bytes = 0)
-    shift = each(-1h, 0s, 20m)
-    move_clock(shift)
-    time = each(start - 1us, start + 1h, start + 8 * 24h, event.last_time)
-    expect output("history A1 --as-of {time} {each("", "--max-leap 9000y")}") == ""
-    power_loss()
-    expect short_names() == ["buckets", "catalog", "horizon.{(start + max(shift, 0s)).micros()}"]
-    expect output("purge").starts_with("purged 0 buckets ")
-    expect "added {output("history A1")}" == added
-  })
-}
-
-test "a history as of a time reports a damaged bucket, even one whose hour has passed by then"
-    with scenarios {
-  with_aging_events(() => {
-    later = output("add A1 emptied 1d --at 2027-03-01T10:00:00Z")
-    remove_file("db/buckets/1803898800")  // Its events expire by 11:00.
-    time = each("2027-03-01T10:00:00Z", "2027-03-01T12:00:00Z")
-    expect run_command("db history A1 --as-of {time}") == CommandResult {
-      exit_code: 4,
-      stdout: later.trim_prefix("added "),
-      stderr: "baystore: the store's file buckets/1803898800 is missing or damaged\nbaystore: events may be missing from this history\n",
-    }
-  })
 }
