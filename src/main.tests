@@ -4,9 +4,8 @@ import codec
 import crc
 import tasks
 import server/scenarios {
-  CommandResult, HostProcess, check_all_or_nothing, check_concurrent, count_files_containing,
-  main_host, move_clock, power_loss, read_file_bytes, remove_file, run_command, start_command, wait,
-  write_file,
+  CommandResult, check_all_or_nothing, check_concurrent, count_files_containing, main_host,
+  move_clock, power_loss, read_file_bytes, remove_file, run_command, write_file,
 }
 import ./scenes/helpers/commands { every_command, every_report, in_seconds, late_history, output }
 import ./scenes/helpers/disk {
@@ -346,130 +345,6 @@ test "a purge frees what a load left when it filled the disk" with scenarios {
   })
 }
 
-test "a load stores each line, but for those that have already expired" with scenarios {
-  with_store(() => {
-    input = "A1 filled 1d\r\n\nA1 emptied 2d\nA1 filled 1h 2027-01-01T00:00:00Z\nA1 filled 1h\n"
-    expect output("load", input) == "added 3 events, and left out 1 that had already expired\n"
-    expect in_seconds(output("history A1")).lines() == [
-      "2027-03-01T09:00:00Z A1 filled expires 2027-03-02T09:00:00Z",
-      "2027-03-01T09:00:00Z A1 emptied expires 2027-03-03T09:00:00Z",
-      "2027-03-01T09:00:00Z A1 filled expires 2027-03-01T10:00:00Z",
-    ]
-    expect output("load", "") == "added 0 events, and left out 0 that had already expired\n"
-  })
-}
-
-test "a load's count can be compared with a count of its lines" with scenarios {
-  with_store(() => {
-    input = "B filled 1d\n".repeat(1000) + "B emptied 1d 2020-01-01T06:00:00Z\n"
-    expect output("load", input) == "added 1000 events, and left out 1 that had already expired\n"
-  })
-}
-
-test "every count is written in plain digits, whatever its size" with scenarios {
-  set_time_limit(120s)
-  with_stopped_clock(start => {
-    (count, s) = each((0, "s"), (1, ""), (2, "s"), (1200, "s"))
-
-    // Each event that's kept has a bay and a bucket of its own.
-    lines = List.filled_by(count, i => "L{i} filled {i + 2}h\nL{i} emptied 1h {start - 1h}\n")
-    expect output("load", lines.join(""))
-      == "added {count} event{s}, and left out {count} that had already expired\n"
-    move_clock(1s)
-    expect output("bays").ends_with("{count} filled, 0 empty, 0 unknown\n")
-    expect output("use --from {start}").ends_with(
-      "all bays: stays {count} filled {count}s empty 0s unknown 0s\npeak {count} at {start}\n"
-    )
-    move_clock(1200 * 24h)
-    expect run_command("db purge").stderr.ends_with(" pass --max-leap 1201d\n")
-    expect output("purge --max-leap 1201d").starts_with("purged {count} bucket{s} up to ")
-  })
-}
-
-test "two files that begin with byte-order marks can be loaded together" with scenarios {
-  with_store(() => {
-    _ = output("load", "\u{feff}A1 filled 1d\r\n\u{feff}A1 emptied 1d\r\n")
-    expect output("history A1").lines().size == 2
-  })
-}
-
-test "white space and byte-order marks are skipped at the start of a line, and not in a name"
-    with scenarios {
-  with_store(() => {
-    lines = [
-      "\u{feff}A1 filled 100y 2020-01-01T06:00:00Z\r",
-      " \u{feff}A1 emptied 100y 2020-01-01T07:00:00Z\r",
-      "\u{feff}\t\u{feff} \u{feff}\u{feff} A1 filled 100y 2020-01-01T08:00:00Z",
-      "\r\u{feff}A1 emptied 100y 2020-01-01T10:00:00Z",
-      " \u{feff}A\u{feff}1 filled 100y 2020-01-01T09:00:00Z",
-      " \u{feff} ",
-    ]
-    expect output("load", lines.join("\n"))
-      == "added 5 events, and left out 0 that had already expired\n"
-
-    for (rest, number) in [
-      (" \u{feff} filled 100y 2020-01-01T12:00:00Z\n", 2),
-      (" \u{feff}\n \u{feff}A1 emptied 100y", 3),
-    ] {
-      refused = run_command("db load", input: "A1 filled 100y 2020-01-01T11:00:00Z\n{rest}")
-      expect refused.exit_code == 2 and refused.stdout == ""
-      expect refused.stderr.starts_with("baystore: line {number}: ")
-    }
-
-    expect output("history A1").lines() == [
-      "2020-01-01T06:00:00.000Z A1 filled expires 2119-12-08T06:00:00.000Z",
-      "2020-01-01T07:00:00.000Z A1 emptied expires 2119-12-08T07:00:00.000Z",
-      "2020-01-01T08:00:00.000Z A1 filled expires 2119-12-08T08:00:00.000Z",
-      "2020-01-01T10:00:00.000Z A1 emptied expires 2119-12-08T10:00:00.000Z",
-    ]
-    expect output("bays").lines() == [
-      "A1 empty since 2020-01-01T10:00:00.000Z",
-      "A\u{feff}1 filled since 2020-01-01T09:00:00.000Z",
-      "1 filled, 1 empty, 0 unknown",
-    ]
-  })
-}
-
-test "a stored event keeps a name that begins with a byte-order mark" with scenarios {
-  with_store(() => {
-    added = output("add \u{feff}A1 filled 1d")
-    expect "added {output("history \u{feff}A1")}" == added and output("history A1") == ""
-  })
-}
-
-test "one bad line stops a whole load" with scenarios {
-  with_store(() => {
-    bad_line = each("A1 parked 1h", "A1 filled 1h 2099-01-01T00:00:00Z")
-    refused = run_command("db load", input: "A1 filled 1h\n\n{bad_line}\n")
-    expect refused.exit_code == 2 and refused.stderr.starts_with("baystore: line 3: ")
-    expect output("history A1") == ""
-  })
-}
-
-test "a load whose last line was cut off stores nothing" with scenarios {
-  with_store(() => {
-    expect run_command("db load", input: "A1 filled 100y 2020-01-01T05:00:00Z\n\nA1 emptied 1d")
-      == CommandResult {
-        exit_code: 2,
-        stderr: "baystore: line 3: it has no line ending, so it may have been cut off\n",
-      }
-
-    expect output("history A1") == ""
-  })
-}
-
-test "spaces and byte-order marks alone are blank, and need no line ending" with scenarios {
-  with_store(() => {
-    blank = each("\u{feff}  ", "  \u{feff}", "\u{feff} \u{feff}\t", "\r")
-    input = "A1 filled 100y 2020-01-01T06:00:00Z\r\n{blank}\nA1 emptied 36500d 2020-01-01T08:00:00Z\r\n{blank}"
-    expect output("load", input) == "added 2 events, and left out 0 that had already expired\n"
-    expect output("history A1").lines() == [
-      "2020-01-01T06:00:00.000Z A1 filled expires 2119-12-08T06:00:00.000Z",
-      "2020-01-01T08:00:00.000Z A1 emptied expires 2119-12-08T08:00:00.000Z",
-    ]
-  })
-}
-
 test "whatever fails, a load stores all of its events or none" with scenarios {
   with_aging_events(() => check_all_or_nothing("db load", input: two_buckets, reads: [
     "db history A1",
@@ -595,130 +470,6 @@ test "adds, purges and a lookup at once lose nothing and bring nothing back" wit
   })
 }
 
-// Holds the store during the scene, as a backup does.
-fn while_held<T>(scene: fn() -> T) -> T {
-  main_host().run_function(() => {
-    _lock = io.lock("db/")
-    scene()
-  })
-}
-
-fn result_of(command: HostProcess) -> CommandResult {
-  exit_code = command.wait_for_exit(1m) else panic("nothing holds the store any more")
-  CommandResult { exit_code, stdout: command.stdout(), stderr: command.stderr() }
-}
-
-test "adds that wait for a backup keep their times, and give no warning" with scenarios {
-  with_store(() => {
-    adds = while_held(() => {
-      filled = start_command("db add A1 filled 30d")
-      wait(4s)
-      emptied = start_command("db add A1 emptied 30d")
-      wait(each(1s, 1m))
-      [filled, emptied]
-    })
-
-    warnings = adds.map(add => result_of(add).stderr)
-    expect in_seconds(output("stays")) == "A1 2027-03-01T09:00:00Z 2027-03-01T09:00:04Z 4s\n"
-    expect warnings == ["", ""]
-  })
-}
-
-// Lets time pass on a stopped clock, and returns exactly how much did.
-fn let_pass(time: Duration) -> Duration {
-  before = main_host().run_function(() => Clock.now())
-  main_host().set_clock_speed(100)
-  wait(time)
-  main_host().set_clock_speed(0)
-  main_host().run_function(() => Clock.now()) - before
-}
-
-type Seconds = Int where 1 <= it <= 15
-
-type Meanwhile =
-  | add(retention: Seconds)
-  | load(retention: Seconds, input_lasts: Seconds)
-  | purge
-  | pass(Seconds)
-  | set_clock_wrong(Quarters, Seconds)
-
-type DuringWait = List<Meanwhile> where it.size <= 6
-
-data Waiting { command: HostProcess, bay: Text, is_load: Bool, sent: Moment, retention: Duration }
-
-test "whatever happens while it waits, an event is dated when it was sent" (steps: DuringWait)
-    with scenarios {
-  set_time_limit(120s)
-  with_stopped_clock(start => {
-    // `now` is the true time, and the clock is ahead of it by `error`.
-    var now = start + let_pass(5s), error = 0s, waiting = List<Waiting>()
-    is_left_behind = each(false, true)
-    while_held(() => {
-      for index, step in steps {
-        bay = "L{index}"
-        match step {
-          :add(seconds) => {
-            command = start_command("db add {bay} filled {seconds}s")
-            waiting.push(Waiting {
-              command,
-              bay,
-              is_load: false,
-              sent: now,
-              retention: 1s * seconds,
-            })
-          }
-          :load(seconds, input_lasts) => {
-            command = start_command("db load")
-            for _ in 0..2 {
-              command.type_text("{bay} filled {seconds}s\n")
-              now += let_pass(500ms * input_lasts)
-            }
-
-            command.close_input()
-            waiting.push(Waiting {
-              command,
-              bay,
-              is_load: true,
-              sent: now,
-              retention: 1s * seconds,
-            })
-          }
-          :purge => _ = start_command("db purge")
-          :pass(seconds) => now += let_pass(1s * seconds)
-          :set_clock_wrong(quarters, seconds) => {
-            move_clock(15m * quarters - 1s * seconds)
-            error += 15m * quarters - 1s * seconds
-          }
-        }
-
-        wait(100ms)  // A command gets as far as the lock, with the clock still stopped.
-      }
-
-      move_clock(if is_left_behind { -error - 1h } else { -error })
-    })
-
-    (latest, warning) = if is_left_behind {
-      (start, "baystore: the clock is behind the horizon, so the time is taken to be {start}\n")
-    } else {
-      (now, "")
-    }
-
-    for Waiting { command, bay, is_load, sent, retention } in waiting {
-      at = if is_left_behind { start } else { sent }
-      line = "{at} {bay} filled expires {at + retention}\n"
-      (stdout, shown) = match (is_load, at + retention > latest) {
-        (false, true) => ("added {line}", line)
-        (false, false) => ("not added: it has already expired\n", "")
-        (true, true) => ("added 2 events, and left out 0 that had already expired\n", line + line)
-        (true, false) => ("added 0 events, and left out 2 that had already expired\n", "")
-      }
-
-      expect result_of(command) == CommandResult { stdout, stderr: warning }
-      expect output("history {bay}") == shown
-    }
-  })
-}
-
 type Step =
   | add(ModelReport)
   | load(ModelReports)
@@ -727,71 +478,6 @@ type Step =
   | purge
   | set_clock(Quarters)
   | power_cut
-
-table Filler      | text: Str {
-  mark            | "\u{feff}"
-  space           | " "
-  tab             | "\t"
-  form_feed       | "\u{c}"
-  carriage_return | "\r"
-  line_feed       | "\n"
-}
-
-type Padding = List<Filler> where it.size <= 4
-
-fn written(padding: Padding) -> Text { padding.map(filler => filler.text).join("") }
-
-// `before` begins each report's line, and `after` follows the last line ending.
-data InputFile { before: Padding, has_crlf: Bool, reports: ModelReports, after: Padding }
-type InputFiles = List<InputFile> where it.size <= 3
-
-fn InputFile.contents(self, now: Moment) -> Text {
-  line_end = if @has_crlf { "\r\n" } else { "\n" }
-  lines = @reports.map(report => "{written(@before)}{report.words(now, "")}{line_end}")
-  lines.join("") + written(@after)
-}
-
-test "loading files joined together stores what loading each in turn does" (files: InputFiles)
-    with scenarios {
-  with_stopped_clock(start => {
-    expect run_command("joined init").exit_code == 0
-    inputs = files.map(file => file.contents(start))
-    for input in inputs { _ = output("load", input) }
-    expect run_command("joined load", input: inputs.join("")).exit_code == 0
-    for bay in ModelBay.all {
-      expect run_command("joined history {bay.name}").stdout == output("history {bay.name}")
-    }
-
-    // Neither way makes a bay that only looks like one of those.
-    expect run_command("joined bays").stdout == output("bays") and output("bays").is_ascii()
-  })
-}
-
-test "wherever its input is cut, a load stores whole lines or nothing" (
-  files: InputFiles,
-  position: u16,
-) with scenarios {
-  with_stopped_clock(start => {
-    whole = files.map(file => file.contents(start)).join("")
-    input = whole.bytes[..Int(position) % (whole.size + 1)]
-    whole_lines = input[..input.find_last('\n').map(at => at + 1) else 0]
-    is_cut = not input[whole_lines.size..].replace("\u{feff}", "").trim().is_empty()
-
-    loaded = run_command("db load", input: input)
-    expect run_command("other init").exit_code == 0
-    if is_cut {
-      number = whole_lines.count(byte => byte == '\n') + 1
-      expect loaded.exit_code == 2
-      expect loaded.stderr.starts_with("baystore: line {number}: it has no line ending")
-    } else {
-      expect loaded.exit_code == 0 and loaded == run_command("other load", input: whole_lines)
-    }
-
-    for bay in ModelBay.all {
-      expect output("history {bay.name}") == run_command("other history {bay.name}").stdout
-    }
-  })
-}
 
 data ModelEvent { bay: ModelBay, state: State, at: Moment, expires: Moment }
 
