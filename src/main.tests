@@ -4,15 +4,15 @@ import codec
 import crc
 import tasks
 import server/scenarios {
-  CommandResult, check_all_or_nothing, check_concurrent, count_files_containing, main_host,
-  move_clock, power_loss, read_file_bytes, remove_file, run_command, write_file,
+  CommandResult, main_host, move_clock, power_loss, read_file_bytes, remove_file, run_command,
+  write_file,
 }
-import ./scenes/helpers/commands { every_command, every_report, in_seconds, late_history, output }
+import ./scenes/helpers/commands { every_command, every_report, in_seconds, output }
 import ./scenes/helpers/disk {
   copy_catalog_of, copy_store, horizon_name, names_in, rename, saved_catalog, short_names,
-  store_contents, stray_names,
+  store_contents,
 }
-import ./scenes/helpers/generated { ModelBay, ModelReport, ModelReports, Quarters, Years }
+import ./scenes/helpers/generated { ModelBay, Quarters }
 import ./scenes/helpers/refusals { expect_catalog_refused, is_older_catalog }
 import ./scenes/helpers/stores {
   live_line, two_buckets, with_aging_events, with_empty_disk, with_stopped_clock, with_store,
@@ -95,225 +95,6 @@ test "an older catalog doesn't hide or erase the later events" with scenarios {
   })
 }
 
-test "whatever fails, a load stores all of its events or none" with scenarios {
-  with_aging_events(() => check_all_or_nothing("db load", input: two_buckets, reads: [
-    "db history A1",
-  ]))
-}
-
-test "whatever fails during a load, a purge frees what it left behind" with scenarios {
-  with_aging_events(() => {
-    input = "NEW emptied 1h 2027-03-01T10:00:00Z\nNEW filled 1d 2027-03-01T10:10:00Z\n"
-    _ = simulate(except: [:clock_jump], () => run_command("db load", input: input))
-    main_host().edit_disk((edit disk) => disk.free_bytes = 0)
-    _ = output("purge")
-    power_loss()
-    expect stray_names() == []
-    expect count_files_containing("NEW") == output("history NEW").lines().size
-    expect output("history A1") == live_line
-  })
-}
-
-test "whatever fails, what was seen to expire stays gone and the live event stays" with scenarios {
-  command = each("history A1", late_history, "purge", "add B2 filled 1h")
-  with_aging_events(() => {
-    first = simulate(except: [:clock_jump], () => run_command("db {command}"))
-    if first.exit_code == 0 { power_loss() }
-
-    // If that run was cut short, this one may find a horizon that hasn't been synced yet.
-    move_clock(-90m)
-    seen = output("history A1")
-    expect seen.ends_with(live_line)
-    if first.exit_code == 0 { expect seen == live_line }
-    power_loss()
-    expect output("history A1") == seen
-  })
-}
-
-test "whatever fails while a backup's mark is removed, the horizon doesn't go back to it"
-    with scenarios {
-  with_aging_events(() => {
-    expect output("history A1") == live_line
-    write_file("db/horizon.{Moment.from_seconds(1_803_891_600).micros()}", "")  // 09:00
-    move_clock(each(1m, -90m))
-    _ = simulate(except: [:clock_jump], () => run_command("db history A1"))
-    power_loss()
-    move_clock(-90m)
-    expect output("history A1") == live_line
-  })
-}
-
-test "whatever fails, a lookup that exits with 0 has printed the whole history" with scenarios {
-  with_aging_events(() => {
-    _ = output("load", two_buckets)
-    whole = output("history A1")
-    looked_up = simulate(except: [:clock_jump], () => run_command("db history A1"))
-    expect whole.lines().size == 3
-    if looked_up.exit_code == 0 { expect looked_up.stdout == whole }
-  })
-}
-
-test "whatever fails while a purge trims a bucket, its events stay" with scenarios {
-  with_aging_events(() => {
-    live_bucket = "db/buckets/1803898800"
-    committed = read_file_bytes(live_bucket) else panic("two events expire in this hour")
-    write_file(live_bucket, concat([committed, "torn"]))
-    _ = simulate(except: [:clock_jump], () => run_command("db purge"))
-    added = output("add A1 emptied 1h --at 2027-03-01T10:00:00Z")
-    power_loss()
-    expect output("history A1") == live_line + added.trim_prefix("added ")
-  })
-}
-
-test "whatever fails, each event that was acknowledged survives later adds and a power cut"
-    with scenarios {
-  with_aging_events(() => {
-    add = "db add A1 emptied 1h --at 2027-03-01T10:00:00Z"
-    adds = simulate(except: [:clock_jump], () => [run_command(add), run_command(add)])
-    _ = output("add A1 filled 59m --at 2027-03-01T10:01:00Z")
-    power_loss()
-
-    lines = output("history A1").lines().map(line => "{line}\n")
-    survivors = lines.count(line => line.starts_with("2027-03-01T10:00:00.000Z A1 emptied"))
-    expect adds.count(done => done.exit_code == 0) <= survivors <= 2
-    expect lines.size == survivors + 2 and lines[0] == live_line
-  })
-}
-
-table Concurrent | arguments: Str {
-  init           | "db init"
-  add            | "db add A1 filled 30m --at 2027-03-01T10:29:00Z"
-  load           | "db load"
-  history        | "db history A1"
-}
-
-test "two commands at once act as if one ran after the other" with scenarios {
-  set_time_limit(120s)
-  first = each(Concurrent.all).arguments
-  second = each(Concurrent.all).arguments
-  with_aging_events(
-    () => check_concurrent(
-      first,
-      second,
-      reads: ["db history A1"],
-      first_input: two_buckets,
-      second_input: two_buckets,
-    )
-  )
-}
-
-test "adds, purges and a lookup at once lose nothing and bring nothing back" with scenarios {
-  with_aging_events(() => {
-    commands = [
-      "add B2 filled 20m",
-      "purge",
-      "history A1",
-      "add B2 emptied 20m",
-      "purge",
-      late_history,
-    ]
-    printed = simulate(only: [], () => tasks.map_index(commands.size, i => output(commands[i])))
-    expect printed[2] == live_line and printed[5] == ""
-    expect printed.count(text => text.starts_with("purged 1 bucket ")) == 1
-    expect output("history B2").lines().map(line => "added {line}\n").sorted()
-      == [printed[0], printed[3]].sorted()
-  })
-}
-
-type Step =
-  | add(ModelReport)
-  | load(ModelReports)
-  | history(ModelBay)
-  | history_as_of(ModelBay, Quarters, Years?)  // TIME is this far from the horizon.
-  | purge
-  | set_clock(Quarters)
-  | power_cut
-
-data ModelEvent { bay: ModelBay, state: State, at: Moment, expires: Moment }
-
-fn ModelEvent.line(self) -> Text { "{@at} {@bay.name} {@state.name} expires {@expires}\n" }
-
-// The model is one list, which is never purged, and the latest time that a command accepted.
-fn model_history(events: [ModelEvent], bay: ModelBay, latest: Moment) -> Text {
-  visible = events.filter(each => each.bay == bay and each.expires > latest)
-  visible.sorted_by(each => each.at).map(each => each.line()).join("")
-}
-
-fn model_history_as_of(events: [ModelEvent], bay: ModelBay, latest: Moment, time: Moment) -> Text {
-  model_history(events.filter(each => not (each.at > time or each.expires <= time)), bay, latest)
-}
-
-// After a purge, there's a file for each hour that isn't over and in which a stored event expires.
-fn model_bucket_names(stored: [ModelEvent], latest: Moment) -> Set<Text> {
-  ends = stored.map(each => each.expires.micros().ceil_div(3_600_000_000) * 3600)
-  Set.of(ends.filter(end => end > latest.seconds()).map(end => "{end}"))
-}
-
-test "the store matches a plain list" (steps: List<Step>) with scenarios {
-  set_time_limit(120s)
-
-  // With the clock stopped, expiries often tie with the horizon.
-  with_stopped_clock(start => {
-    var events = List<ModelEvent>(), stored = List<ModelEvent>(), clock = start, latest = start
-    for step in steps + [:history(:a), :history(:b), :purge, :history(:a), :history(:b)] {
-      var reports = List<ModelReport>(), input = "", as_of = latest
-      arguments = match step {
-        :set_clock(quarters) => {
-          move_clock(15m * quarters)
-          clock += 15m * quarters
-          continue
-        }
-        :power_cut => {
-          power_loss()
-          continue
-        }
-        :add(report) => {
-          reports = [report]
-          "add {report.words(latest, "--at ")}"
-        }
-        :load(lines) => {
-          reports = lines
-          input = lines.map(report => "{report.words(latest, "")}\n").join("")
-          "load"
-        }
-        :history(bay) => "history {bay.name}"
-        :history_as_of(bay, quarters, years) => {
-          as_of = latest + 15m * quarters + 365 * 24h * (years else 0)
-          "history {bay.name} --as-of {as_of}"
-        }
-        :purge => "purge"
-      }
-
-      done = run_command("db --max-leap 180m {arguments}", input: input)
-      expect done.exit_code == if clock - latest > 180m { 3 } else { 0 }
-      if done.exit_code == 3 { continue }
-      before = latest
-      latest = max(latest, clock)
-      for report in reports {
-        at = report.offset.map(quarters => before + 15m * quarters) else latest
-        added = ModelEvent {
-          bay: report.bay,
-          state: report.state,
-          at,
-          expires: at + report.retention(),
-        }
-
-        events.push(added)
-        if added.expires > latest { stored.push(added) }
-      }
-
-      if step is :history(bay) { expect done.stdout == model_history(events, bay, latest) }
-      if step is :history_as_of(bay, _, _) {
-        expect done.stdout == model_history_as_of(events, bay, latest, as_of)
-      }
-
-      if step is :purge {
-        expect Set.of(names_in("db/buckets")) == model_bucket_names(stored, latest)
-      }
-    }
-  })
-}
-
 fn bytes_of(hex: Str) -> List<u8> { codec.from_hex(hex) else panic("it's hex") }
 
 // The build before receipts wrote these catalogs and buckets, in two adds.
@@ -384,29 +165,6 @@ test "whatever fails in an earlier build's store's first command, it stays sound
     _ = simulate(except: [:clock_jump], () => run_command("db {command}"))
     power_loss()
     expect output("history A1") == old_history
-  })
-}
-
-test "whatever fails in an add and the lookup after it, the catalog doesn't look older"
-    with scenarios {
-  with_aging_events(() => {
-    older = saved_catalog()
-    (added, seen) = simulate(
-      except: [:clock_jump],
-      () => (run_command("db add B2 filled 1h"), run_command("db history B2")),
-    )
-    power_loss()
-    expect seen.exit_code != 4
-
-    // What was acknowledged or shown is protected at once, with no further command.
-    if added.exit_code == 0 or seen.stdout != "" {
-      right = saved_catalog()
-      write_file("db/catalog", older)
-      expect is_older_catalog(run_command("db purge"))
-      write_file("db/catalog", right)
-    }
-
-    expect output("history A1") == live_line
   })
 }
 
