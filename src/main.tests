@@ -1,12 +1,11 @@
 // These tests run the real main on a simulated machine, whose clock starts at 2027-03-01T09:00:00Z.
 import tasks
 import server/scenarios {
-  CommandResult, main_host, move_clock, power_loss, read_file_bytes, remove_file, run_command,
-  write_file,
+  CommandResult, main_host, move_clock, power_loss, remove_file, run_command, write_file,
 }
 import ./scenes/helpers/commands { every_command, in_seconds, output }
 import ./scenes/helpers/disk {
-  copy_store, horizon_name, names_in, saved_catalog, short_names, store_contents,
+  copy_catalog_of, copy_store, horizon_name, names_in, saved_catalog, short_names, store_contents,
 }
 import ./scenes/helpers/generated { Quarters }
 import ./scenes/helpers/refusals { expect_catalog_refused, is_older_catalog }
@@ -81,22 +80,20 @@ test "an older catalog doesn't hide or erase the later events" with scenarios {
 
 test "a backup that was read later doesn't pass for the newer store" with scenarios {
   with_store(() => {
-    backup = back_up([], Map())
+    copy_store("db", "backup")
     _ = output("add A1 filled 1d")
-    for (name, contents) in backup.files { write_file("copy/{name}", contents) }
+    copy_store("backup", "copy")
     move_clock(1h)
     expect run_command("copy history A1") == CommandResult {}
 
-    backup.put_back(true)
-    for name in names_in("copy").filter(name => name.starts_with("horizon.")) {
-      write_file("db/{name}", "")
-    }
+    copy_store("backup", "db")
+    copy_store("copy", "db")
 
     // A damaged catalog lets the marks be merged, which mustn't lose the store's receipt.
     if each(false, true) {
       write_file("db/catalog", "")
       expect run_command("db purge").exit_code == 4
-      backup.put_back(true)
+      copy_store("backup", "db")
     }
 
     expect is_older_catalog(run_command("db purge"))
@@ -107,17 +104,17 @@ test "a backup from before a restore is refused, though its last add was sent ag
     with scenarios {
   with_store(() => {
     _ = output("add A1 filled 100y --at 2027-01-05T06:10:00Z")
-    early = back_up([], Map())
+    copy_store("db", "early")
     given_up = output("add B1 filled 100y --at 2027-01-05T08:00:00Z")
     _ = output("add A1 emptied 100y --at 2027-01-05T06:40:00Z")
-    late = back_up([], Map())
-    early.put_back(true)
+    copy_store("db", "late")
+    copy_store("early", "db")
     _ = output("restored")
     added = output("add C7 filled 100y --at 2027-01-05T09:00:00Z")
     _ = output("add A1 emptied 100y --at 2027-01-05T06:40:00Z")
     right = saved_catalog()
 
-    late.put_back(each(true, false))
+    if each(true, false) { copy_store("late", "db") } else { copy_catalog_of("late") }
     expect_catalog_refused()
     if each(true, false) {
       write_file("db/catalog", right)
@@ -152,11 +149,11 @@ test "a backup's horizon stands in for a lost one for 99 adds, and never hinders
 // backup's other events expire. The scene is given the newer catalog.
 fn with_backup_copied_over(scene: fn(List<u8>)) {
   with_aging_events(() => {
-    backup = back_up([], Map())
+    copy_store("db", "backup")
     _ = output("load", two_buckets)
     newer = saved_catalog()
     expect output("history A1").starts_with(live_line)
-    backup.put_back(true)
+    copy_store("backup", "db")
     scene(newer)
   })
 }
@@ -252,20 +249,7 @@ type BackupStep =
 
 // An event is known by its line. `listed` has those in the catalog, and `buckets` says of each
 // event that has a bucket whether it's still there or has been erased.
-data Backup { files: List<(Text, List<u8>)>, listed: List<Text>, buckets: Map<Text, Bool> }
-
-fn back_up(listed: [Text], buckets: Map<Text, Bool>) -> Backup {
-  names = names_in("db").filter(name => name != "buckets")
-    + names_in("db/buckets").map(name => "buckets/{name}")
-  files = names.map(name => (name, read_file_bytes("db/{name}") else panic("it was just listed")))
-  Backup { files, listed, buckets }
-}
-
-fn Backup.put_back(self, is_whole: Bool) {
-  for (name, contents) in @files {
-    if is_whole or name == "catalog" { write_file("db/{name}", contents) }
-  }
-}
+data Backup { folder: Text, listed: List<Text>, buckets: Map<Text, Bool> }
 
 test "whatever is put back, a command works just when the catalog has every acknowledged add" (
   steps: List<BackupStep>,
@@ -273,7 +257,8 @@ test "whatever is put back, a command works just when the catalog has every ackn
   set_time_limit(120s)
   with_stopped_clock(start => {
     var listed = List<Text>(), owed = List<Text>(), buckets = Map<Text, Bool>()
-    var backups: List<Backup> = [back_up(listed, buckets)]
+    copy_store("db", "empty")
+    var backups: List<Backup> = [Backup { folder: "empty", listed, buckets }]
     for index, step in steps + [:purge, :history] {
       arguments = match step {
         :set_clock(quarters) => {
@@ -285,15 +270,19 @@ test "whatever is put back, a command works just when the catalog has every ackn
           continue
         }
         :back_up => {
-          backups.push(back_up(listed, buckets))
+          folder = "backup{index}"
+          copy_store("db", folder)
+          backups.push(Backup { folder, listed, buckets })
           continue
         }
         :put_back_catalog(which) | :copy_backup_over(which) => {
           backup = backups[Int(which) % backups.size]
-          backup.put_back(step is :copy_backup_over(_))
           listed = backup.listed
           if step is :copy_backup_over(_) {
+            copy_store(backup.folder, "db")
             for line, is_there in backup.buckets { buckets[line] = is_there }
+          } else {
+            copy_catalog_of(backup.folder)
           }
 
           continue

@@ -45,11 +45,11 @@ pub fn copy_catalog_of(store: Str) {
   write_file("db/catalog", read_file_bytes("{store}/catalog") else panic("init saves a catalog"))
 }
 
-// Does what `cp -a FROM/. TO` would.
+// Copies the files that `cp -a FROM/. TO` would, to make a backup or to put one back.
 pub fn copy_store(from: Str, to: Str) {
-  names = names_in("./{from}").filter(name => name != "buckets")
-    + names_in("./{from}/buckets").map(name => "buckets/{name}")
-  for name in names {
-    write_file("{to}/{name}", read_file_bytes("{from}/{name}") else panic("it was just listed"))
+  entries = main_host().run_function(() => io.walk("./{from}", _ => true))
+  for file in entries.filter(entry => entry.stat.kind is :file) {
+    contents = read_file_bytes("{from}/{file.name}") else panic("it was just listed")
+    write_file("{to}/{file.name}", contents)
   }
 }
