@@ -2,7 +2,7 @@
 import server/scenarios { move_clock, power_loss, run_command }
 import ./helpers/disk { copy_catalog_of, copy_store, store_contents }
 import ./helpers/generated { Quarters }
-import ./helpers/refusals { is_older_catalog }
+import ./helpers/refusals { is_catalog_refusal }
 import ./helpers/stores { with_stopped_clock }
 
 type BackupStep =
@@ -72,7 +72,7 @@ test "whatever is put back, a command works just when the catalog has every ackn
         expect done.stdout
           == if is_older { "accepted the older catalog\n" } else { "nothing to accept\n" }
       } else if is_older {
-        expect is_older_catalog(done) and store_contents() == before
+        expect is_catalog_refusal(done) and store_contents() == before
         continue
       }
 

@@ -7,7 +7,7 @@ import ./helpers/disk {
   copy_catalog_of, copy_store, horizon_name, names_in, saved_catalog, short_names, store_contents,
 }
 import ./helpers/generated { Quarters }
-import ./helpers/refusals { expect_catalog_refused, is_older_catalog }
+import ./helpers/refusals { expect_catalog_refused, is_catalog_refusal }
 import ./helpers/stores { two_buckets, with_stopped_clock, with_store }
 
 test "an older mark from a backup doesn't move the horizon back" with scenarios {
@@ -68,7 +68,7 @@ test "a backup's horizon stands in for a lost one for 99 adds, and never hinders
 
     found = run_command("db history A1")
     if is_lost and adds == 100 {
-      expect is_older_catalog(found)
+      expect is_catalog_refusal(found)
     } else {
       expect found.exit_code == 0 and found.stdout.lines().size == adds + 1
     }
@@ -87,7 +87,7 @@ test "an older catalog doesn't hide or erase the later events" with scenarios {
     before = store_contents()
     move_clock(each(-1h, 1h))
     command = each(every_command.filter(each => each != "restored"))
-    expect is_older_catalog(run_command("db {command}", input: two_buckets))
+    expect is_catalog_refusal(run_command("db {command}", input: two_buckets))
     expect store_contents() == before
     write_file("db/catalog", right)
     expect output("history A1") == whole
@@ -112,7 +112,7 @@ test "a backup that was read later doesn't pass for the newer store" with scenar
       copy_store("backup", "db")
     }
 
-    expect is_older_catalog(run_command("db purge"))
+    expect is_catalog_refusal(run_command("db purge"))
   })
 }
 
@@ -154,7 +154,7 @@ test "a backup of this folder's own past gives up no add, even if it was read si
     remove_file("db/{horizon_name()}")
     copy_store("early", "db")
     _ = output("add C7 filled 31d")
-    if each(false, true) { expect run_command("late bays").exit_code == 0 }
+    if each(false, true) { _ = output("bays", store: "late") }
     copy_store("late", "db")
     expect_catalog_refused()
   })

@@ -6,7 +6,7 @@ import server/scenarios {
 }
 import ./helpers/commands { late_history, output }
 import ./helpers/disk { saved_catalog, stray_names }
-import ./helpers/refusals { is_older_catalog }
+import ./helpers/refusals { is_catalog_refusal }
 import ./helpers/stores { live_line, two_buckets, with_aging_events }
 
 test "whatever fails, a load stores all of its events or none" with scenarios {
@@ -58,7 +58,7 @@ test "whatever fails in an add and the lookup after it, the catalog doesn't look
     if added.exit_code == 0 or seen.stdout != "" {
       right = saved_catalog()
       write_file("db/catalog", older)
-      expect is_older_catalog(run_command("db purge"))
+      expect is_catalog_refusal(run_command("db purge"))
       write_file("db/catalog", right)
     }
 

@@ -3,7 +3,7 @@ import server/scenarios {
   CommandResult, move_clock, power_loss, read_file_bytes, remove_file, run_command, write_file,
 }
 import ./helpers/commands { every_command, output }
-import ./helpers/disk { horizon_name, names_in, remove_tree, rename, store_contents }
+import ./helpers/disk { horizon_name, names_in, remove_tree, rename, saved_catalog, store_contents }
 import ./helpers/stores { live_line, two_buckets, with_aging_events, with_store }
 
 test "a damaged bucket is reported, and the others are still read" with scenarios {
@@ -81,7 +81,7 @@ test "however much of buckets/ is lost, only those hours are refused, and only u
 test "a damaged catalog is reported" with scenarios {
   with_store(() => {
     _ = output("add A1 filled 1h")
-    var contents = read_file_bytes("db/catalog") else panic("init saves a catalog")
+    var contents = saved_catalog()
     at = each(0..contents.size)
     if each(true, false) { contents[at] ^= 1 } else { contents.truncate(at) }
     write_file("db/catalog", contents)
@@ -95,7 +95,7 @@ test "a damaged catalog is reported" with scenarios {
 test "nothing is cut or written over while the catalog is damaged" with scenarios {
   with_store(() => {
     added = output("add A1 filled 1h")
-    backup = read_file_bytes("db/catalog") else panic("init saves a catalog")
+    backup = saved_catalog()
 
     // Zeros are what a bad disk often leaves, and four of them are the checksum of nothing.
     write_file("db/catalog", List.filled(each(4, backup.size), u8(0)))

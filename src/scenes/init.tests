@@ -11,10 +11,10 @@ test "a store is the same however its path is spelled" with scenarios {
     folder = each("db/.", "db/", "db//", "./db", "./db/./", "db/./.", "db/buckets/..")
     _ = output("init")
     expect run_command("{folder} init") == CommandResult {}
-    added = run_command("{folder} add A1 filled 1h")
-    expect run_command("{folder} purge").exit_code == 0
-    expect "added {run_command("{folder} history A1").stdout}" == added.stdout
-    expect "added {output("history A1")}" == added.stdout
+    added = output("add A1 filled 1h", store: folder)
+    _ = output("purge", store: folder)
+    expect "added {output("history A1", store: folder)}" == added
+    expect "added {output("history A1")}" == added
   })
 }
 

@@ -154,16 +154,16 @@ fn InputFile.contents(self, now: Moment) -> Text {
 test "loading files joined together stores what loading each in turn does" (files: InputFiles)
     with scenarios {
   with_stopped_clock(start => {
-    expect run_command("joined init").exit_code == 0
+    _ = output("init", store: "joined")
     inputs = files.map(file => file.contents(start))
     for input in inputs { _ = output("load", input) }
-    expect run_command("joined load", input: inputs.join("")).exit_code == 0
+    _ = output("load", inputs.join(""), store: "joined")
     for bay in ModelBay.all {
-      expect run_command("joined history {bay.name}").stdout == output("history {bay.name}")
+      expect output("history {bay.name}", store: "joined") == output("history {bay.name}")
     }
 
     // Neither way makes a bay that only looks like one of those.
-    expect run_command("joined bays").stdout == output("bays") and output("bays").is_ascii()
+    expect output("bays", store: "joined") == output("bays") and output("bays").is_ascii()
   })
 }
 
@@ -178,7 +178,7 @@ test "wherever its input is cut, a load stores whole lines or nothing" (
     is_cut = not input[whole_lines.size..].replace("\u{feff}", "").trim().is_empty()
 
     loaded = run_command("db load", input: input)
-    expect run_command("other init").exit_code == 0
+    _ = output("init", store: "other")
     if is_cut {
       number = whole_lines.count(byte => byte == '\n') + 1
       expect loaded.exit_code == 2
@@ -188,7 +188,7 @@ test "wherever its input is cut, a load stores whole lines or nothing" (
     }
 
     for bay in ModelBay.all {
-      expect output("history {bay.name}") == run_command("other history {bay.name}").stdout
+      expect output("history {bay.name}") == output("history {bay.name}", store: "other")
     }
   })
 }

@@ -7,7 +7,7 @@ import /src/bucket
 import /src/catalog
 import ./helpers/commands { output }
 import ./helpers/disk { copy_catalog_of, horizon_name, names_in, rename, saved_catalog }
-import ./helpers/refusals { expect_catalog_refused, is_older_catalog }
+import ./helpers/refusals { expect_catalog_refused, is_catalog_refusal }
 import ./helpers/stores { two_buckets, with_empty_disk, with_stopped_clock }
 
 test "a horizon that an earlier build saved is checked from its first command on" with scenarios {
@@ -71,7 +71,7 @@ test "an earlier build's store opens on a full disk, and is then protected" with
 
     right = saved_catalog()
     write_file("db/catalog", bytes_of(first_old_catalog))
-    expect is_older_catalog(run_command("db purge"))
+    expect is_catalog_refusal(run_command("db purge"))
     write_file("db/catalog", right)
     expect output("history A1") == old_history
   })
@@ -98,8 +98,8 @@ test "whatever fails in an earlier build's store's first command, it stays sound
 test "an earlier build's store refuses another store's catalog of as many events" with scenarios {
   with_old_store(() => {
     _ = output("purge")
-    expect run_command("other init").exit_code == 0
-    expect run_command("other load", input: two_buckets).exit_code == 0
+    _ = output("init", store: "other")
+    _ = output("load", two_buckets, store: "other")
     right = saved_catalog()
     copy_catalog_of("other")
     expect_catalog_refused()
@@ -124,12 +124,12 @@ type Sents = List<Sent> where it.size <= 3
 
 // Makes a store by these adds, and leaves its files as each add's build would have.
 fn make_store(store: Str, adds: [(Build, Sent)], last_used_by: Build, now: Moment) {
-  expect run_command("{store} init").exit_code == 0
+  _ = output("init", store: store)
   var recent_adds = List<u32>()
   for (build, sent) in adds {
     line = "{if sent.is_b { "b" } else { "a" }} filled {if sent.lasts_longer { 2 } else { 1 }}d\n"
     input = if sent.is_twice { line + line } else { line }
-    expect run_command("{store} load", input: input).exit_code == 0
+    _ = output("load", input, store: store)
     if build is :current { continue }
 
     catalog.Catalog { next_id, buckets, .. } =

@@ -1,19 +1,19 @@
 // The files of another store, or of a copy that has been used, are copied over the store.
-import server/scenarios { power_loss, read_file_bytes, run_command, write_file }
+import server/scenarios { power_loss, run_command, write_file }
 import ./helpers/commands { output }
-import ./helpers/disk { copy_store, saved_catalog }
-import ./helpers/refusals { expect_catalog_refused, is_older_catalog }
+import ./helpers/disk { copy_catalog_of, copy_store, saved_catalog }
+import ./helpers/refusals { expect_catalog_refused, is_catalog_refusal }
 import ./helpers/stores { two_buckets, with_store }
 
 test "another store's catalog is refused, however many events it has" with scenarios {
   with_store(() => {
     added = output("add A1 filled 1d")
     right = saved_catalog()
-    expect run_command("other init").exit_code == 0
-    for _ in 0..each(0..4) { expect run_command("other add B2 filled 2d").exit_code == 0 }
+    _ = output("init", store: "other")
+    for _ in 0..each(0..4) { _ = output("add B2 filled 2d", store: "other") }
 
-    write_file("db/catalog", read_file_bytes("other/catalog") else panic("init saves a catalog"))
-    expect is_older_catalog(run_command("db purge"))
+    copy_catalog_of("other")
+    expect is_catalog_refusal(run_command("db purge"))
     write_file("db/catalog", right)
     expect "added {output("history A1")}" == added
   })
@@ -23,8 +23,8 @@ test "a larger store that's copied over this one, horizon and all, costs no even
   with_store(() => {
     added = output("add A1 filled 30d")
     right = saved_catalog()
-    expect run_command("other init").exit_code == 0
-    expect run_command("other load", input: two_buckets).exit_code == 0
+    _ = output("init", store: "other")
+    _ = output("load", two_buckets, store: "other")
     copy_store("other", "db")
     expect_catalog_refused()
 
@@ -41,16 +41,16 @@ type Elsewhere = add | many_adds | restore | lookup
 type UseElsewhere = List<Elsewhere> where it.size <= 3
 
 fn use_other_store(step: Elsewhere) {
-  before = read_file_bytes("other/catalog") else panic("init saves a catalog")
+  before = saved_catalog("other")
   adds = match step {
     :add | :restore => 1
     :many_adds => 100  // more than a catalog remembers
     :lookup => 0
   }
 
-  for _ in 0..adds { expect run_command("other add B2 filled 7d").exit_code == 0 }
+  for _ in 0..adds { _ = output("add B2 filled 7d", store: "other") }
   if step is :restore { write_file("other/catalog", before) }
-  expect run_command(if step is :restore { "other restored" } else { "other bays" }).exit_code == 0
+  _ = output(if step is :restore { "restored" } else { "bays" }, store: "other")
 }
 
 test "however another store or a copy was used, copying it over this one gives up no add" (
@@ -63,7 +63,7 @@ test "however another store or a copy was used, copying it over this one gives u
   with_store(() => {
     _ = output("add A1 filled 30d")
     if is_copy { copy_store("db", "other") }
-    expect run_command("other init").exit_code == 0
+    _ = output("init", store: "other")
     _ = output("add A1 emptied 31d")
     (whole, right) = (output("history A1"), saved_catalog())
     for step in steps { use_other_store(step) }
@@ -86,11 +86,11 @@ test "however another store or a copy was used, copying it over this one gives u
 test "a copy that's only read can be brought up to date, however far the store has gone on"
     with scenarios {
   with_store(() => {
-    expect run_command("other init").exit_code == 0
+    _ = output("init", store: "other")
     for step in [Elsewhere.add, :many_adds, :many_adds, :restore] {
       use_other_store(step)
       copy_store("other", "db")
-      expect output("history B2") == run_command("other history B2").stdout
+      expect output("history B2") == output("history B2", store: "other")
     }
   })
 }
@@ -99,15 +99,15 @@ test "whatever fails while another store's files are accepted, they're accepted 
     with scenarios {
   with_store(() => {
     _ = output("add A1 filled 30d")
-    expect run_command("other init").exit_code == 0
-    expect run_command("other load", input: two_buckets).exit_code == 0
+    _ = output("init", store: "other")
+    _ = output("load", two_buckets, store: "other")
     copy_store("other", "db")
     first = simulate(except: [:clock_jump], () => run_command("db restored"))
     power_loss()
-    if is_older_catalog(run_command("db history A1")) {
+    if is_catalog_refusal(run_command("db history A1")) {
       expect first.stdout == "" and output("restored") == "accepted the older catalog\n"
     }
 
-    expect output("history A1") == run_command("other history A1").stdout
+    expect output("history A1") == output("history A1", store: "other")
   })
 }

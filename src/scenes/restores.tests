@@ -5,7 +5,7 @@ import server/scenarios {
 }
 import ./helpers/commands { in_seconds, output }
 import ./helpers/disk { copy_store, saved_catalog }
-import ./helpers/refusals { is_older_catalog }
+import ./helpers/refusals { is_catalog_refusal }
 import ./helpers/stores { live_line, two_buckets, with_aging_events, with_empty_disk }
 
 // A backup from before the last two events is copied over the store, after a lookup has seen the
@@ -48,7 +48,7 @@ test "a catalog that was given up lacks the adds after the restore" with scenari
     for _ in 0..each(1..4) { _ = output("add A1 filled 3d") }
     (whole, right) = (output("history A1"), saved_catalog())
     write_file("db/catalog", given_up)
-    expect is_older_catalog(run_command("db purge"))
+    expect is_catalog_refusal(run_command("db purge"))
     write_file("db/catalog", right)
     expect output("history A1") == whole
   })
@@ -58,7 +58,7 @@ test "a restore that meets a leap accepts nothing" with scenarios {
   with_backup_copied_over(_ => {
     move_clock(8 * 24h)
     expect run_command("db restored").exit_code == 3
-    expect is_older_catalog(run_command("db purge"))
+    expect is_catalog_refusal(run_command("db purge"))
   })
 }
 
@@ -77,7 +77,7 @@ test "whatever fails, a restore happens or doesn't, and the horizon stays" with 
     first = simulate(except: [:clock_jump], () => run_command("db restored"))
     power_loss()
     move_clock(-90m)
-    if is_older_catalog(run_command("db history A1")) {
+    if is_catalog_refusal(run_command("db history A1")) {
       expect first.stdout == ""
       expect output("restored") == "accepted the older catalog\n"
     }
@@ -93,7 +93,7 @@ test "restores and adds at once accept the catalog once, and lose no add" with s
       simulate(only: [], () => tasks.map_index(commands.size, i => run_command("db {commands[i]}")))
     expect [done[0].stdout, done[2].stdout].sorted()
       == ["accepted the older catalog\n", "nothing to accept\n"]
-    added = [done[1], done[3]].filter(each => not is_older_catalog(each)).map(each => each.stdout)
+    added = [done[1], done[3]].filter(each => not is_catalog_refusal(each)).map(each => each.stdout)
     expect output("history B2").lines().map(line => "added {line}\n").sorted() == added.sorted()
   })
 }

@@ -2,8 +2,8 @@
 import server/scenarios { run_command }
 
 // Runs a command that has to succeed, and returns what it printed.
-pub fn output(arguments: Str, input: Str = "") -> Text {
-  done = run_command("db {arguments}", input: input)
+pub fn output(arguments: Str, input: Str = "", store: Str = "db") -> Text {
+  done = run_command("{store} {arguments}", input: input)
   expect done.exit_code == 0
   done.stdout
 }

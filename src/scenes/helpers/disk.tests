@@ -31,8 +31,8 @@ pub fn store_contents() -> (List<Text>, List<List<u8>?>) {
   (names_in("db") + files, files.map(name => read_file_bytes("db/{name}")))
 }
 
-pub fn saved_catalog() -> List<u8> {
-  read_file_bytes("db/catalog") else panic("init saves a catalog")
+pub fn saved_catalog(store: Str = "db") -> List<u8> {
+  read_file_bytes("{store}/catalog") else panic("init saves a catalog")
 }
 
 pub fn remove_tree(path: Path) { main_host().run_function(() => io.remove_tree(path)) }
@@ -41,9 +41,7 @@ pub fn rename(from: Str, to: Str) {
   main_host().run_function(() => io.rename("db/{from}", "db/{to}"))
 }
 
-pub fn copy_catalog_of(store: Str) {
-  write_file("db/catalog", read_file_bytes("{store}/catalog") else panic("init saves a catalog"))
-}
+pub fn copy_catalog_of(store: Str) { write_file("db/catalog", saved_catalog(store)) }
 
 // Copies the files that `cp -a FROM/. TO` would, to make a backup or to put one back.
 pub fn copy_store(from: Str, to: Str) {

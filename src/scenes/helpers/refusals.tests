@@ -4,7 +4,7 @@ import ./commands { every_command }
 import ./disk { store_contents }
 import ./stores { two_buckets }
 
-pub fn is_older_catalog(done: CommandResult) -> Bool {
+pub fn is_catalog_refusal(done: CommandResult) -> Bool {
   done.exit_code == 4
     and done.stdout == ""
     and done.stderr.starts_with("baystore: the store's file catalog lacks events that were added")
@@ -13,7 +13,7 @@ pub fn is_older_catalog(done: CommandResult) -> Bool {
 pub fn expect_catalog_refused() {
   before = store_contents()
   for command in every_command.filter(each => each != "restored") {
-    expect is_older_catalog(run_command("db {command}", input: two_buckets))
+    expect is_catalog_refusal(run_command("db {command}", input: two_buckets))
   }
 
   expect store_contents() == before
