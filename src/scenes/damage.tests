@@ -92,6 +92,17 @@ test "a damaged catalog is reported" with scenarios {
   })
 }
 
+test "a file of text in the catalog's place is reported" with scenarios {
+  with_store(() => {
+    _ = output("add A1 emptied 1d")
+    move_clock(each(0s, -1h))
+    write_file("db/catalog", "not a catalog\n")
+    refused = run_command("db history A1")
+    expect refused.exit_code == 4 and refused.stdout == ""
+    expect refused.stderr.ends_with("baystore: the store's file catalog is missing or damaged\n")
+  })
+}
+
 test "nothing is cut or written over while the catalog is damaged" with scenarios {
   with_store(() => {
     added = output("add A1 filled 1h")
