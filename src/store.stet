@@ -2,11 +2,13 @@
 import io
 import ./bucket { Damaged }
 import ./catalog { Catalog, OlderCatalog }
+import ./catalog_check
 import ./dating { Reading }
 import ./event { Bay, Event, Report }
 import ./expiry { MaxLeap }
 import ./filing { Filed }
-import ./horizon { FolderId, Mark, Marks, Origin }
+import ./horizon { Marks }
+import ./horizon_name { FolderId, Mark, Origin }
 
 pub data NoStore {}
 
@@ -100,7 +102,7 @@ pub fn create(folder: Path) {
     saved_horizon(folder) returned none or any saved_horizon(_) returned some(marks) {
       any catalog_if_sound(_) returned found {
         any horizon.folder_id(_) returned here {
-          if found is some(listed) { not horizon.is_older_catalog(listed, marks, here) }
+          if found is some(listed) { not catalog_check.is_older_catalog(listed, marks, here) }
         }
       }
     }
@@ -110,7 +112,8 @@ pub fn create(folder: Path) {
   _lock = io.lock(lock_path(folder), lock_wait)
   here = horizon.folder_id(folder)
   if saved_horizon(folder) is some(marks) {
-    if catalog_if_sound(folder) is some(listed) and horizon.is_older_catalog(listed, marks, here) {
+    if catalog_if_sound(folder) is some(listed)
+        and catalog_check.is_older_catalog(listed, marks, here) {
       fail OlderCatalog {}
     }
 
@@ -169,7 +172,7 @@ pub fn open(folder: Path, max_leap: MaxLeap, is_restore: Bool) -> Store {
 
   claim if succeeds and result.listed is some(listed) {
     result.mark.receipt == listed.receipt() and any saved_horizon(_) returned some(marks) {
-      result.accepted_older == horizon.is_older_catalog(listed, marks, result.here)
+      result.accepted_older == catalog_check.is_older_catalog(listed, marks, result.here)
     }
   }
 
@@ -184,7 +187,7 @@ pub fn open(folder: Path, max_leap: MaxLeap, is_restore: Bool) -> Store {
   claim if succeeds and result.listed is some(listed) {
     any saved_horizon(_) returned some(marks) {
       every left in marks {
-        listed.honors(left.receipt) or result.mark.supersedes(left, result.here)
+        listed.honors(left.receipt) or catalog_check.supersedes(result.mark, left, result.here)
       }
     }
   }
@@ -192,7 +195,7 @@ pub fn open(folder: Path, max_leap: MaxLeap, is_restore: Bool) -> Store {
   // A power cut mustn't leave a mark that asks for more than the catalog has.
   claim before horizon.advance(_, from, next) {
     catalog.sync(folder) returned _ or any saved_horizon(_) returned some(marks) {
-      next.receipt == horizon.most_advanced(marks).receipt
+      next.receipt == catalog_check.most_advanced(marks).receipt
         or (next.receipt == from.receipt and next.restores == from.restores)
     }
   }
@@ -209,7 +212,7 @@ pub fn open(folder: Path, max_leap: MaxLeap, is_restore: Bool) -> Store {
   marks = saved_horizon(folder) else fail NoStore {}
   listed = catalog_if_sound(folder)
   here = horizon.folder_id(folder)
-  is_older = listed is some(sound) and horizon.is_older_catalog(sound, marks, here)
+  is_older = listed is some(sound) and catalog_check.is_older_catalog(sound, marks, here)
   if is_older and not is_restore { fail OlderCatalog {} }
   if listed is none and is_restore { fail catalog.damaged() }
 
@@ -219,8 +222,8 @@ pub fn open(folder: Path, max_leap: MaxLeap, is_restore: Bool) -> Store {
 
   var mark = saved.moved_to(time, here)
   if listed is some(sound) {
-    mark = horizon.accepting(sound, marks, here, time)
-    if mark.receipt != horizon.most_advanced(marks).receipt { catalog.sync(folder) }
+    mark = catalog_check.accepting(sound, marks, here, time)
+    if mark.receipt != catalog_check.most_advanced(marks).receipt { catalog.sync(folder) }
   }
 
   horizon.advance(folder, saved, mark)

@@ -1,0 +1,67 @@
+// Judges a catalog by the receipts in the horizon's marks, and picks the mark to go on with.
+import ./catalog { Catalog }
+import ./horizon { Marks }
+import ./horizon_name { FolderId, Mark, Origin }
+
+// This rises with each add and each restore, though a restore lowers the count of events.
+fn progress(mark: Mark) -> (Size, Size) { (mark.restores, mark.receipt.events) }
+
+// Returns the mark with the newest receipt. A backup that was read later has a later time, but
+// mustn't take the place of this.
+pub fn most_advanced(marks: Marks) -> Mark {
+  claim marks.has(result)
+  claim every other in marks {
+    (other.restores, other.receipt.events) <= (result.restores, result.receipt.events)
+  }
+
+  marks.max_by(progress) else panic("there's a mark")
+}
+
+// Whether a mark has moved on from the other, whose add the catalog may then have forgotten or
+// given up. However many events or restores it counts, a mark that was copied in says nothing of
+// the adds that were made here, or in any folder but its own.
+pub fn supersedes(mark: Mark, other: Mark, here: FolderId) -> Bool {
+  speaks_for_other = mark.origin == Origin { folder: here }
+    or other.origin is none
+    or (other.origin?.folder != here and other.origin?.folder == mark.origin?.folder)
+  speaks_for_other and mark.time >= other.time and progress(mark) > progress(other)
+}
+
+pub fn is_older_catalog(listed: Catalog, marks: Marks, here: FolderId) -> Bool {
+  spec owed = most_advanced(marks).receipt
+  claim if not result { owed.events <= listed.next_id }
+  claim if not result and owed.events > 0 and owed.fingerprint != 0 {
+    owed.fingerprint == listed.receipt().fingerprint or listed.recent_adds.has(owed.fingerprint)
+  }
+
+  claim if marks.all(mark => listed.honors(mark.receipt)) { not result }
+
+  // Whatever marks lie beside it, the events that one counts can only be lost by a restore.
+  claim every mark in marks {
+    if listed.next_id < mark.receipt.events {
+      result or marks.any(other => other.restores > mark.restores)
+    }
+  }
+
+  // Nothing that's copied in from elsewhere can give up an add that was acknowledged here.
+  claim every own in marks {
+    if own.origin?.folder == here and not listed.honors(own.receipt) {
+      result or marks.any(other => other != own and other.origin == Origin { folder: here })
+    }
+  }
+
+  newest = most_advanced(marks)
+  marks.any(mark => not listed.honors(mark.receipt) and not supersedes(newest, mark, here))
+}
+
+// Returns the mark to go on with, once this catalog has been accepted. The receipt is behind after
+// an add that was killed, and in a store that an earlier build wrote.
+pub fn accepting(listed: Catalog, marks: Marks, here: FolderId, time: Moment) -> Mark {
+  (owed, receipt, origin) = (most_advanced(marks), listed.receipt(), Origin { folder: here })
+  if is_older_catalog(listed, marks, here) {
+    return Mark { time, restores: owed.restores + 1, receipt, origin }
+  }
+
+  if receipt == owed.receipt { return owed.moved_to(time, here) }
+  Mark { time, restores: owed.restores, receipt, origin }
+}
