@@ -20,9 +20,11 @@ pub Catalog is Bytes { is_saved = true }
 // A crash leaves the receipt at most one add behind. The rest are for a receipt from a backup.
 const remembered_adds = 99
 
-// This is worked out from the whole catalog, so one that an earlier build wrote has it too, without
-// being saved again. A CRC wouldn't do, since it cancels out the CRCs that it's taken over.
-fn Catalog.fingerprint(self) -> Size {
+pub type Fingerprint = Size where it > 0
+
+// This is worked out from the whole catalog, so one from any generation of this program has it,
+// without being saved again. A CRC wouldn't do, since it cancels out the CRCs that it's taken over.
+fn Catalog.fingerprint(self) -> Fingerprint {
   var fields = List<u8>()
   fields.put_le64(u64(@next_id))
   fields.put_le64(u64(@buckets.size))
@@ -34,19 +36,21 @@ fn Catalog.fingerprint(self) -> Size {
 
   for earlier in @recent_adds { fields.put_le64(u64(earlier)) }
   first_bytes = sha256.sha256(fields).be64(0) else panic("a digest has 32 bytes")
-  Int(first_bytes >> 8) + 1  // A receipt has 0 for no fingerprint.
+  Int(first_bytes >> 8) + 1
 }
 
 // What's kept outside the catalog, in the horizon's name, to tell if it's swapped for another. A
-// count alone would pass a catalog that has as many events, but not the same ones. An earlier
-// build's fingerprint is the last of `recent_adds`, or 0 if there were none.
-pub data Receipt { events: Size = 0, fingerprint: Size = 0 }
+// count alone would pass a catalog that has as many events, but not the same ones.
+//
+// The second generation (see horizon_name.stet) took the last of `recent_adds` for the fingerprint.
+// The first kept no `recent_adds`, so such a receipt for one of its catalogs has none.
+pub data Receipt { events: Size = 0, fingerprint: Fingerprint? = none }
 
 pub fn Catalog.receipt(self) -> Receipt {
   claim result.events == @next_id and @honors(result)
 
   // Whichever build wrote the catalog, no other passes for it by its count of events alone.
-  claim result.fingerprint != 0
+  claim result.fingerprint is not none
 
   Receipt { events: @next_id, fingerprint: @fingerprint() }
 }
@@ -55,10 +59,10 @@ pub fn Catalog.receipt(self) -> Receipt {
 pub fn Catalog.honors(self, receipt: Receipt) -> Bool {
   if receipt.events == 0 { return true }
 
-  // Each add that's remembered came after such a receipt, and brought an event or more.
-  if receipt.fingerprint == 0 { return receipt.events + @recent_adds.size <= @next_id }
-  receipt.events <= @next_id
-    and (receipt.fingerprint == @fingerprint() or @recent_adds.has(receipt.fingerprint))
+  // Each add that's remembered came after a receipt with no fingerprint, and brought an event or
+  // more.
+  fingerprint = receipt.fingerprint else return receipt.events + @recent_adds.size <= @next_id
+  receipt.events <= @next_id and (@recent_adds.has(fingerprint) or fingerprint == @fingerprint())
 }
 
 // Call this before the add changes any bucket's entry, while the fingerprint is still the old one.
@@ -67,7 +71,8 @@ pub fn Catalog.count_add(edit self, events: Size) {
 
   // An add that's killed before its receipt is saved doesn't make the catalog look wrong, and once
   // it's saved, the catalog from before the add is refused.
-  claim @recent_adds.has((old self).receipt().fingerprint) and @honors((old self).receipt())
+  claim (old self).receipt().fingerprint is some(earlier) and @recent_adds.has(earlier)
+  claim @honors((old self).receipt())
   claim if events > 0 { not (old self).honors(@receipt()) }
 
   @recent_adds = @recent_adds.last_items(remembered_adds - 1) + [@fingerprint()]

@@ -21,17 +21,17 @@ pub fn most_advanced(marks: Marks) -> Mark {
 // given up. However many events or restores it counts, a mark that was copied in says nothing of
 // the adds that were made here, or in any folder but its own.
 pub fn supersedes(mark: Mark, other: Mark, here: FolderId) -> Bool {
-  speaks_for_other = mark.origin == Origin { folder: here }
-    or other.origin is none
-    or (other.origin?.folder != here and other.origin?.folder == mark.origin?.folder)
+  speaks_for_other = mark.origin() == Origin { folder: here }
+    or other.origin() is none
+    or (other.origin()?.folder != here and other.origin()?.folder == mark.origin()?.folder)
   speaks_for_other and mark.time >= other.time and progress(mark) > progress(other)
 }
 
 pub fn is_older_catalog(listed: Catalog, marks: Marks, here: FolderId) -> Bool {
   spec owed = most_advanced(marks).receipt
   claim if not result { owed.events <= listed.next_id }
-  claim if not result and owed.events > 0 and owed.fingerprint != 0 {
-    owed.fingerprint == listed.receipt().fingerprint or listed.recent_adds.has(owed.fingerprint)
+  claim if not result and owed.events > 0 and owed.fingerprint is some(fingerprint) {
+    listed.receipt().fingerprint == fingerprint or listed.recent_adds.has(fingerprint)
   }
 
   claim if marks.all(mark => listed.honors(mark.receipt)) { not result }
@@ -45,8 +45,8 @@ pub fn is_older_catalog(listed: Catalog, marks: Marks, here: FolderId) -> Bool {
 
   // Nothing that's copied in from elsewhere can give up an add that was acknowledged here.
   claim every own in marks {
-    if own.origin?.folder == here and not listed.honors(own.receipt) {
-      result or marks.any(other => other != own and other.origin == Origin { folder: here })
+    if own.origin()?.folder == here and not listed.honors(own.receipt) {
+      result or marks.any(other => other != own and other.origin() == Origin { folder: here })
     }
   }
 
@@ -59,9 +59,12 @@ pub fn is_older_catalog(listed: Catalog, marks: Marks, here: FolderId) -> Bool {
 pub fn accepting(listed: Catalog, marks: Marks, here: FolderId, time: Moment) -> Mark {
   (owed, receipt, origin) = (most_advanced(marks), listed.receipt(), Origin { folder: here })
   if is_older_catalog(listed, marks, here) {
-    return Mark { time, restores: owed.restores + 1, receipt, origin }
+    return Mark { time, restores: owed.restores + 1, receipt, generation: :third(origin) }
   }
 
-  if receipt == owed.receipt { return owed.moved_to(time, here) }
-  Mark { time, restores: owed.restores, receipt, origin }
+  if receipt == owed.receipt {
+    return Mark { ..owed, time }.with_checksum().flagged_if_copy(here)
+  }
+
+  Mark { time, restores: owed.restores, receipt, generation: :third(origin) }
 }

@@ -48,7 +48,7 @@ pub fn create(folder: Path, mark: Mark) {
 
 // When this returns, `to` survives a power cut.
 pub fn advance(folder: Path, from: Mark, to: Mark) {
-  proved require from.time <= to.time and to.is_checked
+  proved require from.time <= to.time and to.generation is not :first
   claim if succeeds {
     io.rename(path(folder, from), path(folder, to), true) returned _
       or (to == from and io.sync(folder) returned _)

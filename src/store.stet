@@ -27,7 +27,7 @@ pub type Store {
   mark: Mark,
   listed: Catalog?,  // This is none if the catalog is damaged.
 }
-  claim @mark.time == @horizon and @mark.is_checked
+  claim @mark.time == @horizon and @mark.generation is not :first
 
   // Only `open` picks a horizon, so nothing acts on one that wasn't saved.
   claim every method { @horizon == old @horizon and identical(@folder, old @folder) }
@@ -127,7 +127,7 @@ pub fn create(folder: Path) {
     horizon.create(folder, Mark {
       time: Clock.now(),
       receipt: Catalog {}.receipt(),
-      origin: Origin { folder: here },
+      generation: :third(Origin { folder: here }),
     })
   }
 
@@ -220,7 +220,7 @@ pub fn open(folder: Path, max_leap: MaxLeap, is_restore: Bool) -> Store {
   clock = dating.read_clock()
   time = expiry.next_horizon(saved.time, clock.time, max_leap)
 
-  var mark = saved.moved_to(time, here)
+  var mark = Mark { ..saved, time }.with_checksum().flagged_if_copy(here)
   if listed is some(sound) {
     mark = catalog_check.accepting(sound, marks, here, time)
     if mark.receipt != catalog_check.most_advanced(marks).receipt { catalog.sync(folder) }
@@ -273,7 +273,7 @@ pub fn Store.add(edit self, reports: [Report], sent: Reading) -> List<Event> {
     identical(folder, old @folder)
       and from == old @mark
       and to.time == from.time
-      and to.origin == Origin { folder: old @here }
+      and to.origin() == Origin { folder: old @here }
       and any catalog.save(_, saved) returned _ { to.receipt == saved.receipt() }
   }
 
@@ -338,7 +338,7 @@ pub fn Store.add(edit self, reports: [Report], sent: Reading) -> List<Event> {
 
   listed.drop_spent(@horizon)
   catalog.save(@folder, listed)
-  mark = Mark { ..@mark, receipt: listed.receipt(), origin: Origin { folder: @here } }
+  mark = Mark { ..@mark, receipt: listed.receipt(), generation: :third(Origin { folder: @here }) }
   horizon.advance(@folder, @mark, mark)
   @mark = mark
   @listed = listed
