@@ -79,9 +79,6 @@ pub fn Catalog.count_add(edit self, events: Size) {
   @next_id += events
 }
 
-// The catalog is sound, but lacks an add that was acknowledged.
-pub data OlderCatalog {}
-
 pub fn Catalog.committed(self, end: Moment) -> Extent {
   claim if @buckets.get(end) is some(listed) {
     result == listed

@@ -3,6 +3,9 @@ import ./catalog { Catalog }
 import ./horizon { Marks }
 import ./horizon_name { FolderId, Mark, Origin }
 
+// The catalog is sound, but lacks an add that was acknowledged.
+pub data CatalogLacksAdds {}
+
 // This rises with each add and each restore, though a restore lowers the count of events.
 fn progress(mark: Mark) -> (Size, Size) { (mark.restores, mark.receipt.events) }
 
@@ -17,17 +20,25 @@ pub fn most_advanced(marks: Marks) -> Mark {
   marks.max_by(progress) else panic("there's a mark")
 }
 
-// Whether a mark has moved on from the other, whose add the catalog may then have forgotten or
-// given up. However many events or restores it counts, a mark that was copied in says nothing of
-// the adds that were made here, or in any folder but its own.
-pub fn supersedes(mark: Mark, other: Mark, here: FolderId) -> Bool {
-  speaks_for_other = mark.origin() == Origin { folder: here }
-    or other.origin() is none
-    or (other.origin()?.folder != here and other.origin()?.folder == mark.origin()?.folder)
-  speaks_for_other and mark.time >= other.time and progress(mark) > progress(other)
+// However many events or restores it counts, a mark that was copied in says nothing of the adds
+// that were made here, or in any folder but its own.
+fn speaks_for(mark: Mark, other: Mark, here: FolderId) -> Bool {
+  is_the_stores_own = mark.origin() == Origin { folder: here }
+  other_names_no_folder = other.origin() is none
+  both_name_one_other_folder =
+    other.origin()?.folder != here and other.origin()?.folder == mark.origin()?.folder
+  is_the_stores_own or other_names_no_folder or both_name_one_other_folder
 }
 
-pub fn is_older_catalog(listed: Catalog, marks: Marks, here: FolderId) -> Bool {
+// Whether a mark has moved on from the other, whose add the catalog may then have forgotten or
+// given up.
+pub fn supersedes(mark: Mark, other: Mark, here: FolderId) -> Bool {
+  speaks_for(mark, other, here) and mark.time >= other.time and progress(mark) > progress(other)
+}
+
+// Whether a mark asks for an add that the catalog can't show it has. The catalog may be an older
+// one of this store's, or another store's of any age.
+pub fn lacks_adds(listed: Catalog, marks: Marks, here: FolderId) -> Bool {
   spec owed = most_advanced(marks).receipt
   claim if not result { owed.events <= listed.next_id }
   claim if not result and owed.events > 0 and owed.fingerprint is some(fingerprint) {
@@ -58,7 +69,7 @@ pub fn is_older_catalog(listed: Catalog, marks: Marks, here: FolderId) -> Bool {
 // an add that was killed, and in a store that an earlier build wrote.
 pub fn accepting(listed: Catalog, marks: Marks, here: FolderId, time: Moment) -> Mark {
   (owed, receipt, origin) = (most_advanced(marks), listed.receipt(), Origin { folder: here })
-  if is_older_catalog(listed, marks, here) {
+  if lacks_adds(listed, marks, here) {
     return Mark { time, restores: owed.restores + 1, receipt, generation: :third(origin) }
   }
 

@@ -15,7 +15,7 @@ pub type Generation = first | second | third(Origin)
 // What the file's name says.
 pub data Mark {
   time: Moment,
-  restores: Size = 0,  // how often an older catalog has been accepted
+  restores: Size = 0,  // how often `restored` has given up adds
   receipt: Receipt = Receipt {},
   generation: Generation,
 } where generation is not :first or (restores == 0 and receipt == Receipt {})

@@ -5,7 +5,8 @@ import system
 import ./batch { BadLine }
 import ./bays
 import ./bucket { Damaged }
-import ./catalog { OlderCatalog }
+import ./catalog
+import ./catalog_check { CatalogLacksAdds }
 import ./dating
 import ./event { Bay, Event, Report, Retention, State }
 import ./expiry { ClockLeap, MaxLeap }
@@ -47,7 +48,7 @@ claim never uses bucket.trim except [Store.purge]
 claim before io.lock(_, _, is_shared) { not is_shared }
 
 // Every command allows the leap that the operator asked for, and no other. Only `restored` accepts
-// an older catalog.
+// a catalog that lacks adds.
 claim before store.open(_, max_leap, is_restore) {
   any cli.read<Options>(_, _, _, _, _) returned options {
     max_leap == options.max_leap and is_restore == (options.command is :restored)
@@ -310,7 +311,7 @@ fn restored(folder: Path, max_leap: MaxLeap) {
   claim before Console.print(_) { store.open returned _ }
 
   opened = store.open(folder, max_leap, is_restore: true)
-  accepted = opened.accepted_older
+  accepted = opened.gave_up_adds
   end_turn(opened)
   Console.print(if accepted { "accepted the older catalog" } else { "nothing to accept" })
 }
@@ -369,7 +370,7 @@ pub fn main() -> u8 {
       EmptyPeriod(_) => io.report(2, "baystore: the period has to end after it begins")
       ClockLeap(leap) => report_leap(leap)
       Damaged(damage) => report_damage(damage)
-      OlderCatalog(_) => io.report(
+      CatalogLacksAdds(_) => io.report(
         4,
         "baystore: the store's file catalog lacks events that were added. Put the right one back, or give those events up with the command restored",
       )

@@ -1,8 +1,8 @@
 // The storage engine. A store is a folder, and every command takes its turn at it through `open`.
 import io
 import ./bucket { Damaged }
-import ./catalog { Catalog, OlderCatalog }
-import ./catalog_check
+import ./catalog { Catalog }
+import ./catalog_check { CatalogLacksAdds }
 import ./dating { Reading }
 import ./event { Bay, Event, Report }
 import ./expiry { MaxLeap }
@@ -23,7 +23,7 @@ pub type Store {
   max_leap: MaxLeap,
   pub readonly horizon: Moment,
   pub readonly clock: Reading,  // as it was when the turn began
-  pub readonly accepted_older: Bool,
+  pub readonly gave_up_adds: Bool,
   mark: Mark,
   listed: Catalog?,  // This is none if the catalog is damaged.
 }
@@ -97,12 +97,12 @@ pub fn create(folder: Path) {
     saved_horizon(folder) returned some(_) or catalog.save(folder, _) returned _
   }
 
-  // It doesn't succeed on a store whose catalog is older.
+  // It doesn't succeed on a store whose catalog lacks adds.
   claim if succeeds {
     saved_horizon(folder) returned none or any saved_horizon(_) returned some(marks) {
       any catalog_if_sound(_) returned found {
         any horizon.folder_id(_) returned here {
-          if found is some(listed) { not catalog_check.is_older_catalog(listed, marks, here) }
+          if found is some(listed) { not catalog_check.lacks_adds(listed, marks, here) }
         }
       }
     }
@@ -112,9 +112,8 @@ pub fn create(folder: Path) {
   _lock = io.lock(lock_path(folder), lock_wait)
   here = horizon.folder_id(folder)
   if saved_horizon(folder) is some(marks) {
-    if catalog_if_sound(folder) is some(listed)
-        and catalog_check.is_older_catalog(listed, marks, here) {
-      fail OlderCatalog {}
+    if catalog_if_sound(folder) is some(listed) and catalog_check.lacks_adds(listed, marks, here) {
+      fail CatalogLacksAdds {}
     }
 
     io.sync(folder)  // The run that made it may have been killed before it synced.
@@ -134,8 +133,8 @@ pub fn create(folder: Path) {
   catalog.save(folder, Catalog {})
 }
 
-// Waits for other commands, and then moves the horizon up to the clock. A restore accepts an older
-// catalog in that same rename, and so gives up the adds that it lacks.
+// Waits for other commands, and then moves the horizon up to the clock. A restore accepts a catalog
+// that lacks adds in that same rename, and so gives them up.
 pub fn open(folder: Path, max_leap: MaxLeap, is_restore: Bool) -> Store {
   claim before saved_horizon(_) { io.lock(lock_path(folder), _, _) returned _ }
   claim before catalog.load(_) { io.lock(lock_path(folder), _, _) returned _ }
@@ -165,14 +164,15 @@ pub fn open(folder: Path, max_leap: MaxLeap, is_restore: Bool) -> Store {
     }
   }
 
-  // Only a restore gets past an older catalog. The new mark has the receipt of the one that's used.
+  // Only a restore gets past a catalog that lacks adds. The new mark has the receipt of the catalog
+  // that's used.
   claim if succeeds {
-    if is_restore { result.listed is not none } else { not result.accepted_older }
+    if is_restore { result.listed is not none } else { not result.gave_up_adds }
   }
 
   claim if succeeds and result.listed is some(listed) {
     result.mark.receipt == listed.receipt() and any saved_horizon(_) returned some(marks) {
-      result.accepted_older == catalog_check.is_older_catalog(listed, marks, result.here)
+      result.gave_up_adds == catalog_check.lacks_adds(listed, marks, result.here)
     }
   }
 
@@ -183,7 +183,7 @@ pub fn open(folder: Path, max_leap: MaxLeap, is_restore: Bool) -> Store {
     }
   }
 
-  // A mark that a crash leaves beside the new one can't make the catalog look older.
+  // A mark that a crash leaves beside the new one can't get the catalog refused.
   claim if succeeds and result.listed is some(listed) {
     any saved_horizon(_) returned some(marks) {
       every left in marks {
@@ -200,7 +200,7 @@ pub fn open(folder: Path, max_leap: MaxLeap, is_restore: Bool) -> Store {
     }
   }
 
-  claim if fails expiry.ClockLeap(_) or fails OlderCatalog(_) { horizon.advance never called }
+  claim if fails expiry.ClockLeap(_) or fails CatalogLacksAdds(_) { horizon.advance never called }
 
   // No mark is removed until a later one is durable.
   claim before horizon.remove_older(tidied, current) {
@@ -212,8 +212,8 @@ pub fn open(folder: Path, max_leap: MaxLeap, is_restore: Bool) -> Store {
   marks = saved_horizon(folder) else fail NoStore {}
   listed = catalog_if_sound(folder)
   here = horizon.folder_id(folder)
-  is_older = listed is some(sound) and catalog_check.is_older_catalog(sound, marks, here)
-  if is_older and not is_restore { fail OlderCatalog {} }
+  is_older = listed is some(sound) and catalog_check.lacks_adds(sound, marks, here)
+  if is_older and not is_restore { fail CatalogLacksAdds {} }
   if listed is none and is_restore { fail catalog.damaged() }
 
   saved = horizon.latest(marks)
@@ -228,17 +228,7 @@ pub fn open(folder: Path, max_leap: MaxLeap, is_restore: Bool) -> Store {
 
   horizon.advance(folder, saved, mark)
   if listed is not none { horizon.remove_older(folder, mark) }
-  Store {
-    folder,
-    here,
-    lock,
-    max_leap,
-    horizon: time,
-    clock,
-    accepted_older: is_older,
-    mark,
-    listed,
-  }
+  Store { folder, here, lock, max_leap, horizon: time, clock, gave_up_adds: is_older, mark, listed }
 }
 
 // Whether a new catalog commits what was filed for a bucket, or else lists it just as it was.
