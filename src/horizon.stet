@@ -32,6 +32,14 @@ pub fn load(folder: Path) -> List<Mark> {
 
 pub type Marks = List<Mark> where it.size > 0
 
+// A store with no mark has lost its horizon. Taking one from the clock could bring back its
+// expired events.
+pub fn at_least_one(take found: List<Mark>) -> Marks {
+  claim if (old found).is_empty() { fails } else { succeeds and result == old found }
+
+  Marks.of(found) else fail Damaged { file: "horizon" }
+}
+
 pub fn latest(marks: Marks) -> Mark {
   claim marks.has(result) and every other in marks { other.time <= result.time }
 

@@ -38,31 +38,19 @@ fn lock_path(folder: Path) -> Path { "{folder}/" }
 // This is 31 years. With `forever` itself, `io.lock` would print a warning after 10 s of waiting.
 const lock_wait = forever - 1s
 
-// Returns the horizon's marks, or none if no store has been finished here. A store that has lost a
-// file mustn't pass for a new one, which would bring back its expired events or erase the others.
-fn saved_horizon(folder: Path) -> Marks? {
-  claim if succeeds {
-    any horizon.load(read_from) returned marks {
-      identical(read_from, folder)
-        and if result is some(saved) {
-          catalog.exists(folder) returned true and saved == marks
-        } else {
-          catalog.exists(folder) returned false
-            and marks.all(mark => mark.restores == 0 and mark.receipt.events == 0)
-            and any bucket.on_disk(_) returned ends { ends.is_empty() }
-        }
-    }
+// Whether an init has finished in the folder, which has these marks. A store that has lost its
+// catalog mustn't pass for a new one, since another init would then erase its events.
+fn has_store(folder: Path, marks: [Mark]) -> Bool {
+  claim if succeeds { catalog.exists(folder) returned result }
+  claim if succeeds and not result {
+    marks.all(mark => mark.restores == 0 and mark.receipt.events == 0)
+      and any bucket.on_disk(_) returned ends { ends.is_empty() }
   }
 
-  marks = horizon.load(folder)
-  if not catalog.exists(folder) {
-    was_added_to = marks.any(mark => mark.was_added_to())
-    if was_added_to or not bucket.on_disk(folder).is_empty() { fail catalog.damaged() }
-    return none
-  }
-
-  saved = Marks.of(marks) else fail Damaged { file: "horizon" }
-  saved
+  if catalog.exists(folder) { return true }
+  was_added_to = marks.any(mark => mark.was_added_to())
+  if was_added_to or not bucket.on_disk(folder).is_empty() { fail catalog.damaged() }
+  false
 }
 
 // A damaged catalog only stops the work that needs it, so a purge still deletes spent buckets.
@@ -82,27 +70,31 @@ fn catalog_if_sound(folder: Path) -> Catalog? {
 
 // Makes an empty store. One that's there already is left as it is.
 pub fn create(folder: Path) {
-  claim before saved_horizon(_) { io.lock(lock_path(folder), _, _) returned _ }
+  claim before horizon.load(read_from) {
+    identical(read_from, folder) and io.lock(lock_path(folder), _, _) returned _
+  }
+
+  claim before has_store(_, marks) { horizon.load(folder) returned marks }
 
   // A horizon that's there, as after an init that was cut short, is never replaced by the clock.
   claim before horizon.create(_, _) { last horizon.load(folder) returned [] }
 
   // A store is never emptied, and is never finished without a horizon.
   claim before catalog.save(_, _) {
-    last saved_horizon(folder) returned none
+    last has_store(folder, _) returned false
       and (horizon.load(folder) returned [_, ..] or horizon.create(folder, _) returned _)
   }
 
   claim if succeeds {
-    saved_horizon(folder) returned some(_) or catalog.save(folder, _) returned _
+    has_store(folder, _) returned true or catalog.save(folder, _) returned _
   }
 
   // It doesn't succeed on a store whose catalog lacks adds.
   claim if succeeds {
-    saved_horizon(folder) returned none or any saved_horizon(_) returned some(marks) {
-      any catalog_if_sound(_) returned found {
+    has_store(folder, _) returned false or any horizon.at_least_one(_) returned marks {
+      any catalog_if_sound(_) returned loaded {
         any horizon.folder_id(_) returned here {
-          if found is some(listed) { not catalog_check.lacks_adds(listed, marks, here) }
+          if loaded is some(listed) { not catalog_check.lacks_adds(listed, marks, here) }
         }
       }
     }
@@ -111,7 +103,9 @@ pub fn create(folder: Path) {
   io.make_folders(folder)
   _lock = io.lock(lock_path(folder), lock_wait)
   here = horizon.folder_id(folder)
-  if saved_horizon(folder) is some(marks) {
+  found = horizon.load(folder)
+  if has_store(folder, found) {
+    marks = horizon.at_least_one(found)
     if catalog_if_sound(folder) is some(listed) and catalog_check.lacks_adds(listed, marks, here) {
       fail CatalogLacksAdds {}
     }
@@ -122,7 +116,7 @@ pub fn create(folder: Path) {
 
   // The catalog comes last, since it's what marks the store as finished.
   bucket.make_folder(folder)
-  if horizon.load(folder).is_empty() {
+  if found.is_empty() {
     horizon.create(folder, Mark {
       time: Clock.now(),
       receipt: Catalog {}.receipt(),
@@ -136,7 +130,8 @@ pub fn create(folder: Path) {
 // Waits for other commands, and then moves the horizon up to the clock. A restore accepts a catalog
 // that lacks adds in that same rename, and so gives them up.
 pub fn open(folder: Path, max_leap: MaxLeap, is_restore: Bool) -> Store {
-  claim before saved_horizon(_) { io.lock(lock_path(folder), _, _) returned _ }
+  claim before horizon.load(_) { io.lock(lock_path(folder), _, _) returned _ }
+  claim before has_store(_, _) { io.lock(lock_path(folder), _, _) returned _ }
   claim before catalog.load(_) { io.lock(lock_path(folder), _, _) returned _ }
   claim io.lock.calls.size <= 1
   claim horizon.advance.calls.size <= 1
@@ -149,8 +144,9 @@ pub fn open(folder: Path, max_leap: MaxLeap, is_restore: Bool) -> Store {
   }
 
   claim if succeeds {
-    any saved_horizon(read_from) returned some(marks) {
-      identical(read_from, folder)
+    any horizon.at_least_one(found) returned marks {
+      horizon.load(folder) returned found
+        and has_store(folder, found) returned true
         and result.horizon == max(horizon.latest(marks).time, result.clock.time)
         and result.clock.time - horizon.latest(marks).time <= max_leap
         and result.mark.time == result.horizon
@@ -171,21 +167,21 @@ pub fn open(folder: Path, max_leap: MaxLeap, is_restore: Bool) -> Store {
   }
 
   claim if succeeds and result.listed is some(listed) {
-    result.mark.receipt == listed.receipt() and any saved_horizon(_) returned some(marks) {
+    result.mark.receipt == listed.receipt() and any horizon.at_least_one(_) returned marks {
       result.gave_up_adds == catalog_check.lacks_adds(listed, marks, result.here)
     }
   }
 
   // While the catalog is damaged, every mark's receipt is kept for the one that takes its place.
   claim if succeeds and result.listed is none {
-    horizon.remove_older never called and any saved_horizon(_) returned some(marks) {
+    horizon.remove_older never called and any horizon.at_least_one(_) returned marks {
       result.mark.receipt == horizon.latest(marks).receipt
     }
   }
 
   // A mark that a crash leaves beside the new one can't get the catalog refused.
   claim if succeeds and result.listed is some(listed) {
-    any saved_horizon(_) returned some(marks) {
+    any horizon.at_least_one(_) returned marks {
       every left in marks {
         listed.honors(left.receipt) or catalog_check.supersedes(result.mark, left, result.here)
       }
@@ -194,7 +190,7 @@ pub fn open(folder: Path, max_leap: MaxLeap, is_restore: Bool) -> Store {
 
   // A power cut mustn't leave a mark that asks for more than the catalog has.
   claim before horizon.advance(_, from, next) {
-    catalog.sync(folder) returned _ or any saved_horizon(_) returned some(marks) {
+    catalog.sync(folder) returned _ or any horizon.at_least_one(_) returned marks {
       next.receipt == catalog_check.most_advanced(marks).receipt
         or (next.receipt == from.receipt and next.restores == from.restores)
     }
@@ -209,7 +205,10 @@ pub fn open(folder: Path, max_leap: MaxLeap, is_restore: Bool) -> Store {
 
   if not io.exists(folder) { fail NoStore {} }
   lock = io.lock(lock_path(folder), lock_wait)
-  marks = saved_horizon(folder) else fail NoStore {}
+  found = horizon.load(folder)
+  if not has_store(folder, found) { fail NoStore {} }
+
+  marks = horizon.at_least_one(found)
   listed = catalog_if_sound(folder)
   here = horizon.folder_id(folder)
   is_older = listed is some(sound) and catalog_check.lacks_adds(sound, marks, here)
