@@ -1,7 +1,7 @@
 // Judges a catalog by the receipts in the horizon's marks, and picks the mark to go on with.
 import ./catalog { Catalog }
 import ./horizon { Marks }
-import ./horizon_name { FolderId, Mark, Origin }
+import ./horizon_name { FolderId, Generation, Mark, Origin }
 
 // The catalog is sound, but lacks an add that was acknowledged.
 pub data CatalogLacksAdds {}
@@ -65,17 +65,39 @@ pub fn lacks_adds(listed: Catalog, marks: Marks, here: FolderId) -> Bool {
   marks.any(mark => not listed.honors(mark.receipt) and not supersedes(newest, mark, here))
 }
 
-// Returns the mark to go on with, once this catalog has been accepted. The receipt is behind after
-// an add that was killed, and in a store that an earlier build wrote.
-pub fn accepting(listed: Catalog, marks: Marks, here: FolderId, time: Moment) -> Mark {
-  (owed, receipt, origin) = (most_advanced(marks), listed.receipt(), Origin { folder: here })
-  if lacks_adds(listed, marks, here) {
-    return Mark { time, restores: owed.restores + 1, receipt, generation: :third(origin) }
-  }
+pub type Verdict = complete(Catalog) | lacks_adds(Catalog) | damaged
 
-  if receipt == owed.receipt {
-    return Mark { ..owed, time }.with_checksum().flagged_if_copy(here)
+pub fn Verdict.into_catalog(take self) -> Catalog? {
+  match take self {
+    :complete(listed) | :lacks_adds(listed) => listed
+    :damaged => none
   }
+}
 
-  Mark { time, restores: owed.restores, receipt, generation: :third(origin) }
+// Returns the mark that moves the horizon to `time`. A catalog that lacks adds is accepted by it,
+// which counts as a restore.
+pub fn next_mark(verdict: Verdict, marks: Marks, here: FolderId, time: Moment) -> Mark {
+  newest = most_advanced(marks)
+  generation = Generation.third(Origin { folder: here })
+  match verdict {
+    :complete(listed) => {
+      // The receipt is behind after an add that was killed, and in a store from an older
+      // generation.
+      receipt = listed.receipt()
+      if receipt == newest.receipt { return carried_forward(newest, here, time) }
+      Mark { time, restores: newest.restores, receipt, generation }
+    }
+    :lacks_adds(listed) => Mark {
+      time,
+      restores: newest.restores + 1,
+      receipt: listed.receipt(),
+      generation,
+    }
+    :damaged => carried_forward(horizon.latest(marks), here, time)
+  }
+}
+
+// The mark keeps its receipt, and so keeps the folder in which that was given.
+fn carried_forward(mark: Mark, here: FolderId, time: Moment) -> Mark {
+  Mark { ..mark, time }.with_checksum().flagged_if_copy(here)
 }

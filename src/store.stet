@@ -2,7 +2,7 @@
 import io
 import ./bucket { Damaged }
 import ./catalog { Catalog }
-import ./catalog_check { CatalogLacksAdds }
+import ./catalog_check { CatalogLacksAdds, Verdict }
 import ./dating { Reading }
 import ./event { Bay, Event, Report }
 import ./expiry { MaxLeap }
@@ -54,18 +54,24 @@ fn has_store(folder: Path, marks: [Mark]) -> Bool {
 }
 
 // A damaged catalog only stops the work that needs it, so a purge still deletes spent buckets.
-fn catalog_if_sound(folder: Path) -> Catalog? {
+fn judge_catalog(folder: Path, marks: Marks, here: FolderId) -> Verdict {
   claim if succeeds {
-    if result is some(listed) {
-      any catalog.load(read_from) returned loaded {
-        identical(read_from, folder) and identical(loaded, listed)
-      }
+    if result.into_catalog() is some(listed) {
+      (result is :lacks_adds(_)) == catalog_check.lacks_adds(listed, marks, here)
+        and any catalog.load(read_from) returned loaded {
+          identical(read_from, folder) and identical(loaded, listed)
+        }
     } else {
       catalog.load(folder) failed Damaged(_)
     }
   }
 
-  catalog.load(folder) catch Damaged(_) { return none }
+  listed = catalog.load(folder) catch Damaged(_) { return :damaged }
+  if catalog_check.lacks_adds(listed, marks, here) {
+    :lacks_adds(listed)
+  } else {
+    :complete(listed)
+  }
 }
 
 // Makes an empty store. One that's there already is left as it is.
@@ -92,9 +98,11 @@ pub fn create(folder: Path) {
   // It doesn't succeed on a store whose catalog lacks adds.
   claim if succeeds {
     has_store(folder, _) returned false or any horizon.at_least_one(_) returned marks {
-      any catalog_if_sound(_) returned loaded {
+      any judge_catalog(_, _, _) returned verdict {
         any horizon.folder_id(_) returned here {
-          if loaded is some(listed) { not catalog_check.lacks_adds(listed, marks, here) }
+          if verdict.into_catalog() is some(listed) {
+            not catalog_check.lacks_adds(listed, marks, here)
+          }
         }
       }
     }
@@ -106,10 +114,7 @@ pub fn create(folder: Path) {
   found = horizon.load(folder)
   if has_store(folder, found) {
     marks = horizon.at_least_one(found)
-    if catalog_if_sound(folder) is some(listed) and catalog_check.lacks_adds(listed, marks, here) {
-      fail CatalogLacksAdds {}
-    }
-
+    if judge_catalog(folder, marks, here) is :lacks_adds(_) { fail CatalogLacksAdds {} }
     io.sync(folder)  // The run that made it may have been killed before it synced.
     return
   }
@@ -155,8 +160,8 @@ pub fn open(folder: Path, max_leap: MaxLeap, is_restore: Bool) -> Store {
   }
 
   claim if succeeds {
-    any catalog_if_sound(read_from) returned listed {
-      identical(read_from, folder) and identical(listed, result.listed)
+    any judge_catalog(read_from, _, _) returned verdict {
+      identical(read_from, folder) and identical(verdict.into_catalog(), result.listed)
     }
   }
 
@@ -209,25 +214,44 @@ pub fn open(folder: Path, max_leap: MaxLeap, is_restore: Bool) -> Store {
   if not has_store(folder, found) { fail NoStore {} }
 
   marks = horizon.at_least_one(found)
-  listed = catalog_if_sound(folder)
   here = horizon.folder_id(folder)
-  is_older = listed is some(sound) and catalog_check.lacks_adds(sound, marks, here)
-  if is_older and not is_restore { fail CatalogLacksAdds {} }
-  if listed is none and is_restore { fail catalog.damaged() }
-
-  saved = horizon.latest(marks)
-  clock = dating.read_clock()
-  time = expiry.next_horizon(saved.time, clock.time, max_leap)
-
-  var mark = Mark { ..saved, time }.with_checksum().flagged_if_copy(here)
-  if listed is some(sound) {
-    mark = catalog_check.accepting(sound, marks, here, time)
-    if mark.receipt != catalog_check.most_advanced(marks).receipt { catalog.sync(folder) }
+  verdict = judge_catalog(folder, marks, here)
+  match verdict {
+    :complete(_) => {}
+    :lacks_adds(_) => if not is_restore { fail CatalogLacksAdds {} }
+    :damaged => if is_restore { fail catalog.damaged() }
   }
 
-  horizon.advance(folder, saved, mark)
-  if listed is not none { horizon.remove_older(folder, mark) }
-  Store { folder, here, lock, max_leap, horizon: time, clock, gave_up_adds: is_older, mark, listed }
+  clock = dating.read_clock()
+  time = expiry.next_horizon(horizon.latest(marks).time, clock.time, max_leap)
+  mark = catalog_check.next_mark(verdict, marks, here, time)
+  save_mark(folder, marks, mark, verdict)
+  Store {
+    folder,
+    here,
+    lock,
+    max_leap,
+    horizon: time,
+    clock,
+    gave_up_adds: verdict is :lacks_adds(_),
+    mark,
+    listed: verdict.into_catalog(),
+  }
+}
+
+// Puts the next mark in the place of the latest, and removes the others. While the catalog is
+// damaged they stay, since the one that's put back has to be judged by all of their receipts.
+fn save_mark(folder: Path, marks: Marks, next: Mark, verdict: Verdict) {
+  proved require horizon.latest(marks).time <= next.time and next.generation is not :first
+
+  latest = horizon.latest(marks)
+  if verdict is :damaged {
+    horizon.advance(folder, latest, next)
+  } else {
+    if next.receipt != catalog_check.most_advanced(marks).receipt { catalog.sync(folder) }
+    horizon.advance(folder, latest, next)
+    horizon.remove_older(folder, next)
+  }
 }
 
 // Whether a new catalog commits what was filed for a bucket, or else lists it just as it was.
