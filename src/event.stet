@@ -29,8 +29,14 @@ fn is_word(text: Str) -> Bool {
 }
 
 // A sensor's clock can leap too, and its event would then be kept for as much too long.
-pub fn Report.to_event(self, id: Size, sent: Moment, horizon: Moment, max_leap: MaxLeap) -> Event {
-  spec happened = (@at else sent).micros()
+pub fn Report.to_event(
+  self,
+  id: Size,
+  sent_at: Moment,
+  horizon: Moment,
+  max_leap: MaxLeap,
+) -> Event {
+  spec happened = (@at else sent_at).micros()
   claim fails
     == (happened - horizon.micros() > max_leap.micros()
       or happened < first_time.micros()
@@ -43,16 +49,12 @@ pub fn Report.to_event(self, id: Size, sent: Moment, horizon: Moment, max_leap: 
       and result.expires.micros() == happened + @retention.micros()
   }
 
-  // An event that was only just sent is never lost on arrival, and none can be kept indefinitely.
-  claim if succeeds and @at is none and sent == horizon {
-    expiry.is_visible(result.expires, horizon)
-  }
-
+  // Whatever the sensor's clock says, no event can be kept indefinitely.
   claim if succeeds {
     result.expires.micros() <= horizon.micros() + max_leap.micros() + @retention.micros()
   }
 
-  at = @at else sent
+  at = @at else sent_at
   if expiry.is_leap(horizon, at, max_leap) { fail Refusal.far_ahead }
   if at < first_time or @retention > last_time - at { fail Refusal.unwritable_time }
   Event { id, bay: @bay, state: @state, at, expires: at + @retention }

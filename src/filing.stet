@@ -10,19 +10,19 @@ pub data Refused { index: Size, reason: Refusal }
 // `records` has the bytes to add to each bucket, by its end.
 pub data Filed { events: List<Event>, records: Map<Moment, List<u8>> }
 
-spec fn happened(report: Report, sent: Moment) -> Int { (report.at else sent).micros() }
+spec fn happened(report: Report, sent_at: Moment) -> Int { (report.at else sent_at).micros() }
 
-spec fn unexpired(reports: [Report], sent: Moment, horizon: Moment) -> [Report] {
-  reports.filter(report => happened(report, sent) + report.retention.micros() > horizon.micros())
+spec fn unexpired(reports: [Report], sent_at: Moment, horizon: Moment) -> [Report] {
+  reports.filter(report => happened(report, sent_at) + report.retention.micros() > horizon.micros())
 }
 
 // Whether there's one event for each report, in order, that says what it said.
-spec fn are_made_from(events: [Event], reports: [Report], first_id: Size, sent: Moment) -> Bool {
+spec fn are_made_from(events: [Event], reports: [Report], first_id: Size, sent_at: Moment) -> Bool {
   events.size == reports.size and every i, made in events {
     made.id == first_id + i
       and made.bay == reports[i].bay
       and made.state == reports[i].state
-      and made.at.micros() == happened(reports[i], sent)
+      and made.at.micros() == happened(reports[i], sent_at)
       and made.expires.micros() == made.at.micros() + reports[i].retention.micros()
   }
 }
@@ -47,12 +47,12 @@ spec fn are_filed(events: [Event], records: Map<Moment, List<u8>>) -> Bool {
 pub fn file_reports(
   reports: [Report],
   first_id: Size,
-  sent: Moment,
+  sent_at: Moment,
   horizon: Moment,
   max_leap: MaxLeap,
 ) -> Filed {
   claim if succeeds {
-    are_made_from(result.events, unexpired(reports, sent, horizon), first_id, sent)
+    are_made_from(result.events, unexpired(reports, sent_at, horizon), first_id, sent_at)
   }
 
   claim if succeeds { are_filed(result.events, result.records) }
@@ -70,11 +70,16 @@ pub fn file_reports(
 
   var events = List<Event>(), records = Map<Moment, List<u8>>()
   for index, report in reports {
-    invariant are_made_from(events, unexpired(reports[..index], sent, horizon), first_id, sent)
+    invariant are_made_from(
+      events,
+      unexpired(reports[..index], sent_at, horizon),
+      first_id,
+      sent_at,
+    )
     invariant are_filed(events, records)
     invariant every each in events { each.expires > horizon }
 
-    added = report.to_event(first_id + events.size, sent, horizon, max_leap) catch reason {
+    added = report.to_event(first_id + events.size, sent_at, horizon, max_leap) catch reason {
       fail Refused { index, reason }
     }
 

@@ -132,11 +132,11 @@ fn add(folder: Path, max_leap: MaxLeap, report: Report) {
   }
 
   // It's dated by a reading from before it began to wait.
-  claim before Store.add(_, _, sent) { dating.read_clock.calls[0].result == sent }
+  claim before Store.add(_, _, sent_clock) { dating.read_clock.calls[0].result == sent_clock }
   claim before store.open(_, _, _) { dating.read_clock returned _ }
 
-  sent = dating.read_clock()
-  stored = in_turn(folder, max_leap, (edit opened) => opened.add([report], sent))
+  sent_clock = dating.read_clock()
+  stored = in_turn(folder, max_leap, (edit opened) => opened.add([report], sent_clock))
   if stored is [added] {
     Console.print("added {added.line()}")
   } else {
@@ -157,15 +157,15 @@ fn load(folder: Path, max_leap: MaxLeap) {
 
   // It's dated by a reading from after its input ended, and before it began to wait.
   claim before dating.read_clock() { batch.read_stdin returned _ }
-  claim before Store.add(_, _, sent) { dating.read_clock.calls[0].result == sent }
+  claim before Store.add(_, _, sent_clock) { dating.read_clock.calls[0].result == sent_clock }
   claim before store.open(_, _, _) { dating.read_clock returned _ }
 
   input = batch.read_stdin()
-  sent = dating.read_clock()
+  sent_clock = dating.read_clock()
   stored = in_turn(
     folder,
     max_leap,
-    (edit opened) => opened.add(input.reports, sent),
+    (edit opened) => opened.add(input.reports, sent_clock),
   ) catch Refused(refused) {
     fail BadLine {
       line_number: input.line_number_of(refused.index),

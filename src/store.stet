@@ -271,8 +271,8 @@ spec fn is_carried_over(
 }
 
 // Stores all of the reports or none, and returns their events once they're durable. Those that
-// have already expired are left out.
-pub fn Store.add(edit self, reports: [Report], sent: Reading) -> List<Event> {
+// have already expired are left out. `sent_clock` is the reading from when the command was sent.
+pub fn Store.add(edit self, reports: [Report], sent_clock: Reading) -> List<Event> {
   claim before catalog.save(_, _) { bucket.append never failed }
   claim before bucket.append(_, _, _, _) { catalog.save never called }
   claim if succeeds and not result.is_empty() { catalog.save(@folder, _) returned _ }
@@ -298,7 +298,7 @@ pub fn Store.add(edit self, reports: [Report], sent: Reading) -> List<Event> {
       and any filing.file_reports(given, first_id, dated, at, max_leap) returned filed {
         given == reports
           and first_id == was.next_id
-          and dated == dating.time_sent(sent, @clock, @horizon)
+          and dated == dating.time_sent(sent_clock, @clock, @horizon)
           and at == @horizon
           and max_leap == @max_leap
           and result == filed.events
@@ -327,9 +327,9 @@ pub fn Store.add(edit self, reports: [Report], sent: Reading) -> List<Event> {
   }
 
   var listed = @listed else fail catalog.damaged()
-  time_sent = dating.time_sent(sent, @clock, @horizon)
+  sent_at = dating.time_sent(sent_clock, @clock, @horizon)
   Filed { events, records } =
-    filing.file_reports(reports, listed.next_id, time_sent, @horizon, @max_leap)
+    filing.file_reports(reports, listed.next_id, sent_at, @horizon, @max_leap)
   if events.is_empty() { return events }
 
   bucket.make_folder(@folder)  // It may have been lost, or left out of a copy while it was empty.
