@@ -1,9 +1,9 @@
-// Reads the input of `load`, which has a line for each report: BAY STATE RETENTION [TIME].
+// Reads the input of `load`, which has a line for each observation: BAY STATE RETENTION [TIME].
 import io
 import streams
 import system
 import time
-import ./event { Bay, Report, Retention, State }
+import ./event { Bay, Observation, Retention, State }
 
 table Problem   | message: LogLine {
   cut_off       | "it has no line ending, so it may have been cut off"
@@ -18,8 +18,8 @@ table Problem   | message: LogLine {
 pub data BadLine { line_number: Size, message: LogLine }
 
 pub type Batch {
-  pub readonly reports: List<Report> = [],
-  report_lines: List<Size> = [],
+  pub readonly observations: List<Observation> = [],
+  observation_lines: List<Size> = [],
   line_count: Size = 0,
 }
 
@@ -48,28 +48,28 @@ fn is_blank(line: [u8]) -> Bool { without_padding(line).is_empty() }
 // The line comes with its ending, if it has one. A blank line is skipped.
 fn Batch.add_line(edit self, line: [u8]) {
   claim if succeeds and not is_blank(line) {
-    line.ends_with("\n") and @reports == old @reports + [parse_report(line)]
+    line.ends_with("\n") and @observations == old @observations + [parse_observation(line)]
   } else {
-    @reports == old @reports
+    @observations == old @observations
   }
 
   @line_count += 1
   if is_blank(line) { return }
-  report = {
-    // What's left of a line that was cut off can look like a whole report.
+  observation = {
+    // What's left of a line that was cut off can look like a whole observation.
     if not line.ends_with("\n") { fail Problem.cut_off }
-    parse_report(line)
+    parse_observation(line)
   } catch problem {
     fail BadLine { line_number: @line_count, message: problem.message }
   }
 
-  @reports.push(report)
-  @report_lines.push(@line_count)
+  @observations.push(observation)
+  @observation_lines.push(@line_count)
 }
 
-pub fn Batch.line_number_of(self, index: Size) -> Size { @report_lines[index] }
+pub fn Batch.line_number_of(self, index: Size) -> Size { @observation_lines[index] }
 
-fn parse_report(line: [u8]) -> Report {
+fn parse_observation(line: [u8]) -> Observation {
   text = without_padding(line).utf8() else fail Problem.not_utf8
   words = text.words().list()
   if words.size is not 3 | 4 { fail Problem.wrong_shape }
@@ -77,7 +77,7 @@ fn parse_report(line: [u8]) -> Report {
   state = State.from_name(words[1]) else fail Problem.bad_state
   duration = time.parse_duration(words[2]) else fail Problem.bad_retention
   retention = Retention.of(duration) else fail Problem.bad_retention
-  if words.size == 3 { return Report { bay, state, retention } }
+  if words.size == 3 { return Observation { bay, state, retention } }
   at = time.parse(words[3]) else fail Problem.bad_time
-  Report { bay, state, retention, at }
+  Observation { bay, state, retention, at }
 }

@@ -1,4 +1,4 @@
-// What a sensor reports, and the event that the store makes of it.
+// What a sensor observes, and the event that the store makes of it.
 import bytes { Bytes }
 import ./expiry { MaxLeap }
 
@@ -7,8 +7,8 @@ pub type Bay = Text where is_word(it), "has to be one word, with no control char
 pub type State = filled | emptied
 pub type Retention = Duration where it > 0s, "has to be longer than 0s"
 
-// A report with no time of its own is taken to have happened when it was sent.
-pub data Report { bay: Bay, state: State, retention: Retention, at: Moment? = none }
+// An observation with no time of its own is taken to have happened when it was sent.
+pub data Observation { bay: Bay, state: State, retention: Retention, at: Moment? = none }
 
 // Ids rise in the order that events are added, which settles the order of those at the same time.
 pub data Event { id: Size, bay: Bay, state: State, at: Moment, expires: Moment }
@@ -29,7 +29,7 @@ fn is_word(text: Str) -> Bool {
 }
 
 // A sensor's clock can leap too, and its event would then be kept for as much too long.
-pub fn Report.to_event(
+pub fn Observation.to_event(
   self,
   id: Size,
   sent_at: Moment,

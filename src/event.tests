@@ -1,10 +1,10 @@
 const noon = Moment.from_seconds(1_799_236_800)
 
 fn line_for(retention: Retention, at: Moment?) -> Text {
-  Report { bay: "A1", state: :filled, retention, at }.to_event(0, noon, noon, 24h).line()
+  Observation { bay: "A1", state: :filled, retention, at }.to_event(0, noon, noon, 24h).line()
 }
 
-test "retention runs from the sensor's time, or else from when the report was sent" {
+test "retention runs from the sensor's time, or else from when the observation was sent" {
   expect line_for(90m, none)
     == "2027-01-06T12:00:00.000Z A1 filled expires 2027-01-06T13:30:00.000Z"
   expect line_for(90m, noon - 1h)

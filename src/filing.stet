@@ -1,29 +1,39 @@
-// Turns reports into events, and sorts those into the buckets that they belong in.
+// Turns observations into events, and sorts those into the buckets that they belong in.
 import bytes
 import ./bucket
-import ./event { Event, Refusal, Report }
+import ./event { Event, Refusal, Observation }
 import ./expiry { MaxLeap }
 
-// The report at `index` can't be stored, so none were.
+// The observation at `index` can't be stored, so none were.
 pub data Refused { index: Size, reason: Refusal }
 
 // `records` has the bytes to add to each bucket, by its end.
 pub data Filed { events: List<Event>, records: Map<Moment, List<u8>> }
 
-spec fn happened(report: Report, sent_at: Moment) -> Int { (report.at else sent_at).micros() }
-
-spec fn unexpired(reports: [Report], sent_at: Moment, horizon: Moment) -> [Report] {
-  reports.filter(report => happened(report, sent_at) + report.retention.micros() > horizon.micros())
+spec fn happened(observation: Observation, sent_at: Moment) -> Int {
+  (observation.at else sent_at).micros()
 }
 
-// Whether there's one event for each report, in order, that says what it said.
-spec fn are_made_from(events: [Event], reports: [Report], first_id: Size, sent_at: Moment) -> Bool {
-  events.size == reports.size and every i, made in events {
+spec fn unexpired(observations: [Observation], sent_at: Moment, horizon: Moment) -> [Observation] {
+  observations.filter(
+    observation => happened(observation, sent_at) + observation.retention.micros()
+      > horizon.micros()
+  )
+}
+
+// Whether there's one event for each observation, in order, that says what it said.
+spec fn are_made_from(
+  events: [Event],
+  observations: [Observation],
+  first_id: Size,
+  sent_at: Moment,
+) -> Bool {
+  events.size == observations.size and every i, made in events {
     made.id == first_id + i
-      and made.bay == reports[i].bay
-      and made.state == reports[i].state
-      and made.at.micros() == happened(reports[i], sent_at)
-      and made.expires.micros() == made.at.micros() + reports[i].retention.micros()
+      and made.bay == observations[i].bay
+      and made.state == observations[i].state
+      and made.at.micros() == happened(observations[i], sent_at)
+      and made.expires.micros() == made.at.micros() + observations[i].retention.micros()
   }
 }
 
@@ -43,16 +53,16 @@ spec fn are_filed(events: [Event], records: Map<Moment, List<u8>>) -> Bool {
   }
 }
 
-// Reports that have already expired are left out.
-pub fn file_reports(
-  reports: [Report],
+// Observations that have already expired are left out.
+pub fn file_observations(
+  observations: [Observation],
   first_id: Size,
   sent_at: Moment,
   horizon: Moment,
   max_leap: MaxLeap,
 ) -> Filed {
   claim if succeeds {
-    are_made_from(result.events, unexpired(reports, sent_at, horizon), first_id, sent_at)
+    are_made_from(result.events, unexpired(observations, sent_at, horizon), first_id, sent_at)
   }
 
   claim if succeeds { are_filed(result.events, result.records) }
@@ -66,20 +76,20 @@ pub fn file_reports(
     }
   }
 
-  claim fails == Report.to_event failed _
+  claim fails == Observation.to_event failed _
 
   var events = List<Event>(), records = Map<Moment, List<u8>>()
-  for index, report in reports {
+  for index, observation in observations {
     invariant are_made_from(
       events,
-      unexpired(reports[..index], sent_at, horizon),
+      unexpired(observations[..index], sent_at, horizon),
       first_id,
       sent_at,
     )
     invariant are_filed(events, records)
     invariant every each in events { each.expires > horizon }
 
-    added = report.to_event(first_id + events.size, sent_at, horizon, max_leap) catch reason {
+    added = observation.to_event(first_id + events.size, sent_at, horizon, max_leap) catch reason {
       fail Refused { index, reason }
     }
 

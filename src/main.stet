@@ -8,7 +8,7 @@ import ./bucket { Damaged }
 import ./catalog
 import ./catalog_check { CatalogLacksAdds }
 import ./dating
-import ./event { Bay, Event, Report, Retention, State }
+import ./event { Bay, Event, Observation, Retention, State }
 import ./expiry { ClockLeap, MaxLeap }
 import ./filing { Refused }
 import ./horizon
@@ -126,9 +126,9 @@ fn end_turn(take opened: Store) {
   }
 }
 
-fn add(folder: Path, max_leap: MaxLeap, report: Report) {
+fn add(folder: Path, max_leap: MaxLeap, observation: Observation) {
   claim before Console.print(_) {
-    any Store.add(_, reports, _) returned _ { reports == [report] }
+    any Store.add(_, observations, _) returned _ { observations == [observation] }
   }
 
   // It's dated by a reading from before it began to wait.
@@ -136,7 +136,7 @@ fn add(folder: Path, max_leap: MaxLeap, report: Report) {
   claim before store.open(_, _, _) { dating.read_clock returned _ }
 
   sent_clock = dating.read_clock()
-  stored = in_turn(folder, max_leap, (edit opened) => opened.add([report], sent_clock))
+  stored = in_turn(folder, max_leap, (edit opened) => opened.add([observation], sent_clock))
   if stored is [added] {
     Console.print("added {added.line()}")
   } else {
@@ -151,8 +151,8 @@ fn counted(count: Size, noun: Str) -> Text { "{count} {noun}{if count == 1 { "" 
 fn load(folder: Path, max_leap: MaxLeap) {
   claim before Console.print(_) { Store.add returned _ }
   claim Store.add.calls.size <= 1
-  claim before Store.add(_, reports, _) {
-    any batch.read_stdin() returned input { reports == input.reports }
+  claim before Store.add(_, observations, _) {
+    any batch.read_stdin() returned input { observations == input.observations }
   }
 
   // It's dated by a reading from after its input ended, and before it began to wait.
@@ -165,7 +165,7 @@ fn load(folder: Path, max_leap: MaxLeap) {
   stored = in_turn(
     folder,
     max_leap,
-    (edit opened) => opened.add(input.reports, sent_clock),
+    (edit opened) => opened.add(input.observations, sent_clock),
   ) catch Refused(refused) {
     fail BadLine {
       line_number: input.line_number_of(refused.index),
@@ -173,7 +173,7 @@ fn load(folder: Path, max_leap: MaxLeap) {
     }
   }
 
-  expired = input.reports.size - stored.size
+  expired = input.observations.size - stored.size
   Console.print(
     "added {counted(stored.size, "event")}, and left out {expired} that had already expired"
   )
@@ -330,7 +330,7 @@ fn run(options: Options) {
   match options.command {
     :init => store.create(folder)
     :add(bay, state, retention, Add { at }) =>
-      add(folder, max_leap, Report { bay, state, retention, at })
+      add(folder, max_leap, Observation { bay, state, retention, at })
     :load => load(folder, max_leap)
     :history(bay, History { as_of }) => history(folder, max_leap, bay, as_of)
     :bays(Bays { at }) => print_bays(folder, max_leap, at)

@@ -4,7 +4,7 @@ import ./bucket { Damaged }
 import ./catalog { Catalog }
 import ./catalog_check { CatalogLacksAdds, Verdict }
 import ./dating { Reading }
-import ./event { Bay, Event, Report }
+import ./event { Bay, Event, Observation }
 import ./expiry { MaxLeap }
 import ./filing { Filed }
 import ./horizon { Marks }
@@ -270,9 +270,9 @@ spec fn is_carried_over(
   }
 }
 
-// Stores all of the reports or none, and returns their events once they're durable. Those that
+// Stores all of the observations or none, and returns their events once they're durable. Those that
 // have already expired are left out. `sent_clock` is the reading from when the command was sent.
-pub fn Store.add(edit self, reports: [Report], sent_clock: Reading) -> List<Event> {
+pub fn Store.add(edit self, observations: [Observation], sent_clock: Reading) -> List<Event> {
   claim before catalog.save(_, _) { bucket.append never failed }
   claim before bucket.append(_, _, _, _) { catalog.save never called }
   claim if succeeds and not result.is_empty() { catalog.save(@folder, _) returned _ }
@@ -292,11 +292,11 @@ pub fn Store.add(edit self, reports: [Report], sent_clock: Reading) -> List<Even
 
   claim if succeeds and not result.is_empty() { horizon.advance returned _ }
 
-  // What it returns is what was filed, from these reports and with ids that haven't been used.
+  // What it returns is what was filed, from these observations and with ids that haven't been used.
   claim if succeeds {
     old @listed is some(was)
-      and any filing.file_reports(given, first_id, dated, at, max_leap) returned filed {
-        given == reports
+      and any filing.file_observations(given, first_id, dated, at, max_leap) returned filed {
+        given == observations
           and first_id == was.next_id
           and dated == dating.time_sent(sent_clock, @clock, @horizon)
           and at == @horizon
@@ -305,7 +305,7 @@ pub fn Store.add(edit self, reports: [Report], sent_clock: Reading) -> List<Even
       }
   }
 
-  claim filing.file_reports.calls.size <= 1
+  claim filing.file_observations.calls.size <= 1
 
   // Each bucket is added to just once, after its committed part, so none of that is cut off.
   claim before bucket.append(_, end, extent, _) {
@@ -315,7 +315,7 @@ pub fn Store.add(edit self, reports: [Report], sent_clock: Reading) -> List<Even
   }
 
   claim before catalog.save(_, saved) {
-    old @listed is some(was) and any filing.file_reports(_, _, _, _, _) returned filed {
+    old @listed is some(was) and any filing.file_observations(_, _, _, _, _) returned filed {
       saved.next_id == was.next_id + filed.events.size and every end: Moment {
         if end <= old @horizon {
           not saved.buckets.has(end)
@@ -329,7 +329,7 @@ pub fn Store.add(edit self, reports: [Report], sent_clock: Reading) -> List<Even
   var listed = @listed else fail catalog.damaged()
   sent_at = dating.time_sent(sent_clock, @clock, @horizon)
   Filed { events, records } =
-    filing.file_reports(reports, listed.next_id, sent_at, @horizon, @max_leap)
+    filing.file_observations(observations, listed.next_id, sent_at, @horizon, @max_leap)
   if events.is_empty() { return events }
 
   bucket.make_folder(@folder)  // It may have been lost, or left out of a copy while it was empty.

@@ -1,7 +1,7 @@
 // How `load` reads its input, and the counts that it prints.
 import server/scenarios { CommandResult, move_clock, run_command }
 import ./helpers/commands { in_seconds, output }
-import ./helpers/generated { ModelBay, ModelReports }
+import ./helpers/generated { ModelBay, ModelObservations }
 import ./helpers/stores { with_stopped_clock, with_store }
 
 test "a load stores each line, but for those that have already expired" with scenarios {
@@ -141,13 +141,14 @@ type Padding = List<Filler> where it.size <= 4
 
 fn written(padding: Padding) -> Text { padding.map(filler => filler.text).join("") }
 
-// `before` begins each report's line, and `after` follows the last line ending.
-data InputFile { before: Padding, has_crlf: Bool, reports: ModelReports, after: Padding }
+// `before` begins each observation's line, and `after` follows the last line ending.
+data InputFile { before: Padding, has_crlf: Bool, observations: ModelObservations, after: Padding }
 type InputFiles = List<InputFile> where it.size <= 3
 
 fn InputFile.contents(self, now: Moment) -> Text {
   line_end = if @has_crlf { "\r\n" } else { "\n" }
-  lines = @reports.map(report => "{written(@before)}{report.words(now, "")}{line_end}")
+  lines =
+    @observations.map(observation => "{written(@before)}{observation.words(now, "")}{line_end}")
   lines.join("") + written(@after)
 }
 

@@ -2,12 +2,12 @@
 import server/scenarios { move_clock, power_loss, run_command }
 import /src/event { State }
 import ./helpers/disk { names_in }
-import ./helpers/generated { ModelBay, ModelReport, ModelReports, Quarters, Years }
+import ./helpers/generated { ModelBay, ModelObservation, ModelObservations, Quarters, Years }
 import ./helpers/stores { with_stopped_clock }
 
 type Step =
-  | add(ModelReport)
-  | load(ModelReports)
+  | add(ModelObservation)
+  | load(ModelObservations)
   | history(ModelBay)
   | history_as_of(ModelBay, Quarters, Years?)  // TIME is this far from the horizon.
   | purge
@@ -41,7 +41,7 @@ test "the store matches a plain list" (steps: List<Step>) with scenarios {
   with_stopped_clock(start => {
     var events = List<ModelEvent>(), stored = List<ModelEvent>(), clock = start, latest = start
     for step in steps + [:history(:a), :history(:b), :purge, :history(:a), :history(:b)] {
-      var reports = List<ModelReport>(), input = "", as_of = latest
+      var observations = List<ModelObservation>(), input = "", as_of = latest
       arguments = match step {
         :set_clock(quarters) => {
           move_clock(15m * quarters)
@@ -52,13 +52,13 @@ test "the store matches a plain list" (steps: List<Step>) with scenarios {
           power_loss()
           continue
         }
-        :add(report) => {
-          reports = [report]
-          "add {report.words(latest, "--at ")}"
+        :add(observation) => {
+          observations = [observation]
+          "add {observation.words(latest, "--at ")}"
         }
         :load(lines) => {
-          reports = lines
-          input = lines.map(report => "{report.words(latest, "")}\n").join("")
+          observations = lines
+          input = lines.map(observation => "{observation.words(latest, "")}\n").join("")
           "load"
         }
         :history(bay) => "history {bay.name}"
@@ -74,13 +74,13 @@ test "the store matches a plain list" (steps: List<Step>) with scenarios {
       if done.exit_code == 3 { continue }
       before = latest
       latest = max(latest, clock)
-      for report in reports {
-        at = report.offset.map(quarters => before + 15m * quarters) else latest
+      for observation in observations {
+        at = observation.offset.map(quarters => before + 15m * quarters) else latest
         added = ModelEvent {
-          bay: report.bay,
-          state: report.state,
+          bay: observation.bay,
+          state: observation.state,
           at,
-          expires: at + report.retention(),
+          expires: at + observation.retention(),
         }
 
         events.push(added)

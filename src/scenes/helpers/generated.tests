@@ -8,7 +8,7 @@ pub type ModelBay = a | b
 pub type Years = Int where 1 <= it <= 5000
 
 // The retention is a number of years more than its quarters.
-pub data ModelReport {
+pub data ModelObservation {
   bay: ModelBay,
   state: State,
   quarters: PositiveQuarters,
@@ -16,12 +16,14 @@ pub data ModelReport {
   offset: Quarters?,
 }
 
-pub type ModelReports = List<ModelReport> where it.size <= 4
+pub type ModelObservations = List<ModelObservation> where it.size <= 4
 
-pub fn ModelReport.retention(self) -> Duration { 15m * @quarters + 365 * 24h * (@years else 0) }
+pub fn ModelObservation.retention(self) -> Duration {
+  15m * @quarters + 365 * 24h * (@years else 0)
+}
 
 // Returns the words that `add` and `load` take. An offset counts from `latest`.
-pub fn ModelReport.words(self, latest: Moment, before_time: Str) -> Text {
+pub fn ModelObservation.words(self, latest: Moment, before_time: Str) -> Text {
   at = @offset.map(quarters => "{before_time}{latest + 15m * quarters}") else ""
   "{@bay.name} {@state.name} {@retention().seconds()}s {at}"
 }
