@@ -38,7 +38,7 @@ claim never uses horizon.create except [store.create]
 claim never uses horizon.advance except [store.open, Store.add]
 claim never uses horizon.remove_older except [store.open]
 claim never uses bucket.append except [Store.add]
-claim never uses bucket.events_of except [Store.history]
+claim never uses bucket.events_of except [Store.look_up]
 claim never uses catalog.load except [store.create, store.open]
 claim never uses catalog.save except [store.create, Store.add]
 claim never uses bucket.remove except [Store.purge]
@@ -69,36 +69,36 @@ Options is cli.Cli {
 type Command =
   | init  // make an empty store
   // store an event, as in: add A1 filled 30d
-  | add(bay: Bay, state: State, retention: Retention, Add)
+  | add(bay: Bay, state: State, retention: Retention, AddOptions)
   // store all or none of the events on standard input, one a line: BAY STATE RETENTION [TIME]
   | load
   // print a bay's events that haven't expired, oldest first
-  | history(bay: Bay, History)
-  | bays(Bays)  // print which bays are filled, and since when
+  | history(bay: Bay, HistoryOptions)
+  | bays(BaysOptions)  // print which bays are filled, and since when
   // print the stays that begin in a period, in one bay or in all
-  | stays(bay: Bay?, Stays)
-  | use(Use)  // print how each bay spent a period, and how full the garage got
-  | purge     // delete the buckets whose events have all expired
-  | restored  // accept an older catalog, and give up the events that it lacks
+  | stays(bay: Bay?, StaysOptions)
+  | use(UseOptions)  // print how each bay spent a period, and how full the garage got
+  | purge            // delete the buckets whose events have all expired
+  | restored         // accept an older catalog, and give up the events that it lacks
 
-data Add {
+data AddOptions {
   at: Moment?,  // when it happened, if not now, as in 2027-01-06T08:00:00Z
 }
 
-data History {
+data HistoryOptions {
   as_of: Moment?,  // print just those whose retention covers this time, as in 2027-01-05T18:00:00Z
 }
 
-data Bays {
+data BaysOptions {
   at: Moment?,  // the time to report on, if not the horizon
 }
 
-data Stays {
+data StaysOptions {
   from: Moment?,  // leave out those that begin before this time
   to: Moment?,    // leave out those that begin at this time or later
 }
 
-data Use {
+data UseOptions {
   from: Moment,  // when the period begins
   to: Moment?,   // when it ends, if not at the horizon
 }
@@ -190,7 +190,7 @@ spec fn shown(events: [Event], as_of: Moment?) -> [Event] {
 fn history(folder: Path, max_leap: MaxLeap, bay: Bay, as_of: Moment?) {
   // It prints all that was asked for of that bay's history and nothing else, and fails if any of
   // the history is damaged.
-  claim every Store.history(_, asked) returned found {
+  claim every Store.look_up(_, asked) returned found {
     asked == bay
       and succeeds == found.damaged.is_empty()
       and Console.print.calls.size == shown(found.events, as_of).size
@@ -199,12 +199,12 @@ fn history(folder: Path, max_leap: MaxLeap, bay: Bay, as_of: Moment?) {
       }
   }
 
-  claim if succeeds { Store.history returned _ }
+  claim if succeeds { Store.look_up returned _ }
 
   // However early the time, it prints no event that has expired.
   claim before Console.print(line) {
     any store.open(_, _, _) returned opened {
-      any Store.history(_, _) returned found {
+      any Store.look_up(_, _) returned found {
         any each in found.events { line == each.line() and each.expires > opened.horizon }
       }
     }
@@ -220,7 +220,7 @@ fn history(folder: Path, max_leap: MaxLeap, bay: Bay, as_of: Moment?) {
   ]
   claim before horizon.advance(_, from, to) { to.time == from.time or Clock.now returned to.time }
 
-  var found = in_turn(folder, max_leap, (edit opened) => opened.history(bay))
+  var found = in_turn(folder, max_leap, (edit opened) => opened.look_up(bay))
   if as_of is some(time) { found.events.retain(each => each.covers(time)) }
   for count, each in found.events {
     invariant Console.print.calls.size == count
@@ -243,9 +243,9 @@ fn print_report<E>(
   lines_of: fn([Timeline], Moment) -> List<Text>,
 ) {
   // It's made from the whole of one lookup, and never from an event that has expired.
-  claim Store.history.calls.size <= 1
+  claim Store.look_up.calls.size <= 1
   claim before timeline.of_bays(events, horizon) {
-    any Store.history(opened, asked) returned found {
+    any Store.look_up(opened, asked) returned found {
       asked == bay and events == found.events and horizon == opened.horizon
     }
   }
@@ -259,12 +259,12 @@ fn print_report<E>(
   // It prints nothing without that lookup, and never passes for whole if a bucket is damaged.
   claim before Console.print(_) { timeline.of_bays returned _ }
   claim if succeeds {
-    any Store.history(_, _) returned found { found.damaged.is_empty() }
+    any Store.look_up(_, _) returned found { found.damaged.is_empty() }
   }
 
   (found, now) = in_turn(folder, max_leap, (edit opened) => {
     check(opened.horizon)
-    (opened.history(bay), opened.horizon)
+    (opened.look_up(bay), opened.horizon)
   })
 
   for line in lines_of(timeline.of_bays(found.events, now), now) { Console.print(line) }
@@ -316,8 +316,9 @@ fn restored(folder: Path, max_leap: MaxLeap) {
   Console.print(if accepted { "accepted the older catalog" } else { "nothing to accept" })
 }
 
-// A Path keeps /./ as a marker of its own, so it refuses to add a slash to one that ends in /.
-// unless that slash was part of the operator's setting.
+// The store locks its folder by adding a slash to the path. For "db/." that would give "db/./",
+// which is invalid, since a Path reserves "/./" for its own use. So here the slash is added while
+// the name is still a Setting, and making a Path of that shortens it to "db/".
 fn folder_of(named: cli.File) -> Path {
   if not named.setting().ends_with("/.") { return named.path() }
   with_slash: system.Setting = "{named.setting()}/"
@@ -329,13 +330,14 @@ fn run(options: Options) {
   max_leap = options.max_leap
   match options.command {
     :init => store.create(folder)
-    :add(bay, state, retention, Add { at }) =>
+    :add(bay, state, retention, AddOptions { at }) =>
       add(folder, max_leap, Observation { bay, state, retention, at })
     :load => load(folder, max_leap)
-    :history(bay, History { as_of }) => history(folder, max_leap, bay, as_of)
-    :bays(Bays { at }) => print_bays(folder, max_leap, at)
-    :stays(bay, Stays { from, to }) => print_stays(folder, max_leap, bay, Period { from, to })
-    :use(Use { from, to }) => print_use(folder, max_leap, from, to)
+    :history(bay, HistoryOptions { as_of }) => history(folder, max_leap, bay, as_of)
+    :bays(BaysOptions { at }) => print_bays(folder, max_leap, at)
+    :stays(bay, StaysOptions { from, to }) =>
+      print_stays(folder, max_leap, bay, Period { from, to })
+    :use(UseOptions { from, to }) => print_use(folder, max_leap, from, to)
     :purge => purge(folder, max_leap)
     :restored => restored(folder, max_leap)
   }

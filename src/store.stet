@@ -12,8 +12,8 @@ import ./horizon_name { FolderId, Mark, Origin }
 
 pub data NoStore {}
 
-// If any buckets are damaged, the events are just those in the others.
-pub data History { events: List<Event>, damaged: List<Damaged> }
+// What a lookup found. If any buckets are damaged, the events are just those in the others.
+pub data Lookup { events: List<Event>, damaged: List<Damaged> }
 
 // One command's turn at a store. Its horizon is already durable, so it's safe to act on.
 pub type Store {
@@ -366,7 +366,7 @@ spec fn found_after(horizon: Moment) -> [Event] {
 }
 
 // Returns a bay's visible events, or those of all bays if it's none, oldest first.
-pub fn Store.history(self, bay: Bay?) -> History {
+pub fn Store.look_up(self, bay: Bay?) -> Lookup {
   claim if succeeds {
     every each in result.events { each.is_in(bay) and each.expires > @horizon }
   }
@@ -384,7 +384,7 @@ pub fn Store.history(self, bay: Bay?) -> History {
       and listed.buckets.get(end) == extent
   }
 
-  // The history is exactly the visible events that were found there, in order.
+  // The result is exactly the visible events that were found there, in order.
   claim if succeeds { is_permutation(result.events, found_after(@horizon)) }
   claim if succeeds {
     every i in 1..result.events.size {
@@ -395,7 +395,7 @@ pub fn Store.history(self, bay: Bay?) -> History {
 
   claim if succeeds { event.is_in_time_order(result.events) }
 
-  // A history that lacks a bucket never passes for a whole one.
+  // A lookup that lacks a bucket never passes for a whole one.
   claim if succeeds { result.damaged.is_empty() == bucket.events_of never failed }
   claim never uses files except [files.read]
 
@@ -414,7 +414,7 @@ pub fn Store.history(self, bay: Bay?) -> History {
   }
 
   events.sort_by(each => (each.at, each.id))
-  History { events, damaged }
+  Lookup { events, damaged }
 }
 
 // Deletes the spent buckets, and returns how many there were. It also frees what unfinished adds
