@@ -14,7 +14,7 @@ import ./filing { Refused }
 import ./horizon
 import ./period { AfterHorizon, EmptyPeriod, Period }
 import ./stays
-import ./store { NoStore, Store }
+import ./store { Lookup, NoStore, Store }
 import ./timeline { Timeline }
 import ./usage
 
@@ -103,8 +103,8 @@ data UseOptions {
   to: Moment?,   // when it ends, if not at the horizon
 }
 
-data PartialHistory {}
-data PartialReport {}
+// A lookup printed what it could without these buckets. The warning says what that may have cost.
+data PartialLookup { damaged: List<Damaged>, warning: LogLine }
 
 // Nothing is printed during a turn, so that a slow reader holds nobody up.
 fn in_turn<T, E>(folder: Path, max_leap: MaxLeap, act: fn(edit Store) -> T fails E) -> T {
@@ -179,6 +179,10 @@ fn load(folder: Path, max_leap: MaxLeap) {
   )
 }
 
+fn fail_if_partial(found: Lookup, warning: LogLine) {
+  if not found.damaged.is_empty() { fail PartialLookup { damaged: found.damaged, warning } }
+}
+
 // The events that a history shows: all of them, unless it's asked about a time.
 spec fn shown(events: [Event], as_of: Moment?) -> [Event] {
   time = as_of else return events
@@ -229,8 +233,7 @@ fn history(folder: Path, max_leap: MaxLeap, bay: Bay, as_of: Moment?) {
     Console.print(each.line())
   }
 
-  for damage in found.damaged { _ = report_damage(damage) }
-  if not found.damaged.is_empty() { fail PartialHistory {} }
+  fail_if_partial(found, "events may be missing from this history")
 }
 
 // A report is a lookup of one bay or of all. `check` is given the horizon, and may refuse the times
@@ -268,8 +271,7 @@ fn print_report<E>(
   })
 
   for line in lines_of(timeline.of_bays(found.events, now), now) { Console.print(line) }
-  for damage in found.damaged { _ = report_damage(damage) }
-  if not found.damaged.is_empty() { fail PartialReport {} }
+  fail_if_partial(found, "events may be missing, so this report may be wrong")
 }
 
 fn print_bays(folder: Path, max_leap: MaxLeap, at: Moment?) {
@@ -343,18 +345,20 @@ fn run(options: Options) {
   }
 }
 
-fn report_damage(damage: Damaged) -> u8 {
-  io.report(
-    4,
-    "baystore: the store's file {system.unquoted_line(damage.file)} is missing or damaged",
-  )
+// Returns the exit code, as the next two functions do.
+fn print_error(exit_code: u8, message: LogLine) -> u8 {
+  io.report(exit_code, "baystore: {message}")
 }
 
-fn report_leap(leap: ClockLeap) -> u8 {
+fn print_damage(damage: Damaged) -> u8 {
+  print_error(4, "the store's file {system.unquoted_line(damage.file)} is missing or damaged")
+}
+
+fn print_leap(leap: ClockLeap) -> u8 {
   days = (leap.clock - leap.horizon) / 24h + 1
-  io.report(
+  print_error(
     3,
-    "baystore: the clock ({leap.clock}) is too far ahead of the horizon ({leap.horizon}). If it's right, pass --max-leap {days}d",
+    "the clock ({leap.clock}) is too far ahead of the horizon ({leap.horizon}). If it's right, pass --max-leap {days}d",
   )
 }
 
@@ -362,23 +366,22 @@ pub fn main() -> u8 {
   options = cli.read<Options>("baystore") catch e { return cli.report(e) }
   run(options) catch e {
     return match e {
-      io.Error(failure) => io.report(1, "baystore: {failure}")
-      NoStore(_) =>
-        io.report(1, "baystore: there's no store in {options.store}. Make one with init")
-      Refused(refused) => io.report(2, "baystore: {refused.reason.message}")
-      BadLine(bad) => io.report(2, "baystore: line {bad.line_number}: {bad.message}")
-      AfterHorizon(late) =>
-        io.report(2, "baystore: {late.time} is after the horizon ({late.horizon})")
-      EmptyPeriod(_) => io.report(2, "baystore: the period has to end after it begins")
-      ClockLeap(leap) => report_leap(leap)
-      Damaged(damage) => report_damage(damage)
-      CatalogLacksAdds(_) => io.report(
+      io.Error(failure) => print_error(1, "{failure}")
+      NoStore(_) => print_error(1, "there's no store in {options.store}. Make one with init")
+      Refused(refused) => print_error(2, "{refused.reason.message}")
+      BadLine(bad) => print_error(2, "line {bad.line_number}: {bad.message}")
+      AfterHorizon(late) => print_error(2, "{late.time} is after the horizon ({late.horizon})")
+      EmptyPeriod(_) => print_error(2, "the period has to end after it begins")
+      ClockLeap(leap) => print_leap(leap)
+      Damaged(damage) => print_damage(damage)
+      CatalogLacksAdds(_) => print_error(
         4,
-        "baystore: the store's file catalog lacks events that were added. Put the right one back, or give those events up with the command restored",
+        "the store's file catalog lacks events that were added. Put the right one back, or give those events up with the command restored",
       )
-      PartialHistory(_) => io.report(4, "baystore: events may be missing from this history")
-      PartialReport(_) =>
-        io.report(4, "baystore: events may be missing, so this report may be wrong")
+      PartialLookup(partial) => {
+        for damage in partial.damaged { _ = print_damage(damage) }
+        print_error(4, "{partial.warning}")
+      }
     }
   }
 
