@@ -65,6 +65,7 @@ pub fn lacks_adds(listed: Catalog, marks: Marks, here: FolderId) -> Bool {
   marks.any(mark => not listed.honors(mark.receipt) and not supersedes(newest, mark, here))
 }
 
+// What a command finds of the store's catalog. A complete one has every add that the marks ask for.
 pub type Verdict = complete(Catalog) | lacks_adds(Catalog) | damaged
 
 pub fn Verdict.into_catalog(take self) -> Catalog? {
@@ -81,8 +82,8 @@ pub fn next_mark(verdict: Verdict, marks: Marks, here: FolderId, time: Moment) -
   generation = Generation.third(Origin { folder: here })
   match verdict {
     :complete(listed) => {
-      // The receipt is behind after an add that was killed, and in a store from an older
-      // generation.
+      // The receipt is behind after an add that was killed, or if the first or second
+      // generation of this program wrote it.
       receipt = listed.receipt()
       if receipt == newest.receipt { return carried_forward(newest, here, time) }
       Mark { time, restores: newest.restores, receipt, generation }

@@ -81,6 +81,7 @@ pub fn create(folder: Path) {
   }
 
   claim before has_store(_, marks) { horizon.load(folder) returned marks }
+  claim before horizon.at_least_one(marks) { horizon.load(folder) returned marks }
 
   // A horizon that's there, as after an init that was cut short, is never replaced by the clock.
   claim before horizon.create(_, _) { last horizon.load(folder) returned [] }
@@ -139,6 +140,7 @@ pub fn open(folder: Path, max_leap: MaxLeap, is_restore: Bool) -> Store {
   claim before has_store(_, _) { io.lock(lock_path(folder), _, _) returned _ }
   claim before catalog.load(_) { io.lock(lock_path(folder), _, _) returned _ }
   claim io.lock.calls.size <= 1
+  claim horizon.at_least_one.calls.size <= 1
   claim horizon.advance.calls.size <= 1
   claim if succeeds {
     identical(result.folder, folder)
