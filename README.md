@@ -1,68 +1,77 @@
 # baystore
 
-A crash-safe store for parking bay sensor events. Each event has its own retention period, and once it has expired it stays gone, through clock rollbacks and restarts.
+baystore keeps the events that a parking garage's sensors send when a bay fills or empties. An operator uses it to look up a bay's history, and to report on how the garage was used. Each event comes with a **retention**, which is how long it may be kept. Until that's over, the event survives any crash. After that it stays gone, even if the clock is set back or the program is restarted.
 
-## Using it
-Build it with `stet build -o tmp/baystore`, and put that on your PATH.
+## A first run
+Build the program with `stet build -o tmp/baystore`, and put it on your PATH. These commands make a store in the folder `garage`, add four events, and look up one bay. The events are kept for 100 years, so that you get this same output whenever you try them.
 
-    baystore garage init
-    baystore garage add A1 filled 30d
-    baystore garage add A1 emptied 30d --at 2027-01-06T06:00:00Z
-    printf 'B2 filled 7d\nC3 emptied 7d\n' | baystore garage load
-    baystore garage history A1
-    baystore garage bays
-    baystore garage purge
+    $ baystore garage init
+    $ baystore garage add A1 filled 100y --at 2020-01-01T06:00:00Z
+    added 2020-01-01T06:00:00.000Z A1 filled expires 2119-12-08T06:00:00.000Z
+    $ baystore garage add A1 emptied 100y --at 2020-01-01T07:30:00Z
+    added 2020-01-01T07:30:00.000Z A1 emptied expires 2119-12-08T07:30:00.000Z
+    $ echo 'B2 emptied 100y 2020-01-01T06:30:00Z' > events
+    $ echo 'B2 filled 100y 2020-01-01T07:00:00Z' >> events
+    $ baystore garage load < events
+    added 2 events, and left out 0 that had already expired
+    $ baystore garage history A1
+    2020-01-01T06:00:00.000Z A1 filled expires 2119-12-08T06:00:00.000Z
+    2020-01-01T07:30:00.000Z A1 emptied expires 2119-12-08T07:30:00.000Z
 
-- `add` stores one event, and `load` stores all of its lines (`BAY STATE RETENTION [TIME]`) or none. An event is acknowledged when the command prints `added`. It expires at its time plus its retention, in which `y` is 365 days.
+In daily use, you can leave out the time of an event that has just happened, as in `baystore garage add A1 filled 30d`. Run `baystore garage purge` regularly, such as every hour, to erase expired events from the disk.
+
+## The commands
+- `add` stores one event, and `load` stores all of its lines (`BAY STATE RETENTION [TIME]`) or none. An event is **acknowledged** when the command prints `added`. It expires at its time plus its retention, in which `y` is 365 days.
 - An event with no time is dated when its `add` started, or its `load`'s input ended, however long the command then waits for the store. **All of a load's lines with no time share one,** so to fill and empty a bay in one load, give each line its time.
 - `load` refuses input whose last line has no line ending, since that line may have been cut off. A cut exactly between lines can't be noticed, so check the counts that it prints. Every count is written in plain digits, as in `added 12345 events`.
-- `history` prints a bay's visible events, oldest first. With `--as-of TIME`, it prints just some of them. See "A history as of a time".
-- `bays`, `stays` and `use` report which bays are filled, each stay, and use over a period. See "Reports".
-- `purge` deletes the buckets whose events have all expired, and frees the space that failed adds took, in buckets and in temporary files. Run it regularly, such as every hour. It works on a full disk, and so do `history`, the reports and `restored`.
-- `restored` accepts an older catalog, and gives up the adds that it lacks. See "Backups and recovery".
+- `history` prints a bay's events that haven't expired, oldest first.
+- `bays`, `stays` and `use` are the three **reports**. They and `history` are all **lookups**.
+- `purge` deletes each **bucket** whose events have all expired. A bucket is the file of the events that expire in one hour. A purge also frees the space that failed adds took.
+- `restored` accepts a backup that you've copied over the store, and gives up the adds that it lacks. See "Backups and recovery".
 
-Each of those first moves the **horizon** up to the clock, and makes that durable. An event is visible only if it expires after the horizon. A clock that's more than 7 days ahead of the horizon is refused, since acting on it couldn't be undone. If the store has just been idle, allow the gap once, as in `baystore garage purge --max-leap 30d`.
+Lookups, `purge` and `restored` all work on a full disk.
+
+The store remembers the latest clock time that it has ever acted on, which is called the **horizon**. Each of those commands first moves the horizon up to the clock, and saves it. An event is **visible** only if it expires after the horizon. A clock that's more than 7 days ahead of the horizon is refused, since acting on it couldn't be undone. If the store has just been idle, allow the gap once, as in `baystore garage purge --max-leap 30d`.
 
 The exit code is 1 for a disk error or a missing store, 2 for bad input, 3 for a clock leap, 4 for damaged files and 101 if the output couldn't be written. NOTES.md has the finer rules.
 
 ## A history as of a time
-`history BAY --as-of TIME` prints the bay's visible events whose retention covers TIME: those whose own time is at or before it, and whose expiry is after it. When an event was added makes no difference. TIME is written as for `add --at`.
+`history BAY --as-of TIME` prints the bay's visible events whose retention covers TIME: those whose own time is at or before it, and whose expiry is after it. When an event was added makes no difference.
 
-    $ baystore garage history A1
-    2027-01-05T17:00:00.000Z A1 filled expires 2027-02-04T17:00:00.000Z
-    2027-01-05T19:00:00.000Z A1 emptied expires 2027-02-04T19:00:00.000Z
-    $ baystore garage history A1 --as-of 2027-01-05T18:00:00Z
-    2027-01-05T17:00:00.000Z A1 filled expires 2027-02-04T17:00:00.000Z
-    $ baystore garage history A1 --as-of 2027-02-04T18:00:00Z
-    2027-01-05T19:00:00.000Z A1 emptied expires 2027-02-04T19:00:00.000Z
+    $ baystore garage history A1 --as-of 2020-01-01T07:00:00Z
+    2020-01-01T06:00:00.000Z A1 filled expires 2119-12-08T06:00:00.000Z
+    $ baystore garage history A1 --as-of 2119-12-08T07:00:00Z
+    2020-01-01T07:30:00.000Z A1 emptied expires 2119-12-08T07:30:00.000Z
 
 TIME may be any distance from the horizon, and needs no `--max-leap`. The horizon moves up to the clock and no further, so asking about a late TIME costs no event.
 
 **An event that has expired stays gone, even if it was on record at TIME.** So the answer for a past TIME loses lines as its events expire, with no warning. If a charge may be disputed, give its events a retention that outlasts the dispute.
 
 ## Reports
-A report uses the visible events whose time isn't after the horizon, and lists the bays that have any, ordered by their names' bytes.
+A report uses the visible events whose time isn't after the horizon, so a report on last week changes as last week's events expire. It lists the bays that have any such events, ordered by their names' bytes.
 
 In history's order, each event begins a **stretch**, which lasts up to but not including the bay's next event. The last is ongoing, and one that ends when it begins is left out, so a repeated event counts once. During a stretch the bay is filled or empty, as its event says. But if the next event has the same state, something between was lost or has expired, and the state is unknown throughout. It's also unknown before the first event. A **stay** is any stretch that begins with `filled`.
 
-`bays [--at TIME]` prints each bay's state at TIME, by default the horizon, and then the counts:
+`bays [--at TIME]` prints each bay's state at TIME, by default the horizon, and then the counts. A bay whose state is unknown has a line such as `A3 unknown`.
 
-    A1 filled since 2027-01-06T06:00:00.000Z
-    A2 empty since 2027-01-06T05:00:00.000Z
-    A3 unknown
-    1 filled, 1 empty, 1 unknown
+    $ baystore garage bays
+    A1 empty since 2020-01-01T07:30:00.000Z
+    B2 filled since 2020-01-01T07:00:00.000Z
+    1 filled, 1 empty, 0 unknown
 
-`stays [BAY] [--from TIME] [--to TIME]` prints the stays that begin in the period, by start and then by bay. A bound that's left out sets no limit. Each stay is shown whole, even if it ends after the period:
+`stays [BAY] [--from TIME] [--to TIME]` prints the stays that begin in the period, by start and then by bay. A bound that's left out sets no limit. Each stay is shown whole, even if it ends after the period. One that's followed by another `filled` has `unknown` in place of its end and length.
 
-    A1 2027-01-06T06:00:00.000Z 2027-01-06T07:30:00.000Z 5400s
-    A1 2027-01-06T08:00:00.000Z unknown
-    A1 2027-01-06T09:00:00.000Z ongoing
+    $ baystore garage stays
+    A1 2020-01-01T06:00:00.000Z 2020-01-01T07:30:00.000Z 5400s
+    B2 2020-01-01T07:00:00.000Z ongoing
 
-`use --from TIME [--to TIME]` prints how many stays each bay began in the period, and how long it spent in each state. `--to` is the horizon by default. Then come the sums, and the most bays known to be filled at once, at the earliest such moment:
+`use --from TIME [--to TIME]` prints how many stays each bay began in the period, and how long it spent in each state. `--to` is the horizon by default. Then come the sums, and the most bays known to be filled at once, at the earliest such moment.
 
+    $ baystore garage use --from 2020-01-01T06:00:00Z --to 2020-01-01T08:00:00Z
     A1 stays 1 filled 5400s empty 1800s unknown 0s
-    all bays: stays 1 filled 5400s empty 1800s unknown 0s
-    peak 1 at 2027-01-06T06:00:00.000Z
+    B2 stays 1 filled 3600s empty 1800s unknown 1800s
+    all bays: stays 2 filled 9000s empty 3600s unknown 1800s
+    peak 2 at 2020-01-01T07:00:00.000Z
 
 A period includes `--from` and excludes `--to`. One that doesn't end after it begins is refused with exit code 2, and so is any time after the horizon. If a bucket is damaged, the report is made from the others and exits with 4. Any line of it may then be wrong.
 
