@@ -88,22 +88,48 @@ To keep expiry from doing that, **give all of a bay's events the same retention,
 
 Commands take turns, by a lock on the folder. A lookup reads every live bucket, which took 0.6 s for ten million events (400 MB). Loading those at once took 5 s and 2 GB of memory. A report on all bays holds every visible event in memory, and took 1 to 2 s and 0.5 GB for two million.
 
-A store or a backup that any earlier build wrote opens as it is. Until a command other than `init` succeeds on it, it has only that build's checks, which can pass a wrong catalog, and a name that's just `horizon.MICROSECONDS` has none. So **after an upgrade, run one lookup.** That needs no free space. From then on the store is fully checked, and earlier builds can't open it.
+A store or a backup that any earlier build wrote opens as it is. The first generation of builds named the horizon just `horizon.MICROSECONDS`, which has no checks at all. The second added the counts, a weaker fingerprint and the checksum, and could still pass a wrong catalog. An old store has only those checks until a command other than `init` succeeds on it, so **after an upgrade, run one lookup.** That needs no free space. From then on the store is fully checked, and you can't go back to a build of those generations.
 
 ## Backups and recovery
-To back a store up, copy all of it under that lock, as in `flock garage cp -a garage backup`, and restore all of it too. Don't copy it by hard links (`cp -l`). Buckets are changed in place, so an add or a purge in one copy would damage the other.
+### Making a backup
+This copies the whole store to a new folder, while other commands wait. You can run it as often as you like, and it works if `garage` is a symbolic link.
 
-**A whole backup that's copied to an empty folder opens with no warning,** since nothing there knows of the later adds or the later horizon. So set the clock right first, or expired events can come back.
+    backup=$(mktemp -d "backup-$(date +%F)-XXXX") && flock garage/ cp -a garage/. "$backup" && sync
 
-**If the horizon is reported as damaged,** the message names the file. Don't delete it, or an older horizon beside it would be used.
-1. If you know what changed, rename it back. Nothing is lost.
-2. Otherwise make sure that the clock is right, and run `mv garage/THAT_NAME garage/horizon.$(date +%s)000000`, and then `baystore garage history A1`, with any bay. The horizon then rests on the clock, and the catalog that's there is believed.
+Don't copy a store by hard links (`cp -l`). Buckets are changed in place, so an add or a purge in one copy would damage the other.
 
-**If the catalog lacks events that were added,** it has been replaced by an older one, or by another store's.
-1. If you have the right catalog, put it back. Nothing is lost. If a whole backup was copied over the store, put back the buckets that it overwrote too. If the right catalog is still refused, a horizon that was copied in is asking for its own store's events. Run `restored`, which then gives up only those.
-2. Otherwise, or if you meant to restore a backup, run `baystore garage restored`. The later adds are given up, and the horizon stays, so what has expired stays gone.
+### Restoring a backup
+Make sure that the clock is right, and set `backup` to the name of the backup's folder. Copy it over the store without emptying the store first, so that the later horizon stays and what has expired stays gone. The `sync` is needed because `restored` doesn't make the copied buckets safe from a power cut.
 
-If the catalog is missing or damaged, copy a backup over the store, and then run `restored`.
+    flock garage/ cp -a "${backup:?}/." garage && sync
+    baystore garage restored
+
+That gives up the adds that were made after the backup. It's also what to do **if the catalog is missing or damaged.**
+
+If the whole store is gone, run `mkdir garage` first. **A backup that's copied to an empty folder opens with no warning,** since nothing there knows of the later adds or the later horizon. If the clock is behind, expired events can then come back.
+
+### If the catalog lacks events that were added
+The catalog has been replaced by an older one, or by another store's.
+1. If you have the right catalog, put it back and run `sync`. Nothing is lost. If a whole backup was copied over the store, put back the buckets that it overwrote too. If the right catalog is still refused, a horizon that was copied in is asking for its own store's events. Run `restored`, which then gives up only those.
+2. Otherwise run `sync`, and then `baystore garage restored`. The later adds are given up.
+
+### If the horizon is damaged or lost
+If the message names a horizon's file, don't delete that file, or an older horizon beside it would be used. If you know what changed, rename it back, and nothing is lost. Otherwise make sure that the clock is right, set `damaged` to the file's name, and give it the clock's time:
+
+    mv "garage/${damaged:?}" "garage/horizon.$(date +%s)000000"
+
+If the message says just `horizon`, the file is lost. Make sure that the clock is right, and make a new one by hand, which keeps every event that hasn't expired. **Don't copy in a backup for this,** since that drops the later adds with no warning.
+
+    touch "garage/horizon.$(date +%s)000000"
+
+**Check the number before any other command runs.** It counts microseconds since 1970, and has 16 digits. It's believed without any check for a leap, so **too large a number expires events for good.** Too small a one can bring expired events back if the clock is behind too.
+
+Then run a lookup, such as `baystore garage history A1`. That saves the new horizon, and accepts the catalog that's there.
+
+## Limits
+- **While the clock is behind the horizon, a stay can vanish.** Events with no time all get the horizon's, so a bay that fills and then empties seems to do both at once, and the reports show no stay. The commands warn only about the clock. To avoid that, give each event its time.
+- **`history` doesn't find a loaded name that has U+10FEFF in it,** and nor does `stays BAY`. The same goes for the other private-use characters from U+10FE80 up to that one. The reports on all bays do list such a bay.
+- **One way of restoring twice loses an event with no warning.** It happens if you restore a backup into the store's own emptied folder, add an event while the clock is behind, and then copy a later backup over the store. So set the clock right before a restore, and don't empty the folder.
 
 ## What's proved, and what's tested
 Each proof is about one command or one of its steps. It says what's read, written or printed if the disk's calls succeed, and what's never attempted. None models a crash or a second process. The numbers are those of the rules in NOTES.md.
