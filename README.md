@@ -131,40 +131,38 @@ Then run a lookup, such as `baystore garage history A1`. That saves the new hori
 - **`history` doesn't find a loaded name that has U+10FEFF in it,** and nor does `stays BAY`. The same goes for the other private-use characters from U+10FE80 up to that one. The reports on all bays do list such a bay.
 - **One way of restoring twice loses an event with no warning.** It happens if you restore a backup into the store's own emptied folder, add an event while the clock is behind, and then copy a later backup over the store. So set the clock right before a restore, and don't empty the folder.
 
-## What's proved, and what's tested
-Each proof is about one command or one of its steps. It says what's read, written or printed if the disk's calls succeed, and what's never attempted. None models a crash or a second process. The numbers are those of the rules in NOTES.md.
+## What's proved, and what's only tested
+What's proved has been checked by the compiler for every possible input. What's tested has been tried on examples and random inputs. The numbers in brackets are those of the rules in NOTES.md.
 
-**It isn't proved that the catalog is the right one.** Lookups and purges trust any catalog that the store opens with. That one which lacks an add has another fingerprint rests on SHA-256, and is only tested.
+Each proof is about one run of one command, or one step of it, and trusts the disk to do what it reports. **So surviving a crash is only tested, and so is running several commands at once.** The proofs show that each command does things in the order that those rely on.
 
-Proved, for all inputs:
-- **The horizon (2, 4).** A command reads the latest horizon in the folder, after it has taken an exclusive lock on that folder. Its own is the later of that and the clock. The store doesn't open until the rename or sync that saves it has succeeded, and only then are older horizons removed. A clock that's more than `--max-leap` ahead is refused, and doesn't move it.
-- **Init (2, 3).** It takes a horizon from the clock only if it found none, and saves a catalog only if it found no catalog and no buckets.
-- **The horizon's name (5).** It reads back as it was saved, and no two names read the same. A name in an earlier build's form, `horizon.MICROSECONDS`, has no checksum, and is believed in any store.
-- **An older catalog (2, 5).** No command but `restored` opens a store whose catalog has fewer events than the horizon's name counts, or, if that name has events and a fingerprint, neither has that fingerprint nor remembers it. If there are several horizons, that's proved of the one with the most restores and then events. One that names this folder is never overruled by one that names another, or is marked as a copy's. Refusing such a catalog doesn't move the horizon, and `init` fails on it too. `restored` picks its horizon as every command does.
-- **The order of saving (6).** The horizon's name only gets a catalog's count and fingerprint after that catalog has been saved or synced. An add's new catalog passes with the name from before the add too.
-- **Dating (11).** `add` reads the clock before it waits for the store, and so does `load`, once its input has ended. An event with no time gets exactly that reading if the clock hasn't gone back past it, was set by no more than 0.1 s meanwhile, and isn't behind the horizon when its turn comes. If it's behind, the event gets the horizon's time. Whatever the clock does, the time is never after the horizon, or before it by more than the wait and 0.1 s.
-- **Filing (3).** Each event that's given to an add is stored once, unless it has already expired, and expires exactly its retention after its time. It's appended to the bucket for that expiry, just after the committed part, and synced.
-- **Committing (3).** An add saves the catalog only after all of its appends, then renames the horizon, and acknowledges events only after that. The catalog from before the add doesn't pass with the new name. The new catalog lists what was appended, keeps every other live bucket as it was, and drops the spent ones. It reads back as it was saved.
-- **Lookups (1, 2, 3).** A lookup reads every live bucket in the catalog, once. If those hold the events that were written, it finds each event of the bay, or of all bays, that expires after the horizon, and no others, by time and then by the order of adding. Without `--as-of`, `history` prints a line for each. An event that's hidden by one horizon is hidden by the next.
-- **A history as of a time (1, 3, 7).** Given a time, `history` prints a line for just those of the lookup's events whose retention covers it, in the same order, and fails if the lookup found damage. Whatever the time, it prints no expired event, changes no bucket or catalog, and moves the horizon only to the clock.
-- **Stretches (1).** A report's stretches are made from one lookup's events, none of which has expired. They're just those that "Reports" describes, for each bay that has an event up to the horizon, in order of name. From a bay's first event on, each moment is in exactly one.
-- **Sums (8).** A bay's filled, empty and unknown times are the parts of its stretches that are in the period, with the time before its first event as unknown. They add up to exactly the period. Splitting a period in two changes neither those nor the bay's count of stays. The sums are those of the bays.
-- **Agreement (9).** The stretches give a bay one state at each moment, which is filled just during its stays that aren't unknown. `use` adds up the time in those states, and counts as many stays as `stays` lists. That's each stay that begins in the period, once, by start and then by bay. The peak is the most bays that are filled at any moment of the period, at the earliest such moment. That `bays` lists and counts those same states is only tested.
-- **Purges (3).** A purge removes every spent bucket that it finds, and removes a bucket only if every expiry that belongs in it is at or before the horizon. It trims the others only to the size that the catalog gives, which is 0 if they aren't listed. It neither removes nor trims a numbered file that isn't a whole hour.
-- **Damage (5).** A catalog or a bucket is used only if it matches its checksum, which a bucket with one changed byte never does. A lookup that couldn't read a live bucket fails.
+### Proved
+- **Expired events are hidden (1).** `history` prints no event that has expired, whatever time you ask about, and no report is made from one.
+- **The horizon only moves forward (2).** A command locks the store, takes the later of the saved horizon and the clock, and saves that before it reads or changes any event. An event that one horizon hides is hidden by every later one. That goes for `restored` too, and `init` never replaces a horizon or empties a store.
+- **A leap is refused (4).** A clock that's more than `--max-leap` ahead doesn't move the horizon.
+- **An event is on disk before it's acknowledged (3).** Each event that hasn't already expired is stored once, in the bucket for its expiry, which is exactly its retention after its time. Adding it cuts off no event that's already in that bucket, and drops no other live bucket from the catalog.
+- **Files are saved in a safe order (3, 6).** An add saves the buckets, then the catalog, and then the horizon's name. That name only counts new events once the catalog that has them is safely on disk. The catalog and the name both read back as they were saved.
+- **A history is complete (3, 7).** If the buckets in the catalog hold what was written to them, `history` prints each of the bay's visible events once, by time and then in the order of adding. With `--as-of`, it prints just those whose retention covers that time. Either way it changes only the horizon, and moves that no further than the clock.
+- **A purge deletes only what has expired (3).** It deletes each bucket that it finds whose hour has ended by the horizon, and no other. From the rest, it cuts only what the catalog doesn't list.
+- **Damage isn't passed over (5).** A catalog or a bucket is used only if it matches its checksum, which a bucket with one changed byte never does. A lookup that couldn't read a bucket that it needs ends with an error.
+- **A catalog that doesn't match the horizon is refused (5).** No command but `restored` accepts one that has fewer events than the horizon's name counts. If the name counts any events and has a fingerprint, the catalog must also have that fingerprint, or remember it from a recent add. Where there are several horizons, that's proved of the one with the most restores, and then the most events. A horizon that's labeled as another folder's, or as a copy's, can't overrule the store's own.
+- **Waiting doesn't change an event's time (11).** An event with no time gets the clock's time from before its command began to wait. There are two exceptions. If the clock is behind the horizon when the wait ends, the event gets the horizon's time. And if the clock was set meanwhile, by more than 0.1 s or to before that first reading, the time may differ. It's still never after the horizon, or before it by more than the wait and 0.1 s.
+- **Stretches are as "Reports" describes them.** Each bay that has an event up to the horizon has its stretches, and from its first event on, each moment is in exactly one.
+- **The times in `use` add up (8).** A bay's filled, empty and unknown times are those of its stretches, and come to exactly the period. Splitting a period in two changes neither their sums nor the count of stays. The totals are the sums over the bays.
+- **`stays` and `use` agree (9).** `stays` lists each stay that begins in the period once, in order, and `use` counts just as many. A bay counts as filled just during those of its stays that aren't unknown. The peak is the most bays that are filled at any moment of the period, at the earliest such moment.
 
-Only tested:
-- That those steps add up over many commands, so that a bucket still holds what earlier adds wrote, and valid commands succeed. Random sequences of commands and clock changes, with retentions of up to thousands of years, are compared with a plain list.
-- Crash safety, and that commands take turns. Simulations kill the program, cut the power and fail the disk at its file operations, set the clock back and run commands at once. A script kills the real program.
-- That a command whose output isn't being read holds no other up.
-- That a purge frees what failed adds left, and that purges and lookups work on a full disk.
-- That a horizon with any one character changed is reported, and that an earlier build's store opens and is then protected.
-- Which catalogs are refused: those that lack an acknowledged add, and the few others that NOTES.md names. Random sequences of commands, backups and restores are compared with a model. So are pairs of stores that share adds, made by any builds, and stores that are copied over one another.
-- That waiting for the store causes no warning (11), and that joined files load as they do in turn (10).
-- That each report is given the times and defaults that were asked for, refuses the wrong ones, and prints what was worked out. Their whole output on random events is compared with a model, through expiry, a rollback and a purge. A script runs them on two million events.
-- That `history` is given the time that `--as-of` names. Its output is compared with the plain list too.
-- That the default leap is exactly 7 days.
-- That every bucket's file is found, that no older horizon is left, and that a lost horizon or catalog is reported.
-- Parsing the command line and `load`'s input, refusing a last line that was cut off, the text of each printed line, and the exit codes.
+### Only tested
+- **Crashes and power cuts lose no acknowledged event, and bring back no expired one (2, 3, 6).** Simulations kill the program, cut the power, fail the disk and set the clock back. A script also kills the real program.
+- **Commands that run at once take turns.** Waiting causes no warning (11), and a command whose output isn't being read holds no other up.
+- **The store stays right over many commands,** and valid commands succeed. Random sequences of commands and clock changes are compared with a plain list of events.
+- **The right catalogs are accepted, and the wrong ones refused (5).** It isn't proved that a catalog which lacks an add has a different fingerprint. Tests try random backups and restores, stores that share some adds, and stores that are copied over one another.
+- **A lost catalog, and a lost or changed horizon, are reported (5).** A store from an earlier build opens, and is then protected too.
+- **A purge finds every bucket's file,** and frees what failed adds left. Purges, lookups and `restored` work on a full disk, and a command removes any older horizon that a backup left.
+- **The reports print what was worked out,** for the times that you asked about, and `bays` agrees with the other two (9). Their output on random events is compared with a simple model's, and a script runs them on two million events.
+- **Input is read correctly, and output is written correctly.** That covers the command line, the default leap of 7 days, `load`'s input when it's joined (10) or cut off, the text of each line, and the exit codes.
+- **The examples and recovery commands on this page work as shown.**
 
-Checked at run time: the checksums of the horizon's name, the catalog and each bucket, whenever they're read. They're 32 bits, so about one in four billion random changes would pass. The catalog's fingerprint is checked by every command. It's 56 bits of a SHA-256, and covers the events through their buckets' checksums.
+The tests of whole commands are in src/scenes/, with a file for each subject, and the scripts are in test/.
+
+### Checked as it runs
+The horizon's name, the catalog and each bucket are checked against their checksums whenever they're read. Those have 32 bits, so about one in four billion random changes would pass. A name that's just `horizon.MICROSECONDS` has none, and is believed in any store. Every command also checks the catalog's fingerprint, which is 56 bits of a SHA-256, and covers the events through their buckets' checksums.
