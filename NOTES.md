@@ -16,42 +16,48 @@ None.
 10. Files that each load give the same events when they're joined.
 11. An event with no time is never dated after the horizon. With a right clock, waiting for the store never changes its time, and causes no warning. Putting a wrong clock right while it waits doesn't cost me the event.
 
+Rules 2 and 5 rest on the horizon's file. README.md says what can happen if that's made by hand or left out of a restore, and under "Limits" has one way of restoring twice that breaks rules 3 and 5.
+
 ## Other rules
-- A bay's name is one word with no ASCII control characters, and is matched exactly, so `a1` isn't `A1`. There's no other limit, so it may have invisible characters, and `add` takes one that isn't UTF-8, though `load` doesn't.
-- `load` skips any mix of ASCII white space and byte-order marks at the start of a line. A line of nothing else is blank, and needs no line ending. A mark further into a name is part of it, and so is one that begins a name that's stored or given to `add`.
+### Input
+- A bay's name is one word with no ASCII control characters, and is matched exactly, so `a1` isn't `A1`. There's no other limit, so it may have invisible characters.
+- `add` takes a name that isn't UTF-8, though `load` doesn't. Each such byte is printed as the character U+10FE00 plus that byte, and reports order bays by the bytes that are printed.
+- `load` skips any mix of ASCII white space and byte-order marks at the start of a line. A line of nothing else is blank, and needs no line ending. Any other mark in a name is part of it.
 - `load` stops at the first line that it can't read, so a cut-off last line is only named if those before it are sound.
-- A retention is longer than 0s, and an event's time and expiry are in the years 0 to 9999.
-- If the clock is set by more than 0.1 s while a command waits, an event with no time is dated by the new setting, less the time that it waited. Suspending the machine during the wait may count as setting the clock forward.
-- If the clock is behind the horizon when its turn comes, an event with no time takes the horizon's. So it's kept longer than its retention, by up to that gap and its wait.
-- The default leap is 7 days. A clock that's ahead by less is believed, and what that expires is gone for good.
+- A retention is longer than 0s, an event's time and expiry are in the years 0 to 9999, and its time is at most `--max-leap` ahead of the horizon. Any other event is refused, with exit code 2.
+
+### Adding
 - An event that has already expired when its turn comes isn't stored. The command says so, and exits with 0.
-- An event whose own time is more than `--max-leap` ahead of the horizon is refused, with exit code 2.
-- Events are kept as they're reported. Repeats aren't merged, and those at the same time are listed in the order they were added.
-- An add that was killed, failed on a disk error or couldn't print may still have been stored whole. Sending it again then stores it twice.
-- A purge deletes whole buckets only. An expired event's bytes stay on disk, invisible, until the first purge after its bucket's hour has ended.
+- Repeated events aren't merged, and those at the same time are listed in the order they were added.
+- An add that was killed, failed on a disk error or couldn't print may still have been stored whole. Sending it again then stores it twice. It counts as acknowledged once a later command other than `init` has opened the store.
+
+### Clocks
+- A first `init` believes the clock, since there's no horizon to compare it with. After an unfinished one, it keeps any horizon that was saved.
+- A clock that's ahead by no more than `--max-leap` is believed, so it can expire an event that much too early, for good.
+- While the clock is behind the horizon, commands warn on standard error, and nothing more expires. So an event with no time is then kept longer than its retention, by up to that gap and its wait.
+- If the clock is set by more than 0.1 s while a command waits, an event with no time is dated by the new setting, less the time that it waited. Suspending the machine during the wait may count as setting the clock forward.
+
+### Purging
+- An expired event's bytes stay on disk until the first purge after its bucket's hour has ended. Those of an event that `restored` gave up stay until the next purge, or the next add to their bucket.
 - A bucket that only a failed add wrote to is emptied by the next purge. The empty file stays until its hour has passed.
 - A purge leaves a file in `buckets/` alone unless its name is a whole hour, in seconds.
-- While the clock is behind the horizon, commands warn on standard error, and nothing more expires.
-- A first `init` believes the clock, since there's no horizon to compare it with. A later one leaves an existing store as it is, and keeps any horizon that an unfinished one saved.
-- If a bucket is damaged, a lookup (`history` or a report) prints what's in the others, names it and exits with 4, and adds to that bucket are refused. That ends when its hour has passed.
-- A bucket that the disk can't read is a disk error: a lookup names it, prints nothing and exits with 1. Removing the file lets the other buckets be read.
-- A store that has lost its horizon, or whose catalog is lost or damaged, has to be restored from a backup. If the horizon was lost, set the clock right first, since only the backup's is left, and rules 2 and 3 then rest on the clock. A store with no catalog and no buckets is taken for an unfinished `init` only if it has never acknowledged an event.
-- If a backup is copied over a store, the later horizon wins, and the next command that accepts the catalog removes the other.
-- That goes for an earlier build's horizon too, though its name has no checksum, so a change to it isn't noticed.
-- A changed horizon is reported even if it's the older of two. A file such as `horizon.bak`, or the horizon's name with something added at the end, is ignored.
-- A changed horizon or an older catalog is reported before the clock is looked at, and the command changes nothing. That holds even if the missing events have all expired.
-- An add that was stored but not acknowledged counts as acknowledged once a later command has opened the store, unless that was `init`.
-- Another store's catalog counts as older, unless this store has had no add, or the other has had all the same ones first. That holds even if its horizon is copied in with it, and for a copy of this store that has had other adds.
-- A catalog that can't be traced back to the horizon's counts as older too, and `restored` then gives up nothing. That's one that's 100 or more adds ahead of a horizon that was put back from a backup (99 if an earlier build wrote that), or one that an earlier build took further than the backup that's now in use.
-- A copy that has only been read can be brought up to date by copying the store over it. A folder is known by its device and inode, so if the store's have changed, that may need `restored`.
-- The events that `restored` gives up stay on disk until the next purge, or the next add to their bucket.
-- `--as-of` never shows an event that has expired since TIME, and gives no warning that it left one out.
-- An event that `--as-of` leaves out because it will have expired by TIME hasn't been treated as expired, so rule 2 doesn't apply to it.
-- `history --as-of` reports a damaged or unreadable bucket even if all of that bucket's events expire before TIME.
-- A TIME that can't be read is refused before the store is opened, so the horizon doesn't move.
-- A report reads the events that are visible now, whatever time it's asked about. So a report on last week changes as last week's events expire.
+
+### Lookups
 - Which bays a report lists doesn't depend on the time that it's asked about. A bay whose events all come after that time is unknown.
 - A stretch that's left out still ends the one before it. So `filled`, and then `emptied` and `filled` at one moment, is two stays.
 - A stay that begins exactly at the horizon is in `bays` and `stays`, but not yet in `use`, whose period ends there.
-- A report moves the horizon even if its times are then refused. A leap, a changed horizon or an older catalog is reported first, then a time after the horizon, and then a period that doesn't end after it begins.
-- A byte of a bay's name that isn't UTF-8 is printed as the character U+10FE00 plus that byte, and reports order bays by the bytes that are printed.
+- A TIME that can't be read is refused before the horizon moves, and a report's other wrong times after. A leap, a changed horizon or a catalog that lacks adds is reported before those, then a time after the horizon, and then a period that doesn't end after it begins.
+
+### Damage
+- If a bucket is damaged, a lookup prints what's in the others, names it and exits with 4, and adds to that bucket are refused. That ends when the horizon reaches the end of its hour.
+- A bucket that the disk can't read is a disk error: a lookup names it, prints nothing and exits with 1. Removing the file lets the other buckets be read.
+- `history --as-of` reports a damaged or unreadable bucket even if all of that bucket's events expire before TIME.
+- A store with no catalog and no buckets is taken for an unfinished `init` only if it has never acknowledged an event.
+- A changed horizon or a catalog that lacks adds is reported before the clock is looked at, and the command changes nothing. That holds even if the horizon is the older of two, or the missing events have all expired.
+- A file such as `horizon.bak`, or the horizon's name with something added at the end, is ignored.
+
+### Backups and copies
+- If a store has several horizons, the latest wins, whichever build wrote it. The next command that accepts the catalog, other than `init`, removes the rest.
+- Another store's catalog is refused, unless this store has had no add, or the other has had all the same ones first. That holds even if its horizon is copied in with it, and for a copy of this store that has had other adds.
+- A catalog that can't be traced back to the horizon's is refused too, and `restored` then gives up nothing. That's one that's 100 or more adds ahead of a horizon that was put back from a backup (99 if a second-generation build wrote that), or one that a first- or second-generation build took further than the backup that's now in use.
+- A copy that has only been read can be brought up to date by copying the store over it. A folder is known by its device and inode, so if the store's have changed, that may need `restored`.
