@@ -59,8 +59,8 @@ pub fn Catalog.receipt(self) -> Receipt {
 pub fn Catalog.honors(self, receipt: Receipt) -> Bool {
   if receipt.events == 0 { return true }
 
-  // Each add that's remembered came after a receipt with no fingerprint, and brought an event or
-  // more.
+  // If the receipt has no fingerprint, each add that's remembered came after it, and brought at
+  // least one event.
   fingerprint = receipt.fingerprint else return receipt.events + @recent_adds.size <= @next_id
   receipt.events <= @next_id and (@recent_adds.has(fingerprint) or fingerprint == @fingerprint())
 }

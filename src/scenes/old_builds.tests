@@ -1,4 +1,4 @@
-// Stores that earlier builds wrote.
+// Stores that earlier builds wrote: those of the first and second generations in horizon_name.stet.
 import bytes { Bytes }
 import codec
 import crc
@@ -24,14 +24,14 @@ test "a horizon that an earlier build saved is checked from its first command on
 
 fn bytes_of(hex: Str) -> List<u8> { codec.from_hex(hex) else panic("it's hex") }
 
-// The build before receipts wrote these catalogs and buckets, in two adds.
+// The first generation wrote these catalogs and buckets, in two adds.
 const first_old_catalog = "39c841e482c5020b3c621e00f49faa3bcf108287abfcfa1b9d4003cd182201"
 const second_old_catalog = "b9b32e8b82c5020b3c641e00f49faa3bcf108287abfcfa1b9d4003cd18221e009833813ccf108287abfcfa1bdd00b203182202"
 
-// The next build wrote this one, by the same adds.
+// The second generation wrote this one, by the same adds.
 const crc_catalog = "ee47c85183c5020b3c74ea641e00f49faa3bcf108287abfcfa1b9d4003cd18221e009833813ccf108287abfcfa1bdd00b203182202ea027734a178d1126ab8"
 
-// Each horizon is at 09:00. In the second, the next build has opened the first one's store.
+// Each horizon is at 09:00. In the middle one, the second generation has opened the first's store.
 const old_stores: List<(Text, Text)> = [
   ("horizon.1803891600000000", second_old_catalog),
   ("horizon.1803891600000000.0.2.0.crc-f5e9e3dd.mark", second_old_catalog),
@@ -108,8 +108,8 @@ test "an earlier build's store refuses another store's catalog of as many events
   })
 }
 
-// The first build had no checksum in the horizon's name, and no fingerprints. The second had a CRC
-// of the catalog after each add.
+// The first generation had no checksum in the horizon's name, and no fingerprints. The second had a
+// CRC of the catalog after each add.
 type Build = first | second | current
 
 data FirstCatalog { next_id: Size, buckets: Map<Moment, bucket.Extent> }
